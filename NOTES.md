@@ -1,0 +1,15 @@
+# Notes
+
+## Open questions about the spec
+- **Should a helper that serves several types, such as `strlen`, join them?** The spec groups objects by their instructions, so it does, and their differences become unions.
+- **What of an access outside every live allocation?** It can't fit a field, so the trace is refused at that line. A tracer has to leave out stack and global accesses, or give those objects an `alloc` line.
+- **May an array span elements that nothing touched?** Otherwise a hash table would be hundreds of fields. So it may, on strong evidence, and each of its fields then marks the indexes at which it's unknown.
+
+## Rules that must always hold
+1. Every load and store in my trace fits a field of its object's type, at the same offset and with the same width.
+2. Conflicting uses of the same bytes are alternatives of a union. Nothing else overlaps, and a type is exactly as large as its largest object.
+3. Bytes that nothing loaded or stored are marked as unknown.
+4. A bulk copy never changes a declaration. If I delete the copies from my trace, only comments change.
+5. Objects that one instruction loads from or stores to have one type.
+6. A field is a link only if its instructions moved a pointer into another object, and never a plain number.
+7. A trace that's malformed or impossible is refused with its line number, and no declarations are printed.
