@@ -1,0 +1,71 @@
+// The lines are separated by semicolons.
+fn groups_of(lines: Str) -> List<Group> {
+  var recorder = Recorder()
+  for line in lines.split(';') {
+    if trace.parse(line) is some(event) { recorder.add(event) }
+  }
+
+  recorder.finish()
+}
+
+fn group_sizes(lines: Str) -> List<Int> { groups_of(lines).map(group => group.object_count) }
+
+test "an instruction joins objects, whatever their sites and sizes" {
+  [group] = groups_of("alloc 1 100 8; alloc 2 200 16; load 7 204 4; load 7 100 4; load 7 104 4")
+    else panic("expected one group")
+  expect group.object_count == 2 and group.min_size == 8 and group.size == 16
+  expect group.sites == Set.of([1, 2])
+
+  hits: List<Hit> = [Hit { offset: 0, count: 1 }, Hit { offset: 4, count: 2 }]
+  expect group.accessors == [Accessor { instruction: 7, is_store: false, width: 4, hits }]
+}
+
+test "a shared site, a reused address and a copy don't join objects" {
+  expect group_sizes("alloc 1 100 8; alloc 1 200 8; load 7 100 4; load 8 200 4") == [1, 1]
+  expect group_sizes("alloc 1 100 8; load 7 100 4; free 100; alloc 2 100 8; load 8 100 4") == [1, 1]
+  expect group_sizes("alloc 1 100 8; alloc 2 200 8; copy 7 100 200 8; fill 7 100 8") == [1, 1]
+}
+
+test "an object that's never accessed joins its like, unless that's ambiguous" {
+  expect group_sizes("alloc 1 100 8; alloc 1 200 8; load 7 200 4") == [2]
+  expect group_sizes("alloc 1 100 9; alloc 1 200 8; alloc 1 300 7; load 7 200 4") == [2, 1]
+  expect group_sizes("alloc 1 100 8; alloc 1 200 8; alloc 1 300 8; load 7 100 4; load 8 200 4")
+    == [1, 1, 1]
+}
+
+test "a copy has to stay inside live objects, unless it's empty" {
+  expect groups_of("alloc 1 100 8; alloc 1 200 16; copy 7 200 100 9") fails heap.MemoryError.overrun
+  expect groups_of("alloc 1 100 8; alloc 1 200 16; copy 7 100 200 9") fails heap.MemoryError.overrun
+  expect groups_of("fill 7 100 1") fails heap.MemoryError.unallocated
+  expect groups_of("copy 7 0 0 0") == []
+}
+
+type Few = Int where 0 <= it < 6
+
+test "groups are the objects that chains of instructions connect" (accesses: [(Few, Few, Bool)]) {
+  // Each object has its own site, which identifies it in the result.
+  var lines = ""
+  for object in 0..6 { lines.add("alloc {object} {100 + 8 * object} 8;") }
+  for (instruction, object, is_store) in accesses {
+    verb = if is_store { "store" } else { "load" }
+    lines.add("{verb} {instruction} {100 + 8 * object} {1 + object % 2};")
+  }
+
+  var labels: List<Int> = [0, 1, 2, 3, 4, 5]
+  for (first_instruction, first, _) in accesses {
+    for (second_instruction, second, _) in accesses {
+      if first_instruction != second_instruction { continue }
+      (from, to) = (labels[first], labels[second])
+      labels = labels.map(label => if label == from { to } else { label })
+    }
+  }
+
+  groups = groups_of(lines)
+  expect groups.sum(group => group.object_count) == 6
+  for a in 0..6 {
+    for b in 0..6 {
+      are_together = groups.any(group => group.sites.has(u64(a)) and group.sites.has(u64(b)))
+      expect are_together == (labels[a] == labels[b])
+    }
+  }
+}
