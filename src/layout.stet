@@ -1,0 +1,139 @@
+// Infers the members of a type from where its loads and stores went.
+import ./recorder { Accessor }
+import ./trace { Width }
+import ./track { Track }
+
+// `offset` counts from the start of the enclosing member.
+pub data Member { offset: Size, size: Size, shape: Shape }
+
+pub type Shape =
+  | field(Size)  // a position in the layout's fields
+  | unknown
+  | record(List<Member>)  // These are in order, and have no gaps between them.
+  | union(List<Member>)   // These are all at offset 0.
+
+// A field's accessors are positions in its group, in order.
+pub data Field { accessors: List<Size> }
+
+pub data Layout { members: List<Member>, fields: List<Field> }
+
+pub fn Member.end(self) -> Int { @offset + @size }
+
+pub fn infer(size: Size, accessors: [Accessor]) -> Layout {
+  tracks = List.filled_by(accessors.size, i => {
+    Track {
+      accessor: i,
+      width: accessors[i].width,
+      offsets: accessors[i].hits.map(hit => hit.offset),
+    }
+  })
+
+  var fields = List<Field>()
+  members = arrange(size, tracks, edit fields)
+  Layout { members, fields }
+}
+
+// Returns the members of a record of this size.
+fn arrange(size: Size, tracks: [Track], edit fields: List<Field>) -> List<Member> {
+  members = make_fields(tracks, edit fields)
+  with_unknowns(unite_overlaps(members), size)
+}
+
+type Spot { offset: Size, width: Width, accessor: Size }
+
+// Makes a field for each offset and width that was accessed.
+fn make_fields(tracks: [Track], edit fields: List<Field>) -> List<Member> {
+  var spots = List<Spot>()
+  for track in tracks {
+    for offset in track.offsets {
+      spots.push(Spot { offset, width: track.width, accessor: track.accessor })
+    }
+  }
+
+  spots.sort_by(spot => (spot.offset, spot.width, spot.accessor))
+
+  var members = List<Member>()
+  for same in spots.chunks_by(spot => (spot.offset, spot.width)) {
+    members.push(Member { offset: same[0].offset, size: same[0].width, shape: :field(fields.size) })
+    fields.push(Field { accessors: same.map(spot => spot.accessor) })
+  }
+
+  members
+}
+
+// Replaces each chain of overlapping members with a union, and returns them all in order.
+fn unite_overlaps(take members: List<Member>) -> List<Member> {
+  members.sort_by(member => (member.offset, -member.size))
+
+  var united = List<Member>(), chain = List<Member>(), chain_end = 0
+  for member in take members {
+    if member.offset >= chain_end and not chain.is_empty() {
+      united.push(unite(replace(edit chain, []), chain_end))
+    }
+
+    chain_end = max(chain_end, member.end())
+    chain.push(member)
+  }
+
+  if not chain.is_empty() { united.push(unite(chain, chain_end)) }
+  united
+}
+
+// Each member goes in the first alternative that has room for it. Since they come in order, that
+// makes as few alternatives as possible.
+fn unite(take chain: List<Member>, end: Size) -> Member {
+  if chain.size == 1 { return chain.remove(0) }
+
+  start = chain[0].offset
+  var lanes = List<List<Member>>(), lane_ends = List<Int>()
+  for member in take chain {
+    lane = lane_ends.find_where(lane_end => lane_end <= member.offset) else lanes.size
+    if lane == lanes.size {
+      lanes.push([])
+      lane_ends.push(0)
+    }
+
+    lane_ends[lane] = member.end()
+    lanes[lane].push(Member {
+      offset: member.offset - start,
+      size: member.size,
+      shape: take member.shape,
+    })
+  }
+
+  var alternatives = List<Member>()
+  for i, lane in take lanes {
+    size = lane_ends[i] - start
+    alternatives.push(as_one(with_unknowns(lane, size), size))
+  }
+
+  Member { offset: start, size: end - start, shape: :union(alternatives) }
+}
+
+// A single member needs no record around it.
+fn as_one(take members: List<Member>, size: Size) -> Member {
+  if members.size == 1 {
+    members.remove(0)
+  } else {
+    Member { offset: 0, size, shape: :record(members) }
+  }
+}
+
+// Fills the gaps among members that are in order and don't overlap.
+fn with_unknowns(take known: List<Member>, size: Size) -> List<Member> {
+  var members = List<Member>(), end: Size = 0
+  for member in take known {
+    if member.offset != end {
+      members.push(Member { offset: end, size: member.offset - end, shape: :unknown })
+    }
+
+    end = member.end()
+    members.push(member)
+  }
+
+  if size != end {
+    members.push(Member { offset: end, size: size - end, shape: :unknown })
+  }
+
+  members
+}
