@@ -19,6 +19,10 @@ pub data Layout { members: List<Member>, fields: List<Field> }
 
 pub fn Member.end(self) -> Int { @offset + @size }
 
+pub fn Field.has_accessor(self, accessor: Size) -> Bool {
+  @accessors.get(@accessors.partition_point(other => other < accessor)) == accessor
+}
+
 pub fn infer(size: Size, accessors: [Accessor]) -> Layout {
   tracks = List.filled_by(accessors.size, i => {
     Track {

@@ -10,7 +10,12 @@ pub fn accessors_of(text: Str) -> List<Accessor> {
   for word in text.words() {
     (width, some(places)) = word.cut('@') else panic("expected WIDTH@OFFSETS")
     hits = offsets_of(places).sorted().map(offset => Hit { offset, count: 1 })
-    accessors.push(Accessor { instruction: u64(accessors.size), is_store: false, width: number(width), hits })
+    accessors.push(Accessor {
+      instruction: u64(accessors.size),
+      is_store: false,
+      width: number(width),
+      hits,
+    })
   }
 
   accessors
@@ -32,7 +37,9 @@ pub fn offsets_of(text: Str) -> List<Size> {
 fn number(digits: Str) -> Int { digits.to_int() else panic("expected a number") }
 
 // A field is its width, "?3" is 3 unknown bytes, "(a b)" is a record, and "<a|b>" is a union.
-pub fn sketch(found: Layout) -> Text { found.members.map(member => sketch_member(member)).join(" ") }
+pub fn sketch(found: Layout) -> Text {
+  found.members.map(member => sketch_member(member)).join(" ")
+}
 
 fn sketch_member(member: Member) -> Text {
   match member.shape {
@@ -44,4 +51,6 @@ fn sketch_member(member: Member) -> Text {
 }
 
 // Returns the sketch of the layout that's inferred for these accesses.
-pub fn inferred(size: Size, accesses: Str) -> Text { sketch(layout.infer(size, accessors_of(accesses))) }
+pub fn inferred(size: Size, accesses: Str) -> Text {
+  sketch(layout.infer(size, accessors_of(accesses)))
+}

@@ -1,0 +1,18 @@
+import sim
+import tasks
+import ./sketch { accessors_of }
+
+test "each access is credited to the field that it fits" {
+  var accessors = accessors_of("8@0 4@4 4@4")
+  accessors[2].hits[0].count = 5
+  [wide, narrow] = gather(layout.infer(8, accessors), accessors) else panic("expected two fields")
+  expect wide.credits == [Credit { accessor: 0, count: 1 }]
+  expect narrow.credits == [Credit { accessor: 1, count: 1 }, Credit { accessor: 2, count: 5 }]
+}
+
+test "an access that fits no field is caught" {
+  sim.allow_panics(1)
+  found = layout.infer(16, accessors_of("4@4"))
+  others = accessors_of(each("4@0", "4@3", "4@5", "2@4", "2@6", "8@4", "4@8", "4@16"))
+  expect tasks.isolated(() => gather(found, others).size) fails tasks.StopReport { .. }
+}

@@ -1,0 +1,140 @@
+// Writes the inferred types as C declarations, with their evidence in comments.
+import ./evidence { Evidence }
+import ./layout { Member }
+import ./recorder { Group }
+
+// How many items of a list a comment shows, unless the user asks for them all.
+const max_listed = 6
+
+const comment_column = 36
+
+pub fn write(groups: [Group], is_full: Bool) -> Text {
+  var out = "#include <stdint.h>\n#pragma pack(push, 1)\n"
+  for width in odd_widths(groups) {
+    out.add("typedef struct \{ uint8_t bytes[{width}]; } {scalar_type(width)};\n")
+  }
+
+  for id, group in groups {
+    found = layout.infer(group.size, group.accessors)
+    printer = Printer { group, evidence: evidence.gather(found, group.accessors), is_full }
+    printer.write_type(edit out, id, found.members)
+  }
+
+  out.add("\n#pragma pack(pop)\n")
+  out
+}
+
+fn has_integer_type(width: Int) -> Bool { width is 1 | 2 | 4 | 8 }
+
+fn scalar_type(width: Int) -> Text {
+  if has_integer_type(width) { "uint{8 * width}_t" } else { "bytes{width}_t" }
+}
+
+// Returns the widths in use for which C has no integer.
+fn odd_widths(groups: [Group]) -> List<Int> {
+  var widths = Set<Int>()
+  for group in groups {
+    for accessor in group.accessors {
+      if not has_integer_type(accessor.width) { _ = widths.add(accessor.width) }
+    }
+  }
+
+  widths.keys().sorted()
+}
+
+fn type_name(group: Size) -> Text { "struct type_{group + 1}" }
+
+type Printer { group: read Group, evidence: List<Evidence>, is_full: Bool }
+
+// Where a member is declared. `base` is its parent's offset from the start of the object.
+type Context { depth: Size, base: Int, suffix: Text = "" }
+
+fn Printer.write_type(self, edit out: Text, id: Size, members: [Member]) {
+  Group { object_count, min_size, size, .. } = @group
+  sizes = if min_size == size {
+    size.with_noun("byte", "bytes")
+  } else {
+    "{min_size} to {size} bytes"
+  }
+
+  sites = @list_addresses(@group.sites.keys())
+  out.add("\n// {object_count.with_noun("object", "objects")} of {sizes}, allocated by {sites}\n")
+
+  // C has no empty struct.
+  if members.is_empty() { return out.add("{type_name(id)};\n") }
+
+  out.add("{type_name(id)} \{\n")
+  for member in members {
+    @write_member(edit out, member, Context { depth: 1, base: 0 })
+  }
+
+  out.add("};\n")
+}
+
+fn Printer.write_member(self, edit out: Text, member: Member, context: Context) {
+  depth = context.depth
+  offset = context.base + member.offset
+  name = "{offset.hex(1)}{context.suffix}"
+  inside = Context { depth: depth + 1, base: offset }
+  match member.shape {
+    :field(field) => {
+      write_line(edit out, depth, "{scalar_type(member.size)} field_{name};", [@uses(field)])
+    }
+    :unknown => write_line(edit out, depth, "uint8_t unknown_{name}[{member.size}];", [])
+    :record(members) => {
+      write_line(edit out, depth, "struct \{", [])
+      for inner in members { @write_member(edit out, inner, inside) }
+      write_line(edit out, depth, "} record_{name};", [])
+    }
+    :union(members) => {
+      write_line(edit out, depth, "union \{", [])
+      for i, inner in members {
+        @write_member(edit out, inner, Context { ..inside, suffix: "_alt{i + 1}" })
+      }
+
+      write_line(edit out, depth, "} union_{name};", [])
+    }
+  }
+}
+
+// The first comment goes beside the code, and the others below that one.
+fn write_line(edit out: Text, depth: Size, code: Str, comments: [Text]) {
+  line = "  ".repeat(depth) + code
+  if comments.is_empty() { return out.add("{line}\n") }
+  for i, comment in comments {
+    before = if i == 0 { line[..] } else { "" }
+    out.add("{before.pad_end(max(comment_column - 1, line.size))} // {comment}\n")
+  }
+}
+
+// Says which instructions stored to a field and loaded from it.
+fn Printer.uses(self, field: Size) -> Text {
+  var parts = List<Text>()
+  for is_store in [true, false] {
+    credits = @evidence[field].credits.filter(
+      credit => @group.accessors[credit.accessor].is_store == is_store
+    )
+    if credits.is_empty() { continue }
+    count = credits.sum(credit => credit.count)
+    total = if is_store {
+      count.with_noun("store", "stores")
+    } else {
+      count.with_noun("load", "loads")
+    }
+
+    instructions = credits.map(credit => @group.accessors[credit.accessor].instruction)
+    parts.push("{total} by {@list_addresses(instructions)}")
+  }
+
+  parts.join("; ")
+}
+
+fn Printer.list_addresses(self, addresses: [u64]) -> Text {
+  @list(addresses.sorted(), address => "0x{address.hex(1)}")
+}
+
+fn Printer.list<T: Any>(self, items: [T], show: fn(T) -> Text) -> Text {
+  shown = if @is_full { items } else { items.first_items(max_listed) }
+  text = shown.map(item => show(item)).join(", ")
+  if shown.size < items.size { "{text} and {items.size - shown.size} more" } else { text }
+}
