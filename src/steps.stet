@@ -1,0 +1,90 @@
+// Finds the regular steps among the offsets that one instruction used. Offsets are always in
+// increasing order here, and at least `width` apart.
+
+// The offsets at the positions `from..to` look like an array whose elements have this stride.
+pub data Walk { from: Size, to: Size, stride: Size }
+
+// So many separate runs on one grid aren't there by chance.
+const min_scattered_runs = 8
+
+// Returns one walk for all the offsets if there is one, and otherwise their plain runs.
+pub fn walks(offsets: [Size], width: Size) -> List<Walk> {
+  stride = stride_of_all(offsets, width) else return runs(offsets, width)
+  [Walk { from: 0, to: offsets.size, stride }]
+}
+
+// Returns the runs of equal steps. A run has two steps or more, or one that leaves no gap.
+pub fn runs(offsets: [Size], width: Size) -> List<Walk> {
+  var found = List<Walk>(), from = 0
+  while from + 1 < offsets.size {
+    stride = offsets[from + 1] - offsets[from]
+    var to = from + 2
+    while to < offsets.size and offsets[to] - offsets[to - 1] == stride { to += 1 }
+    if to - from > 2 or stride == width {
+      found.push(Walk { from, to, stride })
+      from = to
+    } else {
+      from += 1
+    }
+  }
+
+  found
+}
+
+// Returns the largest number that divides every step, or 0 if there are no steps.
+pub fn common_step(offsets: [Size]) -> Size {
+  var step = 0
+  for i in 1..offsets.size {
+    gap = offsets[i] - offsets[i - 1]
+    if gap != step { step = step.gcd(gap) }
+  }
+
+  step
+}
+
+// If the offsets make nested arrays, this is the outermost one's stride.
+fn stride_of_all(offsets: [Size], width: Size) -> Size? {
+  if offsets.size < 2 { return none }
+  rows = split_into_rows(offsets)
+  if rows.starts.size == 1 { return rows.step }
+  nested_stride(rows.starts, offsets) else scattered_stride(rows, width)
+}
+
+// Runs whose steps are all the smallest step that there is.
+type Rows { step: Size, starts: List<Size> }
+
+fn split_into_rows(offsets: [Size]) -> Rows {
+  require offsets.size >= 2
+
+  var step = offsets[1] - offsets[0]
+  for i in 2..offsets.size { step = min(step, offsets[i] - offsets[i - 1]) }
+
+  var starts: List<Size> = [offsets[0]]
+  for i in 1..offsets.size {
+    if offsets[i] - offsets[i - 1] != step { starts.push(offsets[i]) }
+  }
+
+  Rows { step, starts }
+}
+
+// Rows may have different lengths, as strings do, so this goes by where they start.
+fn nested_stride(starts: [Size], offsets: [Size]) -> Size? {
+  outer = split_into_rows(starts)
+  if outer.starts.size == 1 {
+    // Any two rows are evenly spaced, so two have to be of one length as well.
+    is_lopsided =
+      starts.size == 2 and 2 * offsets.partition_point(at => at < starts[1]) != offsets.size
+    return if is_lopsided { none } else { outer.step }
+  }
+
+  // Real rows have at least two items each.
+  if 2 * outer.starts.size > starts.size { none } else { nested_stride(outer.starts, offsets) }
+}
+
+// A table that's indexed at random leaves holes, but stays on its grid.
+fn scattered_stride(rows: Rows, width: Size) -> Size? {
+  if rows.starts.size < min_scattered_runs { return none }
+  grid = common_step(rows.starts)
+  stride = if grid > rows.step { grid } else { grid.gcd(rows.step) }
+  if stride >= width { stride } else { none }
+}
