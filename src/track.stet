@@ -4,3 +4,36 @@ import ./trace { Width }
 // Where one accessor went in a record. `accessor` is its position in its group. The offsets count
 // from the start of the record, and are strictly increasing.
 pub data Track { accessor: Size, width: Width, offsets: List<Size> }
+
+// Returns the same accessor at other offsets, which may be in any order and may repeat.
+pub fn Track.at(self, take offsets: List<Size>) -> Track {
+  offsets.sort_by_int(offset => offset)
+  offsets.dedup()
+  Track { accessor: @accessor, width: @width, offsets }
+}
+
+// Splits each track whose accesses overlap one another, as a sliding window's do, into tracks whose
+// accesses don't.
+pub fn without_overlaps(take tracks: List<Track>) -> List<Track> {
+  var apart = List<Track>()
+  for track in take tracks {
+    if not track.overlaps_itself() {
+      apart.push(track)
+      continue
+    }
+
+    for _, offsets in track.offsets.group_by(offset => offset % track.width) {
+      apart.push(track.at(offsets))
+    }
+  }
+
+  apart
+}
+
+fn Track.overlaps_itself(self) -> Bool {
+  for i in 1..@offsets.size {
+    if @offsets[i] - @offsets[i - 1] < @width { return true }
+  }
+
+  false
+}

@@ -1,0 +1,274 @@
+// Finds the outermost arrays in a record.
+//
+// Walks that have one stride and overlap make a candidate. The longest candidate is tried first, so
+// that an outer array comes before those nested in it. One that's accepted takes in the other
+// accesses that agree with it. One that's refused is broken into smaller candidates.
+import sorted { SortedSet }
+import ./frame { Frame, Span }
+import ./proposal
+import ./steps
+import ./trace { max_width }
+import ./track { Track }
+
+// The tracks have been folded into one element.
+pub data FoundArray { frame: Frame, tracks: List<Track> }
+
+// Each offset of each track ends up in one array, or in `loose`.
+pub data Found { arrays: List<FoundArray>, loose: List<Track> }
+
+pub fn find(size: Size, take tracks: List<Track>) -> Found {
+  var search = Search(size, track.without_overlaps(tracks))
+  var walks = List<TrackWalk>()
+  for id, each in search.tracks { search.add_walks(edit walks, id, 0, each.offsets.size) }
+  search.propose(walks)
+  while search.queue.pop(is_tried_before) is some(candidate) { search.settle(candidate) }
+
+  loose = search.loose_tracks()
+  Found { arrays: take search.arrays, loose }
+}
+
+// One offset of one track. `index` is its position there.
+type Cell { offset: Size, track: u32, index: u32 }
+
+type Holder = nobody | candidate(u32) | array
+
+// A track's offsets at the positions `from..to`.
+type TrackWalk { track: Size, from: Size, to: Size, stride: Size, span: Span }
+
+type Candidate { id: u32, stride: Size, span: Span, walks: List<TrackWalk> }
+
+type Search {
+  size: Size,
+  tracks: List<Track>,
+  common_steps: List<Size>,     // by track
+  holders: List<List<Holder>>,  // by track, and then by index
+  cells: List<Cell>,            // in order of offset
+  queue: Heap<Candidate> = Heap(),
+  next_id: u32 = 0,
+  arrays: List<FoundArray> = [],
+  array_starts: SortedSet<Int>,
+  array_ends: SortedSet<Int>,
+}
+
+fn Search.new(size: Size, take tracks: List<Track>) -> Search {
+  var cells = List<Cell>()
+  for id, each in tracks {
+    for index, offset in each.offsets {
+      cells.push(Cell { offset, track: u32(id), index: u32(index) })
+    }
+  }
+
+  cells.sort_by_int(cell => cell.offset)
+  common_steps = tracks.map(each => steps.common_step(each.offsets))
+  holders = tracks.map(each => List.filled(each.offsets.size, Holder.nobody))
+  Search {
+    size,
+    tracks,
+    common_steps,
+    holders,
+    cells,
+    array_starts: SortedSet(),
+    array_ends: SortedSet(),
+  }
+}
+
+// The distance from a candidate's first element to its last.
+fn Candidate.reach(self) -> Int { (@span.end - @span.start - 1) / @stride * @stride }
+
+// In a tie, the finer steps go first, since the others may only be skipping elements.
+fn is_tried_before(a: Candidate, b: Candidate) -> Bool {
+  (-a.reach(), a.stride, a.span.start, a.id) < (-b.reach(), b.stride, b.span.start, b.id)
+}
+
+fn Search.add_walks(self, edit walks: List<TrackWalk>, track: Size, from: Size, to: Size) {
+  for walk in steps.walks(@tracks[track].offsets[from..to], @tracks[track].width) {
+    walks.push(@track_walk(track, from, walk))
+  }
+}
+
+fn Search.track_walk(self, track: Size, base: Size, walk: steps.Walk) -> TrackWalk {
+  Track { offsets, width, .. } = @tracks[track]
+  (from, to) = (base + walk.from, base + walk.to)
+  span = Span { start: offsets[from], end: offsets[to - 1] + width }
+  TrackWalk { track, from, to, stride: walk.stride, span }
+}
+
+fn Search.propose(edit self, take walks: List<TrackWalk>) {
+  walks.sort_by(walk => (walk.stride, walk.span.start))
+
+  var next = 0
+  while next < walks.size {
+    TrackWalk { stride, span, .. } = walks[next]
+    var candidate = Candidate { id: @next_id, stride, span, walks: [] }
+    while walks.get(next) is some(walk)
+        and walk.stride == stride
+        and walk.span.start < candidate.span.end {
+      candidate.span.end = max(candidate.span.end, walk.span.end)
+      candidate.walks.push(walk)
+      @holders[walk.track][walk.from..walk.to].fill(:candidate(candidate.id))
+      next += 1
+    }
+
+    @next_id += 1
+    @queue.push(candidate, is_tried_before)
+  }
+}
+
+fn Search.settle(edit self, candidate: Candidate) {
+  has_lost_cells = candidate.walks.any(walk => @holders[walk.track][walk.from..walk.to].has(:array))
+  if has_lost_cells or @try_array(candidate) {
+    @propose_remainder(candidate)
+  } else {
+    @break_up(candidate)
+  }
+}
+
+// Looks afresh at the candidate's cells that no array has taken.
+fn Search.propose_remainder(edit self, candidate: Candidate) {
+  var walks = List<TrackWalk>()
+  for TrackWalk { track, from, to, .. } in candidate.walks {
+    var start = from
+    for index in from..=to {
+      if index < to and @holders[track][index] != :array {
+        @holders[track][index] = :nobody
+      } else {
+        if index > start { @add_walks(edit walks, track, start, index) }
+        start = index + 1
+      }
+    }
+  }
+
+  @propose(walks)
+}
+
+// Several walks go on one by one, a walk goes on as its plain runs, and a run is given up.
+fn Search.break_up(edit self, candidate: Candidate) {
+  if candidate.walks.size > 1 {
+    for walk in candidate.walks { @propose([walk]) }
+    return
+  }
+
+  TrackWalk { track, from, to, .. } = candidate.walks[0]
+  @holders[track][from..to].fill(:nobody)
+  runs = steps.runs(@tracks[track].offsets[from..to], @tracks[track].width)
+  shorter = runs.filter(run => run.to - run.from < to - from)
+  @propose(shorter.map(run => @track_walk(track, from, run)))
+}
+
+fn Search.try_array(edit self, candidate: Candidate) -> Bool {
+  var own = List<Span>()
+  for walk in candidate.walks {
+    Track { offsets, width, .. } = @tracks[walk.track]
+    for offset in offsets[walk.from..walk.to] {
+      own.push(Span { start: offset, end: offset + width })
+    }
+  }
+
+  if candidate.walks.size > 1 { own.sort_by_int(span => span.start) }
+  room = @room_around(candidate.span)
+  for choice in frame.choices(
+    candidate.stride,
+    candidate.span,
+    @clear_around(candidate.span, room),
+    room,
+  ) {
+    proposed = proposal.of(choice, own) else continue
+    rivals = @rivals(candidate, proposed) else continue
+    @accept(candidate, proposed, rivals)
+    return true
+  }
+
+  false
+}
+
+// Reaches out to the nearest arrays, or the ends of the record.
+fn Search.room_around(self, span: Span) -> Span {
+  Span {
+    start: @array_ends.iter().at_most(span.start).descending().first() else 0,
+    end: @array_starts.iter().at_least(span.end).first() else @size,
+  }
+}
+
+// Reaches out to the nearest cells.
+fn Search.clear_around(self, span: Span, room: Span) -> Span {
+  var clear = room
+  if @cells.get(@first_cell_from(span.end)) is some(cell) {
+    clear.end = min(clear.end, cell.offset)
+  }
+
+  for cell in reverse @cells[..@first_cell_from(span.start)] {
+    if cell.offset + max_width <= clear.start { break }
+    end = cell.offset + @tracks[cell.track].width
+    if end <= span.start { clear.start = max(clear.start, end) }
+  }
+
+  clear
+}
+
+fn Search.first_cell_from(self, offset: Int) -> Size {
+  @cells.partition_point(cell => cell.offset < offset)
+}
+
+fn Search.verdict(self, proposed: proposal.Proposal, cell: Cell) -> proposal.Verdict {
+  proposed.judge(cell.offset, @tracks[cell.track].width, @common_steps[cell.track])
+}
+
+// Returns the other candidates that conflict with this array, which will be left whole to become
+// its alternatives. Returns none if anything else is in its way.
+fn Search.rivals(self, candidate: Candidate, proposed: proposal.Proposal) -> Set<u32>? {
+  var rivals = Set<u32>(), in_the_way = Set<u32>()
+  first = @first_cell_from(proposed.frame.start - max_width + 1)
+  for cell in @cells[first..@first_cell_from(proposed.frame.end())] {
+    match @holders[cell.track][cell.index] {
+      :nobody => if @verdict(proposed, cell) is :obstacle { return none }
+      :candidate(id) if id != candidate.id => match @verdict(proposed, cell) {
+        :conflict => _ = rivals.add(id)
+        :obstacle => _ = in_the_way.add(id)
+        :apart | :member => {}
+      }
+      else => {}
+    }
+  }
+
+  if rivals.has_all(in_the_way) { rivals } else { none }
+}
+
+fn Search.accept(edit self, candidate: Candidate, proposed: proposal.Proposal, rivals: Set<u32>) {
+  chosen = proposed.frame
+  var folded = Map<u32, List<Size>>()
+  for position in @first_cell_from(chosen.start)..@first_cell_from(chosen.end()) {
+    cell = @cells[position]
+    is_member = match @holders[cell.track][cell.index] {
+      :array => false
+      :candidate(id) if id == candidate.id => true
+      :candidate(id) if rivals.has(id) => false
+      else => @verdict(proposed, cell) is :member
+    }
+
+    if not is_member { continue }
+    offset = chosen.fold(cell.offset, @tracks[cell.track].width)
+      else panic("a member is inside one element")
+    edit offsets = folded.get_or_insert(cell.track, [])
+    if offsets.last() != offset { offsets.push(offset) }
+    @holders[cell.track][cell.index] = :array
+  }
+
+  tracks = folded.map((id, offsets) => @tracks[id].at(offsets))
+  @arrays.push(FoundArray { frame: chosen, tracks })
+  _ = @array_starts.add(chosen.start)
+  _ = @array_ends.add(chosen.end())
+}
+
+fn Search.loose_tracks(self) -> List<Track> {
+  var loose = List<Track>()
+  for id, each in @tracks {
+    var offsets = List<Size>()
+    for index, offset in each.offsets {
+      if @holders[id][index] != :array { offsets.push(offset) }
+    }
+
+    if not offsets.is_empty() { loose.push(each.at(offsets)) }
+  }
+
+  loose
+}
