@@ -1,49 +1,77 @@
 // Looks up each access in a finished layout. That gives each field its evidence, and it also checks
 // the inference, since an access that fits no field stops the program.
+import ./frame { Span }
 import ./layout { Layout, Member }
 import ./recorder { Accessor }
 
 // How often an accessor used a field.
 pub data Credit { accessor: Size, count: Int }
 
-pub data Evidence { credits: List<Credit> = [] }
+// Inside arrays, a field has many instances. They're numbered in the order of their addresses.
+// `seen` has those that were accessed, in no order.
+pub data Evidence { credits: List<Credit> = [], seen: List<Span> = [] }
+
+// One instance of a field.
+type Fit { field: Size, instance: Int }
 
 // Returns the evidence for each of the layout's fields.
 pub fn gather(found: Layout, accessors: [Accessor]) -> List<Evidence> {
-  var evidence = List.filled(found.fields.size, Evidence {}), fits = List<Size>()
+  var evidence = List.filled(found.fields.size, Evidence {}), fits = List<Fit>()
   for id, accessor in accessors {
     for hit in accessor.hits {
       fits.clear()
-      find_in_record(found.members, hit.offset, accessor.width, edit fits)
-      fits.retain(field => found.fields[field].has_accessor(id))
+      find_in_record(found.members, hit.offset, accessor.width, 0, edit fits)
+      fits.retain(fit => found.fields[fit.field].has_accessor(id))
       if fits.is_empty() { panic("an access fits no field of the inferred type") }
-      for field in fits { evidence[field].add(id, hit.count) }
+      for fit in fits { evidence[fit.field].add(id, hit.count, fit.instance) }
     }
   }
 
   evidence
 }
 
-fn Evidence.add(edit self, accessor: Size, count: Int) {
+// Returns the runs of instances that nothing accessed, in order.
+pub fn Evidence.unseen(self, instance_count: Int) -> List<Span> {
+  var unseen = List<Span>(), next = 0
+  for span in @seen.sorted_by(span => span.start) {
+    if span.start > next { unseen.push(Span { start: next, end: span.start }) }
+    next = max(next, span.end)
+  }
+
+  if next < instance_count { unseen.push(Span { start: next, end: instance_count }) }
+  unseen
+}
+
+fn Evidence.add(edit self, accessor: Size, count: Int, instance: Int) {
   if edit @credits.last() is some(last) and last.accessor == accessor {
     last.count += count
   } else {
     @credits.push(Credit { accessor, count })
   }
+
+  if edit @seen.last() is some(last) and last.end == instance {
+    last.end += 1
+  } else {
+    @seen.push(Span { start: instance, end: instance + 1 })
+  }
 }
 
-fn find_in_record(members: [Member], offset: Int, width: Int, edit fits: List<Size>) {
-  at = members.partition_point(member => member.end() <= offset)
-  if members.get(at) is some(member) { find(member, offset - member.offset, width, edit fits) }
+fn find_in_record(members: [Member], offset: Int, width: Int, instance: Int, edit fits: List<Fit>) {
+  member = members.get(members.partition_point(member => member.end() <= offset)) else return
+  find(member, offset - member.offset, width, instance, edit fits)
 }
 
 // Adds each field that's exactly `width` bytes at `offset` from the member's start.
-fn find(member: Member, offset: Int, width: Int, edit fits: List<Size>) {
+fn find(member: Member, offset: Int, width: Int, instance: Int, edit fits: List<Fit>) {
   if offset < 0 or offset > member.size - width { return }
   match member.shape {
-    :field(field) => if width == member.size { fits.push(field) }
+    :field(field) => if width == member.size { fits.push(Fit { field, instance }) }
     :unknown => {}
-    :record(members) => find_in_record(members, offset, width, edit fits)
-    :union(members) => for inner in members { find(inner, offset, width, edit fits) }
+    :record(members) => find_in_record(members, offset, width, instance, edit fits)
+    :union(members) => for inner in members { find(inner, offset, width, instance, edit fits) }
+    :array(count, element) => {
+      index = offset / element.size
+      find(element, offset - index * element.size, width, instance * count + index, edit fits)
+    }
   }
 }

@@ -16,3 +16,11 @@ test "an access that fits no field is caught" {
   others = accessors_of(each("4@0", "4@3", "4@5", "2@4", "2@6", "8@4", "4@8", "4@16"))
   expect tasks.isolated(() => gather(found, others).size) fails tasks.StopReport { .. }
 }
+
+test "the elements in which a field wasn't accessed are known" {
+  accessors = accessors_of("4@0..48/8 4@12 4@20 4@36")
+  [always, sometimes] =
+    gather(layout.infer(48, accessors), accessors) else panic("expected two fields")
+  expect always.unseen(6) == []
+  expect sometimes.unseen(6).map(span => (span.start, span.end)) == [(0, 1), (3, 4), (5, 6)]
+}

@@ -1,4 +1,5 @@
 // Infers the members of a type from where its loads and stores went.
+import ./array_search
 import ./recorder { Accessor }
 import ./trace { Width }
 import ./track { Track }
@@ -11,6 +12,7 @@ pub type Shape =
   | unknown
   | record(List<Member>)  // These are in order, and have no gaps between them.
   | union(List<Member>)   // These are all at offset 0.
+  | array(count: Size, element: Member)
 
 // A field's accessors are positions in its group, in order.
 pub data Field { accessors: List<Size> }
@@ -38,8 +40,19 @@ pub fn infer(size: Size, accessors: [Accessor]) -> Layout {
 }
 
 // Returns the members of a record of this size.
-fn arrange(size: Size, tracks: [Track], edit fields: List<Field>) -> List<Member> {
-  members = make_fields(tracks, edit fields)
+fn arrange(size: Size, take tracks: List<Track>, edit fields: List<Field>) -> List<Member> {
+  array_search.Found { arrays, loose } = array_search.find(size, tracks)
+  var members = make_fields(loose, edit fields)
+  for array in take arrays {
+    frame = array.frame
+    element = as_one(arrange(frame.stride, take array.tracks, edit fields), frame.stride)
+    members.push(Member {
+      offset: frame.start,
+      size: frame.stride * frame.count,
+      shape: :array(frame.count, element),
+    })
+  }
+
   with_unknowns(unite_overlaps(members), size)
 }
 
@@ -55,6 +68,7 @@ fn make_fields(tracks: [Track], edit fields: List<Field>) -> List<Member> {
   }
 
   spots.sort_by(spot => (spot.offset, spot.width, spot.accessor))
+  spots.dedup()
 
   var members = List<Member>()
   for same in spots.chunks_by(spot => (spot.offset, spot.width)) {

@@ -21,3 +21,53 @@ test "conflicting widths make a union of just the bytes in conflict" {
 test "a chain of partial overlaps is one union" {
   expect inferred(10, "4@1 4@3 4@5") == "?1 <(4 4)|(?2 4)> ?1"
 }
+
+test "regular steps make an array, and only as far as they go" {
+  expect inferred(64, "4@0 4@4..24/4") == "4 5*4 ?40"
+  expect inferred(8, "4@0,4") == "2*4"
+  expect inferred(48, "4@0..48/16 8@8..48/16") == "3*(4 ?4 8)"
+  expect inferred(48, "4@12..48/16") == "3*(?12 4)"
+  expect inferred(60, "8@0 4@8..60/16") == "8 3*(4 ?12) 4"
+}
+
+test "neighbors that no instruction steps through aren't an array" {
+  expect inferred(16, "4@0 4@4 4@8 4@12") == "4 4 4 4"
+  expect inferred(400, "4@8,200") == "?8 4 ?188 4 ?196"
+  expect inferred(24, "4@0..12/4 4@12..24/4") == "3*4 3*4"
+}
+
+test "a hole splits an array, unless the table is used at random" {
+  expect inferred(32, "4@0,4,8,16,20,24,28") == "3*4 ?4 4*4"
+  expect inferred(512, "8@0,8,32,56,96,120,200,224,400 8@40") == "51*8 ?104"
+}
+
+test "a helper that's given many fields doesn't swallow those between" {
+  expect inferred(152, "4@0,8,24,48,64,88,104,128,144 8@32")
+    == "4 ?4 4 ?12 4 ?4 8 ?8 4 ?12 4 ?20 4 ?12 4 ?20 4 ?12 4 ?4"
+}
+
+test "arrays nest" {
+  expect inferred(48, "4@0..48/16 4@4..16/4,20..32/4,36..48/4") == "3*(4 3*4)"
+  expect inferred(48, "4@0..48/16 2@20..28/2") == "3*(4 4*2 ?4)"
+  expect inferred(48, "1@0..5/1,16..25/1,32..34/1") == "3*(9*1 ?7)"
+  expect inferred(40, "2@0,2,8,10,20,22,28,30 4@4,12,24,32 4@16,36") == "2*(2*(2*2 4) 4)"
+}
+
+test "a constant index is a use of an element" {
+  expect inferred(16, "4@0..16/4 4@8") == "4*4"
+  expect inferred(64, "8@0..64/16 8@8..48/16 8@56") == "4*(8 8)"
+  expect inferred(32, "4@0..32/8 4@28") == "4*(4 4)"
+}
+
+test "conflicts with an array are unions, inside or around it" {
+  expect inferred(16, "4@0..16/4 1@0..16/1") == "<16*1|4*4>"
+  expect inferred(16, "4@0..16/4 8@0") == "<4*4|8>"
+  expect inferred(32, "4@0..32/8 1@4..32/8 4@0..32/4") == "<8*4|4*(4 1 ?3)>"
+  expect inferred(80, "1@0..80/16 8@8,40,72 4@24,56") == "5*(1 ?7 <8|4>)"
+  expect inferred(48, "1@0..48/16 8@8..48/16 4@8,40") == "3*(1 ?7 <8|4>)"
+}
+
+test "the largest object costs no more than its accesses" {
+  size = 1 << 56
+  expect inferred(size, "8@0..{size}/{size / 4} 1@{size - 1}") == "4*(8 ?{size / 4 - 9} 1)"
+}

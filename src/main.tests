@@ -29,8 +29,8 @@ const small_output = """
       struct \{
         uint8_t unknown_8[4];
         uint16_t field_c;             // 1 load by 0x23
-      } record_8_alt2;
-    } union_8;
+      } record_8_alt2;                // 6 bytes
+    } union_8;                        // 8 bytes
     bytes10_t field_10;               // 1 store by 0x24
     uint8_t unknown_1a[6];
   };
@@ -64,6 +64,25 @@ test "a long list of evidence is shortened, except with --full" with scenarios {
     start = "// 8 loads by 0x1, 0x2, 0x3, 0x4, 0x5, 0x6"
     expect run_command("", input: input).stdout.contains("{start} and 2 more\n")
     expect run_command("--full", input: input).stdout.contains("{start}, 0x7, 0x8\n")
+  })
+}
+
+test "nested arrays are declared, with the elements that were never touched" with scenarios {
+  var input = "alloc 1 0 36\n"
+  for offset in [0, 12, 24] { input.add("store 2 {offset} 4\n") }
+  for offset in [4, 6, 8, 16, 28, 30] { input.add("load 3 {offset} 2\n") }
+  expected = """
+    struct type_1 \{
+      struct \{
+        uint32_t field_0;               // 3 stores by 0x2
+        uint16_t array_4[3];            // 6 loads by 0x3
+                                        // unknown in 3 of 9 elements: [1][1] to [1][2], [2][2]
+        uint8_t unknown_a[2];
+      } array_0[3];                     // 12 bytes each
+    };
+    """
+  with_tool(() => {
+    expect run_command("", input: input).stdout.contains(expected)
   })
 }
 

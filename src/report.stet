@@ -46,8 +46,9 @@ fn type_name(group: Size) -> Text { "struct type_{group + 1}" }
 
 type Printer { group: read Group, evidence: List<Evidence>, is_full: Bool }
 
-// Where a member is declared. `base` is its parent's offset from the start of the object.
-type Context { depth: Size, base: Int, suffix: Text = "" }
+// Where a member is declared. `base` is its parent's offset from the start of the object, and
+// `counts` has the lengths of the arrays around it, outermost first.
+type Context { depth: Size, base: Int, counts: [Size] = [], suffix: Str = "" }
 
 fn Printer.write_type(self, edit out: Text, id: Size, members: [Member]) {
   Group { object_count, min_size, size, .. } = @group
@@ -71,28 +72,47 @@ fn Printer.write_type(self, edit out: Text, id: Size, members: [Member]) {
   out.add("};\n")
 }
 
+// Names end in the member's offset from the start of the object, in hex.
 fn Printer.write_member(self, edit out: Text, member: Member, context: Context) {
-  depth = context.depth
   offset = context.base + member.offset
-  name = "{offset.hex(1)}{context.suffix}"
-  inside = Context { depth: depth + 1, base: offset }
+  prefix = match member.shape {
+    :field(_) => "field"
+    :unknown => "unknown"
+    :record(_) => "record"
+    :union(_) => "union"
+    :array(_, _) => "array"
+  }
+
+  name = "{prefix}_{offset.hex(1)}{context.suffix}"
+  @declare(edit out, name, member, Context { ..context, base: offset, suffix: "" })
+}
+
+// Here the context's base is the member's own offset.
+fn Printer.declare(self, edit out: Text, name: Str, member: Member, context: Context) {
+  depth = context.depth
   match member.shape {
     :field(field) => {
-      write_line(edit out, depth, "{scalar_type(member.size)} field_{name};", [@uses(field)])
+      var comments: List<Text> = [@uses(field)]
+      if @unknown_instances(field, context.counts) is some(comment) { comments.push(comment) }
+      write_line(edit out, depth, "{scalar_type(member.size)} {name};", comments)
     }
-    :unknown => write_line(edit out, depth, "uint8_t unknown_{name}[{member.size}];", [])
-    :record(members) => {
-      write_line(edit out, depth, "struct \{", [])
-      for inner in members { @write_member(edit out, inner, inside) }
-      write_line(edit out, depth, "} record_{name};", [])
+    :unknown => write_line(edit out, depth, "uint8_t {name}[{member.size}];", [])
+    :array(count, element) => {
+      @declare(edit out, "{name}[{count}]", element, Context {
+        ..context,
+        counts: context.counts + [count],
+      })
     }
-    :union(members) => {
-      write_line(edit out, depth, "union \{", [])
+    :record(members) | :union(members) => {
+      is_union = member.shape is :union(_)
+      write_line(edit out, depth, if is_union { "union \{" } else { "struct \{" }, [])
       for i, inner in members {
-        @write_member(edit out, inner, Context { ..inside, suffix: "_alt{i + 1}" })
+        suffix = if is_union { "_alt{i + 1}" } else { "" }
+        @write_member(edit out, inner, Context { ..context, depth: depth + 1, suffix })
       }
 
-      write_line(edit out, depth, "} union_{name};", [])
+      each = if name.ends_with("]") { " each" } else { "" }
+      write_line(edit out, depth, "} {name};", ["{member.size.with_noun("byte", "bytes")}{each}"])
     }
   }
 }
@@ -127,6 +147,31 @@ fn Printer.uses(self, field: Size) -> Text {
   }
 
   parts.join("; ")
+}
+
+// Marks the elements in which nothing accessed a field, since the declaration only guesses there.
+fn Printer.unknown_instances(self, field: Size, counts: [Size]) -> Text? {
+  var total = 1
+  for count in counts { total *= count }
+  unseen = @evidence[field].unseen(total)
+  if unseen.is_empty() { return none }
+
+  places = @list(unseen, span => {
+    first = subscripts(span.start, counts)
+    if span.end - span.start == 1 { first } else { "{first} to {subscripts(span.end - 1, counts)}" }
+  })
+
+  "unknown in {unseen.sum(span => span.end - span.start)} of {total} elements: {places}"
+}
+
+fn subscripts(instance: Int, counts: [Size]) -> Text {
+  var text = "", rest = instance
+  for count in reverse counts {
+    text.insert(0, "[{rest % count}]")
+    rest /= count
+  }
+
+  text
 }
 
 fn Printer.list_addresses(self, addresses: [u64]) -> Text {

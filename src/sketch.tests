@@ -36,7 +36,8 @@ pub fn offsets_of(text: Str) -> List<Size> {
 
 fn number(digits: Str) -> Int { digits.to_int() else panic("expected a number") }
 
-// A field is its width, "?3" is 3 unknown bytes, "(a b)" is a record, and "<a|b>" is a union.
+// A field is its width, "?3" is 3 unknown bytes, "(a b)" is a record, "<a|b>" is a union, and
+// "3*a" is an array.
 pub fn sketch(found: Layout) -> Text {
   found.members.map(member => sketch_member(member)).join(" ")
 }
@@ -44,6 +45,7 @@ pub fn sketch(found: Layout) -> Text {
 fn sketch_member(member: Member) -> Text {
   match member.shape {
     :field(_) => "{member.size}"
+    :array(count, element) => "{count}*{sketch_member(element)}"
     :unknown => "?{member.size}"
     :record(members) => "({members.map(inner => sketch_member(inner)).join(" ")})"
     :union(members) => "<{members.map(inner => sketch_member(inner)).join("|")}>"
