@@ -14,7 +14,15 @@ pub table MemoryError | message: LogLine {
   overrun             | "the bytes run past the end of their allocation"
 }
 
-type Block { object: ObjectId, base: u64, size: Size }
+// What a value would point to, if it were a pointer.
+pub type Pointee =
+  | inside(Place)
+  | just_past  // the address after a live object's last byte
+  | freed
+  | nothing
+
+// A freed block is kept until its addresses are allocated again, to recognize dangling pointers.
+type Block { object: ObjectId, base: u64, size: Size, is_live: Bool }
 
 // An empty allocation still takes up its address, as with malloc(0).
 fn Block.last_address(self) -> u64 { @base + u64(max(@size, 1) - 1) }
@@ -25,25 +33,56 @@ pub fn Heap.new() -> Heap { Heap { blocks: SortedMap.new() } }
 
 pub fn Heap.allocate(edit self, object: ObjectId, base: u64, size: Size) {
   last = base.checked_add(u64(max(size, 1) - 1)) else fail MemoryError.wraps
-  if @block_at_or_before(last) is some(block) and block.last_address() >= base {
-    fail MemoryError.overlap
+  var covered = List<Block>()
+  for entry in @blocks.iter().at_most(last).descending() {
+    if entry.value.last_address() < base { break }
+    if entry.value.is_live { fail MemoryError.overlap }
+    covered.push(entry.value)
   }
 
-  _ = @blocks.put(base, Block { object, base, size })
+  for block in covered {
+    _ = @blocks.remove(block.base)
+    if block.base < base { @put(Block { ..block, size: Int(base - block.base) }) }
+    if block.last_address() > last {
+      @put(Block { ..block, base: last + 1, size: Int(block.last_address() - last) })
+    }
+  }
+
+  @put(Block { object, base, size, is_live: true })
 }
+
+fn Heap.put(edit self, block: Block) { _ = @blocks.put(block.base, block) }
 
 // Freeing a null pointer does nothing, as in C.
 pub fn Heap.free(edit self, base: u64) {
-  if @blocks.remove(base) is none and base != 0 { fail MemoryError.bad_free }
+  if edit @blocks.get(base) is some(block) and block.is_live {
+    block.is_live = false
+  } else if base != 0 {
+    fail MemoryError.bad_free
+  }
 }
 
 // Returns where the `size` bytes at `address` are. They have to be inside one live object.
 pub fn Heap.locate(self, address: u64, size: Size) -> Place {
   block = @block_at_or_before(address) else fail MemoryError.unallocated
-  if address > block.last_address() { fail MemoryError.unallocated }
+  if address > block.last_address() or not block.is_live { fail MemoryError.unallocated }
   offset = Int(address - block.base)
   if size > block.size - offset { fail MemoryError.overrun }
   Place { object: block.object, offset }
+}
+
+pub fn Heap.pointee(self, value: u64) -> Pointee {
+  block = @block_at_or_before(value) else return :nothing
+  offset = value - block.base
+  if not block.is_live {
+    return if offset <= u64(block.size) { :freed } else { :nothing }
+  }
+
+  if value <= block.last_address() {
+    return :inside(Place { object: block.object, offset: Int(offset) })
+  }
+
+  if offset == u64(block.size) { :just_past } else { :nothing }
 }
 
 fn Heap.block_at_or_before(self, address: u64) -> Block? {

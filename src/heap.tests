@@ -25,6 +25,21 @@ test "the ends of the address space" {
   expect heap.locate(0, 1 << 56) == Place { object: 1, offset: 0 }
 }
 
+test "a pointer is inside an object, just past one, dangling or wild" {
+  var heap = Heap()
+  heap.allocate(0, 100, 16)
+  expect heap.pointee(115) == :inside(Place { object: 0, offset: 15 })
+  expect heap.pointee(116) == :just_past
+  expect heap.pointee(each(99, 117)) == :nothing
+
+  // What's left on each side of a new object is still freed.
+  heap.free(100)
+  heap.allocate(1, 104, 4)
+  expect heap.pointee(each(100, 103, 108, 116)) == :freed
+  expect heap.pointee(104) == :inside(Place { object: 1, offset: 0 })
+  expect heap.pointee(117) == :nothing
+}
+
 type Address = Int where 1 <= it <= 24
 type Length = Int where 0 <= it <= 8
 type Step = allocate(Address, Length) | free(Address)
@@ -33,7 +48,7 @@ data Live { object: Int, base: Int, size: Int }
 fn Live.has(self, address: Int) -> Bool { address == @base or @base <= address < @base + @size }
 
 test "the heap agrees with a plain list of allocations" (steps: List<Step>) {
-  var heap = Heap(), model = List<Live>()
+  var heap = Heap(), model = List<Live>(), ever = List<Live>()
   for object, step in steps {
     match step {
       :allocate(base, size) => {
@@ -43,6 +58,7 @@ test "the heap agrees with a plain list of allocations" (steps: List<Step>) {
         } else {
           heap.allocate(object, u64(base), size)
           model.push(new)
+          ever.push(new)
         }
       }
       :free(base) => if model.any(live => live.base == base) {
@@ -54,6 +70,17 @@ test "the heap agrees with a plain list of allocations" (steps: List<Step>) {
     }
 
     for address in 0..34 {
+      pointee = heap.pointee(u64(address))
+      if model.first_where(live => live.has(address)) is some(live) {
+        expect pointee == :inside(Place { object: live.object, offset: address - live.base })
+      } else if ever.any(past => past.has(address)) {
+        expect pointee is :freed
+      } else if not ever.any(past => past.base + past.size == address) {
+        expect pointee is :nothing
+      } else {
+        expect pointee is not :inside(_)
+      }
+
       match model.first_where(live => live.has(address)) {
         none => expect heap.locate(u64(address), 2) fails :unallocated
         some(live) if address + 2 > live.base + live.size =>
