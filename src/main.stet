@@ -5,7 +5,7 @@
 import cli
 import io
 import ./heap { MemoryError }
-import ./recorder { Recorder }
+import ./recorder { PointerSize, Recorder }
 import ./report
 import ./trace { SyntaxError }
 
@@ -17,8 +17,9 @@ import ./trace { SyntaxError }
 //   copy INSTRUCTION TO FROM SIZE
 //   fill INSTRUCTION TO SIZE
 data Options {
-  file: cli.FileOrDash?,  // the trace, which is standard input by default
-  full: Bool,             // don't shorten long lists of evidence
+  file: cli.FileOrDash?,          // the trace, which is standard input by default
+  pointer_size: PointerSize = 8,  // the bytes in one of the traced program's pointers
+  full: Bool,                     // don't shorten long lists of evidence
 }
 
 Options is cli.Cli { file as "TRACE" }
@@ -33,7 +34,7 @@ fn refuse(line_number: Int, message: LogLine) -> u8 {
 
 fn main() -> u8 {
   options = cli.read<Options>("restruct") catch e { return cli.report(e) }
-  var recording = Recorder(), line_number = 0
+  var recording = Recorder(options.pointer_size), line_number = 0
   for_each_line(options.file, line => {
     line_number += 1
     if trace.parse(line) is some(event) { recording.add(event) }

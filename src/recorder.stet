@@ -1,12 +1,19 @@
 // Replays a trace, and sorts its objects into groups that share a type. It keeps a summary of each
 // instruction, and not the trace itself.
 import graph { UnionFind }
-import ./heap { Heap, ObjectId }
+import ./heap { Heap, ObjectId, Place }
+import ./links { Reach, Values }
 import ./tally { Hit, Tally }
 import ./trace { Access, Event, Width }
 
 // The loads, or the stores, of one width that one instruction made.
-pub data Accessor { instruction: u64, is_store: Bool, width: Width, hits: List<Hit> }
+pub data Accessor {
+  instruction: u64,
+  is_store: Bool,
+  width: Width,
+  hits: List<Hit>,
+  values: Values = Values {},
+}
 
 // The objects of one type, and all that was done to them. `size` is the largest one's.
 pub data Group {
@@ -22,9 +29,12 @@ pub data Group {
 type Object { site: u64, size: Size, anchor: ObjectId? = none }
 
 type AccessorKey { instruction: u64, is_store: Bool, width: u8 }
-type AccessorLog { anchor: ObjectId, tally: Tally }
+type AccessorLog { anchor: ObjectId, tally: Tally, values: Values = Values {} }
+
+pub type PointerSize = Int where it == 4 or it == 8, "has to be 4 or 8"
 
 pub type Recorder {
+  pointer_size: PointerSize,
   heap: Heap,
   objects: List<Object> = [],
   same_type: UnionFind,
@@ -32,7 +42,9 @@ pub type Recorder {
   accessors: Map<AccessorKey, AccessorLog> = Map(),
 }
 
-pub fn Recorder.new() -> Recorder { Recorder { heap: Heap(), same_type: UnionFind() } }
+pub fn Recorder.new(pointer_size: PointerSize) -> Recorder {
+  Recorder { pointer_size, heap: Heap(), same_type: UnionFind() }
+}
 
 pub fn Recorder.add(edit self, event: Event) {
   match event {
@@ -64,6 +76,28 @@ fn Recorder.add_access(edit self, access: Access) {
     _ = @same_type.union(place.object, log.anchor)
     object.anchor = log.anchor
   }
+
+  if width == @pointer_size and access.value is some(value) {
+    add_value(edit log.values, value, place.object, @heap, @objects)
+  }
+}
+
+// `holder` is the object that the value was loaded from or stored to.
+fn add_value(edit values: Values, value: u64, holder: ObjectId, memory: Heap, objects: [Object]) {
+  if value == 0 {
+    values.nulls += 1
+    return
+  }
+
+  match memory.pointee(value) {
+    :inside(Place { object, offset }) if object != holder => {
+      // Only the target's group matters, and using its anchor keeps the summary small.
+      target = objects[object].anchor else object
+      values.add_target(target, Reach { count: 1, lowest: offset, highest: offset })
+    }
+    :inside(_) | :just_past | :freed => values.inconclusive += 1
+    :nothing => values.numbers += 1
+  }
 }
 
 // The same memcpy serves every type, so it groups nothing.
@@ -93,7 +127,9 @@ pub fn Recorder.finish(take self) -> List<Group> {
 
   for (key, log) in (take @accessors).into_list() {
     AccessorKey { instruction, is_store, width } = key
-    accessor = Accessor { instruction, is_store, width, hits: log.tally.finish() }
+    var values = Values {}
+    values.add_all(log.values, object => group_of[object])
+    accessor = Accessor { instruction, is_store, width, hits: log.tally.finish(), values }
     groups[group_of[log.anchor]].accessors.push(accessor)
   }
 

@@ -1,6 +1,6 @@
 // The lines are separated by semicolons.
 fn groups_of(lines: Str) -> List<Group> {
-  var recorder = Recorder()
+  var recorder = Recorder(8)
   for line in lines.split(';') {
     if trace.parse(line) is some(event) { recorder.add(event) }
   }
@@ -38,6 +38,18 @@ test "a copy has to stay inside live objects, unless it's empty" {
   expect groups_of("alloc 1 100 8; alloc 1 200 16; copy 7 100 200 9") fails heap.MemoryError.overrun
   expect groups_of("fill 7 100 1") fails heap.MemoryError.unallocated
   expect groups_of("copy 7 0 0 0") == []
+}
+
+test "a value is judged by what's at its address when it's moved" {
+  groups = groups_of(
+    "alloc 1 100 8; store 7 100 8 204; alloc 2 200 8; store 7 100 8 204; store 7 100 8 0;"
+      + "store 7 100 8 100; store 7 100 8 208; free 200; store 7 100 8 200; store 7 100 8;"
+      + "store 8 100 4 100"
+  )
+
+  targets: Map<Size, Reach> = Map.of_pairs([(1, Reach { count: 1, lowest: 4, highest: 4 })])
+  expect groups[0].accessors[0].values == Values { nulls: 1, numbers: 1, inconclusive: 3, targets }
+  expect groups[0].accessors[1].values == Values {}
 }
 
 type Few = Int where 0 <= it < 6
