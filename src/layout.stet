@@ -1,5 +1,6 @@
 // Infers the members of a type from where its loads and stores went.
 import ./array_search
+import ./links { Meaning }
 import ./recorder { Accessor }
 import ./trace { Width }
 import ./track { Track }
@@ -15,7 +16,7 @@ pub type Shape =
   | array(count: Size, element: Member)
 
 // A field's accessors are positions in its group, in order.
-pub data Field { accessors: List<Size> }
+pub data Field { accessors: List<Size>, meaning: Meaning }
 
 pub data Layout { members: List<Member>, fields: List<Field> }
 
@@ -34,18 +35,21 @@ pub fn infer(size: Size, accessors: [Accessor]) -> Layout {
     }
   })
 
-  var fields = List<Field>()
-  members = arrange(size, tracks, edit fields)
-  Layout { members, fields }
+  var builder = Builder { meanings: accessors.map(accessor => accessor.values.meaning()) }
+  members = builder.arrange(size, tracks)
+  Layout { members, fields: take builder.fields }
 }
 
+// There's a meaning for each accessor.
+type Builder { meanings: List<Meaning>, fields: List<Field> = [] }
+
 // Returns the members of a record of this size.
-fn arrange(size: Size, take tracks: List<Track>, edit fields: List<Field>) -> List<Member> {
+fn Builder.arrange(edit self, size: Size, take tracks: List<Track>) -> List<Member> {
   array_search.Found { arrays, loose } = array_search.find(size, tracks)
-  var members = make_fields(loose, edit fields)
+  var members = @make_fields(loose)
   for array in take arrays {
     frame = array.frame
-    element = as_one(arrange(frame.stride, take array.tracks, edit fields), frame.stride)
+    element = as_one(@arrange(frame.stride, take array.tracks), frame.stride)
     members.push(Member {
       offset: frame.start,
       size: frame.stride * frame.count,
@@ -58,8 +62,8 @@ fn arrange(size: Size, take tracks: List<Track>, edit fields: List<Field>) -> Li
 
 type Spot { offset: Size, width: Width, accessor: Size }
 
-// Makes a field for each offset and width that was accessed.
-fn make_fields(tracks: [Track], edit fields: List<Field>) -> List<Member> {
+// Makes a field for each offset and width that was accessed, and for each meaning that it has.
+fn Builder.make_fields(edit self, tracks: [Track]) -> List<Member> {
   var spots = List<Spot>()
   for track in tracks {
     for offset in track.offsets {
@@ -72,8 +76,20 @@ fn make_fields(tracks: [Track], edit fields: List<Field>) -> List<Member> {
 
   var members = List<Member>()
   for same in spots.chunks_by(spot => (spot.offset, spot.width)) {
-    members.push(Member { offset: same[0].offset, size: same[0].width, shape: :field(fields.size) })
-    fields.push(Field { accessors: same.map(spot => spot.accessor) })
+    var users = Map<Meaning, List<Size>>()
+    for i, meaning in links.reconcile(same.map(spot => @meanings[spot.accessor])) {
+      users.get_or_insert(meaning, []).push(same[i].accessor)
+    }
+
+    for (meaning, accessors) in users.into_list() {
+      members.push(Member {
+        offset: same[0].offset,
+        size: same[0].width,
+        shape: :field(@fields.size),
+      })
+
+      @fields.push(Field { accessors, meaning })
+    }
   }
 
   members

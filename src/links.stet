@@ -21,6 +21,8 @@ pub type Meaning =
   | link(Size)    // to the start of objects in this group
   | untyped_link  // into the middle of objects, or to several groups
 
+pub fn Meaning.is_link(self) -> Bool { self is :link(_) | :untyped_link }
+
 pub fn Values.add_target(edit self, target: Size, reach: Reach) {
   edit sum = @targets.get_or_insert(target, Reach { ..reach, count: 0 })
   sum.count += reach.count

@@ -1,6 +1,7 @@
 // Writes the inferred types as C declarations, with their evidence in comments.
 import ./evidence { Evidence }
-import ./layout { Member }
+import ./layout { Field, Member }
+import ./links { Reach, Values }
 import ./recorder { Group }
 
 // How many items of a list a comment shows, unless the user asks for them all.
@@ -14,9 +15,16 @@ pub fn write(groups: [Group], is_full: Bool) -> Text {
     out.add("typedef struct \{ uint8_t bytes[{width}]; } {scalar_type(width)};\n")
   }
 
+  if link_width(groups) is some(width) {
+    out.add(
+      "_Static_assert(sizeof(void *) == {width}, \"the trace's pointers have {width} bytes\");\n"
+    )
+  }
+
   for id, group in groups {
     found = layout.infer(group.size, group.accessors)
-    printer = Printer { group, evidence: evidence.gather(found, group.accessors), is_full }
+    gathered = evidence.gather(found, group.accessors)
+    printer = Printer { group, fields: found.fields, evidence: gathered, is_full }
     printer.write_type(edit out, id, found.members)
   }
 
@@ -42,9 +50,21 @@ fn odd_widths(groups: [Group]) -> List<Int> {
   widths.keys().sorted()
 }
 
-fn type_name(group: Size) -> Text { "struct type_{group + 1}" }
+// Returns none if there are no links.
+fn link_width(groups: [Group]) -> Int? {
+  for group in groups {
+    if group.accessors.first_where(accessor => accessor.values.meaning().is_link())
+        is some(accessor) {
+      return accessor.width
+    }
+  }
 
-type Printer { group: read Group, evidence: List<Evidence>, is_full: Bool }
+  none
+}
+
+fn type_name(group: Size) -> Text { "type_{group + 1}" }
+
+type Printer { group: read Group, fields: [Field], evidence: List<Evidence>, is_full: Bool }
 
 // Where a member is declared. `base` is its parent's offset from the start of the object, and
 // `counts` has the lengths of the arrays around it, outermost first.
@@ -62,9 +82,9 @@ fn Printer.write_type(self, edit out: Text, id: Size, members: [Member]) {
   out.add("\n// {object_count.with_noun("object", "objects")} of {sizes}, allocated by {sites}\n")
 
   // C has no empty struct.
-  if members.is_empty() { return out.add("{type_name(id)};\n") }
+  if members.is_empty() { return out.add("struct {type_name(id)};\n") }
 
-  out.add("{type_name(id)} \{\n")
+  out.add("struct {type_name(id)} \{\n")
   for member in members {
     @write_member(edit out, member, Context { depth: 1, base: 0 })
   }
@@ -76,7 +96,7 @@ fn Printer.write_type(self, edit out: Text, id: Size, members: [Member]) {
 fn Printer.write_member(self, edit out: Text, member: Member, context: Context) {
   offset = context.base + member.offset
   prefix = match member.shape {
-    :field(_) => "field"
+    :field(field) => if @fields[field].meaning.is_link() { "link" } else { "field" }
     :unknown => "unknown"
     :record(_) => "record"
     :union(_) => "union"
@@ -93,8 +113,15 @@ fn Printer.declare(self, edit out: Text, name: Str, member: Member, context: Con
   match member.shape {
     :field(field) => {
       var comments: List<Text> = [@uses(field)]
+      if @pointers(field) is some(comment) { comments.push(comment) }
       if @unknown_instances(field, context.counts) is some(comment) { comments.push(comment) }
-      write_line(edit out, depth, "{scalar_type(member.size)} {name};", comments)
+      code = match @fields[field].meaning {
+        :link(group) => "struct {type_name(group)} *{name};"
+        :untyped_link => "void *{name};"
+        :unclear | :number => "{scalar_type(member.size)} {name};"
+      }
+
+      write_line(edit out, depth, code, comments)
     }
     :unknown => write_line(edit out, depth, "uint8_t {name}[{member.size}];", [])
     :array(count, element) => {
@@ -147,6 +174,30 @@ fn Printer.uses(self, field: Size) -> Text {
   }
 
   parts.join("; ")
+}
+
+// Sums up the values that a field's instructions moved, if any of them pointed to another object.
+fn Printer.pointers(self, field: Size) -> Text? {
+  var values = Values {}
+  for accessor in @fields[field].accessors {
+    values.add_all(@group.accessors[accessor].values, group => group)
+  }
+
+  if values.targets.is_empty() { return none }
+
+  targets = values.targets.entry_list().sorted_by(entry => (-entry.value.count, entry.key))
+  var text = "values: {@list(targets, entry => describe_target(entry.key, entry.value))}"
+  if values.nulls > 0 { text.add(", {values.nulls} null") }
+  if values.inconclusive > 0 { text.add(", {values.inconclusive} inconclusive") }
+  if values.numbers > 0 { text.add(", {values.numbers} to no object") }
+  text
+}
+
+fn describe_target(group: Size, reach: Reach) -> Text {
+  text = "{reach.count} to {type_name(group)}"
+  if reach.highest == 0 { return text }
+  first = "{text} at 0x{reach.lowest.hex(1)}"
+  if reach.lowest == reach.highest { first } else { "{first}-0x{reach.highest.hex(1)}" }
 }
 
 // Marks the elements in which nothing accessed a field, since the declaration only guesses there.
