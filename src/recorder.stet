@@ -1,6 +1,7 @@
 // Replays a trace, and sorts its objects into groups that share a type. It keeps a summary of each
 // instruction, and not the trace itself.
 import graph { UnionFind }
+import ./bulk { BulkLog, BulkUse, Role }
 import ./heap { Heap, ObjectId, Place }
 import ./links { Reach, Values }
 import ./tally { Hit, Tally }
@@ -22,6 +23,7 @@ pub data Group {
   size: Size,
   sites: Set<u64> = Set(),
   accessors: List<Accessor> = [],
+  bulk_uses: List<BulkUse> = [],
 }
 
 // An object's anchor is the first object of the latest instruction to access it, so the two are
@@ -40,10 +42,11 @@ pub type Recorder {
   same_type: UnionFind,
   first_objects: Map<u64, ObjectId> = Map(),  // by instruction
   accessors: Map<AccessorKey, AccessorLog> = Map(),
+  bulk_log: BulkLog,
 }
 
 pub fn Recorder.new(pointer_size: PointerSize) -> Recorder {
-  Recorder { pointer_size, heap: Heap(), same_type: UnionFind() }
+  Recorder { pointer_size, heap: Heap(), same_type: UnionFind(), bulk_log: BulkLog() }
 }
 
 pub fn Recorder.add(edit self, event: Event) {
@@ -54,11 +57,11 @@ pub fn Recorder.add(edit self, event: Event) {
     }
     :free(address) => @heap.free(address)
     :access(access) => @add_access(access)
-    :bulk_copy(_, to, from, size) => {
-      @add_bulk(from, size)
-      @add_bulk(to, size)
+    :bulk_copy(instruction, to, from, size) => {
+      @add_bulk(instruction, :copy_out, from, size)
+      @add_bulk(instruction, :copy_in, to, size)
     }
-    :bulk_fill(_, to, size) => @add_bulk(to, size)
+    :bulk_fill(instruction, to, size) => @add_bulk(instruction, :fill, to, size)
   }
 }
 
@@ -101,8 +104,11 @@ fn add_value(edit values: Values, value: u64, holder: ObjectId, memory: Heap, ob
 }
 
 // The same memcpy serves every type, so it groups nothing.
-fn Recorder.add_bulk(self, address: u64, size: Size) {
-  if size > 0 { _ = @heap.locate(address, size) }
+fn Recorder.add_bulk(edit self, instruction: u64, role: Role, address: u64, size: Size) {
+  if size == 0 { return }
+  Place { object, offset } = @heap.locate(address, size)
+  use = BulkUse { instruction, role, count: 1, start: offset, end: offset + size }
+  @bulk_log.add(@objects[object].anchor else object, use)
 }
 
 // Returns the groups in the order of their first allocations.
@@ -133,6 +139,7 @@ pub fn Recorder.finish(take self) -> List<Group> {
     groups[group_of[log.anchor]].accessors.push(accessor)
   }
 
+  for (group, use) in @bulk_log.by_group(group_of) { groups[group].bulk_uses.push(use) }
   groups
 }
 

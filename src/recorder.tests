@@ -40,6 +40,13 @@ test "a copy has to stay inside live objects, unless it's empty" {
   expect groups_of("copy 7 0 0 0") == []
 }
 
+test "copies are added up for each group" {
+  [group] = groups_of(
+    "alloc 1 100 16; alloc 1 200 16; fill 7 104 2; load 9 100 1; load 9 200 1; fill 7 208 4"
+  ) else panic("expected one group")
+  expect group.bulk_uses == [BulkUse { instruction: 7, role: :fill, count: 2, start: 4, end: 12 }]
+}
+
 test "a value is judged by what's at its address when it's moved" {
   groups = groups_of(
     "alloc 1 100 8; store 7 100 8 204; alloc 2 200 8; store 7 100 8 204; store 7 100 8 0;"

@@ -1,4 +1,5 @@
 // Writes the inferred types as C declarations, with their evidence in comments.
+import ./bulk { Role }
 import ./evidence { Evidence }
 import ./layout { Field, Member }
 import ./links { Reach, Values }
@@ -80,6 +81,9 @@ fn Printer.write_type(self, edit out: Text, id: Size, members: [Member]) {
 
   sites = @list_addresses(@group.sites.keys())
   out.add("\n// {object_count.with_noun("object", "objects")} of {sizes}, allocated by {sites}\n")
+  for role in Role.all {
+    if @bulk_uses(role) is some(comment) { out.add("// {comment}\n") }
+  }
 
   // C has no empty struct.
   if members.is_empty() { return out.add("struct {type_name(id)};\n") }
@@ -90,6 +94,21 @@ fn Printer.write_type(self, edit out: Text, id: Size, members: [Member]) {
   }
 
   out.add("};\n")
+}
+
+fn Printer.bulk_uses(self, role: Role) -> Text? {
+  uses = @group.bulk_uses.filter(use => use.role == role)
+  start = try uses.map(use => use.start).min()
+  end = try uses.map(use => use.end).max()
+  count = uses.sum(use => use.count)
+  total = match role {
+    :fill => count.with_noun("fill", "fills")
+    :copy_in => count.with_noun("copy in", "copies in")
+    :copy_out => count.with_noun("copy out", "copies out")
+  }
+
+  instructions = @list_addresses(uses.map(use => use.instruction))
+  "{total} within 0x{start.hex(1)}-0x{(end - 1).hex(1)} by {instructions}"
 }
 
 // Names end in the member's offset from the start of the object, in hex.
