@@ -6,12 +6,13 @@
 import sorted { SortedSet }
 import ./frame { Frame, Span }
 import ./proposal
+import ./rows { Sweep }
 import ./steps
 import ./trace { max_width }
 import ./track { Track }
 
-// The tracks have been folded into one element.
-pub data FoundArray { frame: Frame, tracks: List<Track> }
+// The tracks have been folded into one element. The lengths are innermost first.
+pub data FoundArray { frame: Frame, lengths: List<Size>, tracks: List<Track> }
 
 // Each offset of each track ends up in one array, or in `loose`.
 pub data Found { arrays: List<FoundArray>, loose: List<Track> }
@@ -235,7 +236,7 @@ fn Search.rivals(self, candidate: Candidate, proposed: proposal.Proposal) -> Set
 
 fn Search.accept(edit self, candidate: Candidate, proposed: proposal.Proposal, rivals: Set<u32>) {
   chosen = proposed.frame
-  var folded = Map<u32, List<Size>>()
+  var taken = Map<u32, List<Size>>()
   for position in @first_cell_from(chosen.start)..@first_cell_from(chosen.end()) {
     cell = @cells[position]
     is_member = match @holders[cell.track][cell.index] {
@@ -246,17 +247,33 @@ fn Search.accept(edit self, candidate: Candidate, proposed: proposal.Proposal, r
     }
 
     if not is_member { continue }
-    offset = chosen.fold(cell.offset, @tracks[cell.track].width)
-      else panic("a member is inside one element")
-    edit offsets = folded.get_or_insert(cell.track, [])
-    if offsets.last() != offset { offsets.push(offset) }
+    taken.get_or_insert(cell.track, []).push(cell.offset)
     @holders[cell.track][cell.index] = :array
   }
 
-  tracks = folded.map((id, offsets) => @tracks[id].at(offsets))
-  @arrays.push(FoundArray { frame: chosen, tracks })
+  sweeps = taken.filter_map((id, offsets) => {
+    Sweep {
+      step: try @tracks[id].usual_step,
+      first: offsets[0],
+      last: offsets[offsets.size - 1],
+      count: offsets.size,
+    }
+  })
+
+  tracks = taken.map((id, offsets) => fold_track(chosen, @tracks[id], offsets))
+  @arrays.push(FoundArray { frame: chosen, lengths: rows.lengths(chosen, sweeps), tracks })
   _ = @array_starts.add(chosen.start)
   _ = @array_ends.add(chosen.end())
+}
+
+fn fold_track(chosen: Frame, source: Track, offsets: [Size]) -> Track {
+  var folded = List<Size>()
+  for offset in offsets {
+    inner = chosen.fold(offset, source.width) else panic("a member is inside one element")
+    if folded.last() != inner { folded.push(inner) }
+  }
+
+  source.at(folded)
 }
 
 fn Search.loose_tracks(self) -> List<Track> {

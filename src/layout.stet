@@ -32,6 +32,7 @@ pub fn infer(size: Size, accessors: [Accessor]) -> Layout {
       accessor: i,
       width: accessors[i].width,
       offsets: accessors[i].hits.map(hit => hit.offset),
+      usual_step: accessors[i].usual_step,
     }
   })
 
@@ -48,13 +49,14 @@ fn Builder.arrange(edit self, size: Size, take tracks: List<Track>) -> List<Memb
   array_search.Found { arrays, loose } = array_search.find(size, tracks)
   var members = @make_fields(loose)
   for array in take arrays {
-    frame = array.frame
-    element = as_one(@arrange(frame.stride, take array.tracks), frame.stride)
-    members.push(Member {
-      offset: frame.start,
-      size: frame.stride * frame.count,
-      shape: :array(frame.count, element),
-    })
+    stride = array.frame.stride
+    var member = as_one(@arrange(stride, take array.tracks), stride)
+    for length in array.lengths {
+      member = Member { offset: 0, size: member.size * length, shape: :array(length, member) }
+    }
+
+    member.offset = array.frame.start
+    members.push(member)
   }
 
   with_unknowns(unite_overlaps(members), size)

@@ -86,6 +86,19 @@ test "nested arrays are declared, with the elements that were never touched" wit
   })
 }
 
+test "an array has rows if an instruction goes down its columns" with scenarios {
+  var by_rows = "alloc 1 0 48\n", by_columns = copy by_rows
+  for i in 0..12 {
+    by_rows.add("load 2 {4 * i} 4\n")
+    by_columns.add("load 2 {16 * (i % 3) + 4 * (i / 3)} 4\n")
+  }
+
+  with_tool(() => {
+    expect run_command("", input: by_rows).stdout.contains("uint32_t array_0[12];")
+    expect run_command("", input: by_columns).stdout.contains("uint32_t array_0[3][4];")
+  })
+}
+
 const linked_trace = """
   alloc 1 0x100 48
   alloc 1 0x200 48

@@ -4,6 +4,7 @@ import graph { UnionFind }
 import ./bulk { BulkLog, BulkUse, Role }
 import ./heap { Heap, ObjectId, Place }
 import ./links { Reach, Values }
+import ./pace { Pace }
 import ./tally { Hit, Tally }
 import ./trace { Access, Event, Width }
 
@@ -13,6 +14,7 @@ pub data Accessor {
   is_store: Bool,
   width: Width,
   hits: List<Hit>,
+  usual_step: Size? = none,
   values: Values = Values {},
 }
 
@@ -31,7 +33,7 @@ pub data Group {
 type Object { site: u64, size: Size, anchor: ObjectId? = none }
 
 type AccessorKey { instruction: u64, is_store: Bool, width: u8 }
-type AccessorLog { anchor: ObjectId, tally: Tally, values: Values = Values {} }
+type AccessorLog { anchor: ObjectId, tally: Tally, pace: Pace, values: Values = Values {} }
 
 pub type PointerSize = Int where it == 4 or it == 8, "has to be 4 or 8"
 
@@ -70,10 +72,15 @@ fn Recorder.add_access(edit self, access: Access) {
   place = @heap.locate(address, width)
   key = AccessorKey { instruction, is_store, width: u8(width) }
   edit log = @accessors.get_or_insert_by(key, () => {
-    AccessorLog { anchor: @first_objects.get_or_insert(instruction, place.object), tally: Tally() }
+    AccessorLog {
+      anchor: @first_objects.get_or_insert(instruction, place.object),
+      tally: Tally(),
+      pace: Pace(place),
+    }
   })
 
   log.tally.add(place.offset)
+  log.pace.add(place)
   edit object = @objects[place.object]
   if object.anchor != log.anchor {
     _ = @same_type.union(place.object, log.anchor)
@@ -135,7 +142,15 @@ pub fn Recorder.finish(take self) -> List<Group> {
     AccessorKey { instruction, is_store, width } = key
     var values = Values {}
     values.add_all(log.values, object => group_of[object])
-    accessor = Accessor { instruction, is_store, width, hits: log.tally.finish(), values }
+    accessor = Accessor {
+      instruction,
+      is_store,
+      width,
+      hits: log.tally.finish(),
+      usual_step: log.pace.usual_step(),
+      values,
+    }
+
     groups[group_of[log.anchor]].accessors.push(accessor)
   }
 

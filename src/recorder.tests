@@ -17,7 +17,8 @@ test "an instruction joins objects, whatever their sites and sizes" {
   expect group.sites == Set.of([1, 2])
 
   hits: List<Hit> = [Hit { offset: 0, count: 1 }, Hit { offset: 4, count: 2 }]
-  expect group.accessors == [Accessor { instruction: 7, is_store: false, width: 4, hits }]
+  expect group.accessors
+    == [Accessor { instruction: 7, is_store: false, width: 4, hits, usual_step: 4 }]
 }
 
 test "a shared site, a reused address and a copy don't join objects" {

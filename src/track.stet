@@ -3,13 +3,13 @@ import ./trace { Width }
 
 // Where one accessor went in a record. `accessor` is its position in its group. The offsets count
 // from the start of the record, and are strictly increasing.
-pub data Track { accessor: Size, width: Width, offsets: List<Size> }
+pub data Track { accessor: Size, width: Width, offsets: List<Size>, usual_step: Size? = none }
 
 // Returns the same accessor at other offsets, which may be in any order and may repeat.
 pub fn Track.at(self, take offsets: List<Size>) -> Track {
   offsets.sort_by_int(offset => offset)
   offsets.dedup()
-  Track { accessor: @accessor, width: @width, offsets }
+  Track { accessor: @accessor, width: @width, offsets, usual_step: @usual_step }
 }
 
 // Splits each track whose accesses overlap one another, as a sliding window's do, into tracks whose

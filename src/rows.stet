@@ -1,0 +1,41 @@
+// Splits a dense array into rows. Its offsets alone can't tell `a[3][4]` from `a[12]`, but an
+// instruction that goes down the columns keeps stepping by a whole row.
+import ./frame { Frame }
+
+// What one instruction did in an array: its usual step, and how many offsets it used from `first`
+// to `last`.
+pub data Sweep { step: Size, first: Size, last: Size, count: Size }
+
+// Returns the array's lengths, innermost first. Their product is the frame's count.
+pub fn lengths(frame: Frame, sweeps: [Sweep]) -> List<Size> {
+  var found = List<Size>(), inner = 1
+  for length in sweeps.filter_map(sweep => row_length(frame, sweep)).sorted() {
+    if length > inner and length % inner == 0 {
+      found.push(length / inner)
+      inner = length
+    }
+  }
+
+  found.push(frame.count / inner)
+  found
+}
+
+// Returns how many elements make a row, if this sweep shows that.
+fn row_length(frame: Frame, sweep: Sweep) -> Size? {
+  length = sweep.step / frame.stride
+  if length < 2 or sweep.step % frame.stride != 0 or frame.count % length != 0 { return none }
+
+  row_count = frame.count / length
+  spans_all_rows = sweep.first < frame.start + sweep.step and sweep.last >= frame.end() - sweep.step
+
+  // Using every second element is too common to mean anything.
+  skips_alternate = length == 2 and sweep.count <= row_count
+  if row_count >= 2
+      and spans_all_rows
+      and sweep.count >= max(row_count, 3)
+      and not skips_alternate {
+    length
+  } else {
+    none
+  }
+}
