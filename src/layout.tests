@@ -37,6 +37,10 @@ test "neighbors that no instruction steps through aren't an array" {
   expect inferred(24, "4@0..12/4 4@12..24/4") == "3*4 3*4"
 }
 
+test "padding doesn't count against an array of two" {
+  expect inferred(48, "1@0,24 8@8,32 2@16,40") == "2*(1 ?7 8 2 ?6)"
+}
+
 test "a hole splits an array, unless the table is used at random" {
   expect inferred(32, "4@0,4,8,16,20,24,28") == "3*4 ?4 4*4"
   expect inferred(512, "8@0,8,32,56,96,120,200,224,400 8@40") == "51*8 ?104"

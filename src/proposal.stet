@@ -33,7 +33,7 @@ pub fn of(frame: Frame, own: [Span]) -> Proposal? {
 
   // One step is little evidence, since a helper may have been given two unrelated fields. So the
   // instructions that took it have to account for at least half of an element.
-  if is_pair and 2 * covered_size(pattern.keys()) < frame.stride { return none }
+  if is_pair and 2 * padded_size(pattern.keys()) < frame.stride { return none }
   Proposal { frame, touched, pattern, is_record, is_pair }
 }
 
@@ -46,9 +46,14 @@ fn cover(edit spans: List<Span>, span: Span) {
   }
 }
 
-fn covered_size(spans: [Span]) -> Int {
+// Counts the bytes of these fields, and of the padding that aligning the widest would leave.
+fn padded_size(fields: [Span]) -> Int {
+  alignment = fields.map(field => field.end - field.start).max() else return 0
   var merged = List<Span>()
-  for span in spans.sorted_by(span => span.start) { cover(edit merged, span) }
+  for field in fields.sorted_by(field => field.start) {
+    cover(edit merged, Span { start: field.start, end: field.end.round_up(alignment) })
+  }
+
   merged.sum(span => span.end - span.start)
 }
 
