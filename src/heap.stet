@@ -1,5 +1,5 @@
 // The traced program's memory, which says what object an address is in at this point in the trace.
-import sorted { SortedMap }
+import ./address_map { AddressMap }
 
 // Objects are numbered in the order of their allocations.
 pub type ObjectId = Size
@@ -27,35 +27,46 @@ type Block { object: ObjectId, base: u64, size: Size, is_live: Bool }
 // An empty allocation still takes up its address, as with malloc(0).
 fn Block.last_address(self) -> u64 { @base + u64(max(@size, 1) - 1) }
 
-pub type Heap { blocks: SortedMap<u64, Block> }
+pub type Heap { blocks: AddressMap<Block> }
 
-pub fn Heap.new() -> Heap { Heap { blocks: SortedMap.new() } }
+pub fn Heap.new() -> Heap { Heap { blocks: AddressMap() } }
 
 pub fn Heap.allocate(edit self, object: ObjectId, base: u64, size: Size) {
   last = base.checked_add(u64(max(size, 1) - 1)) else fail MemoryError.wraps
-  var covered = List<Block>()
-  for entry in @blocks.iter().at_most(last).descending() {
-    if entry.value.last_address() < base { break }
-    if entry.value.is_live { fail MemoryError.overlap }
-    covered.push(entry.value)
+  block = Block { object, base, size, is_live: true }
+
+  // Allocators usually hand out a freed block again as it is.
+  if edit @blocks.at_or_before(last) is some(same)
+      and same.base == base
+      and same.size == size
+      and not same.is_live {
+    same = block
+    return
   }
 
-  for block in covered {
-    _ = @blocks.remove(block.base)
-    if block.base < base { @put(Block { ..block, size: Int(base - block.base) }) }
-    if block.last_address() > last {
-      @put(Block { ..block, base: last + 1, size: Int(block.last_address() - last) })
+  var covered = List<Block>(), next = last
+  while @block_at_or_before(next) is some(other) and other.last_address() >= base {
+    if other.is_live { fail MemoryError.overlap }
+    covered.push(other)
+    next = other.base.checked_sub(1) else break
+  }
+
+  for other in covered {
+    @blocks.remove(other.base)
+    if other.base < base { @put(Block { ..other, size: Int(base - other.base) }) }
+    if other.last_address() > last {
+      @put(Block { ..other, base: last + 1, size: Int(other.last_address() - last) })
     }
   }
 
-  @put(Block { object, base, size, is_live: true })
+  @put(block)
 }
 
-fn Heap.put(edit self, block: Block) { _ = @blocks.put(block.base, block) }
+fn Heap.put(edit self, block: Block) { @blocks.insert(block.base, block) }
 
 // Freeing a null pointer does nothing, as in C.
 pub fn Heap.free(edit self, base: u64) {
-  if edit @blocks.get(base) is some(block) and block.is_live {
+  if edit @blocks.at_or_before(base) is some(block) and block.base == base and block.is_live {
     block.is_live = false
   } else if base != 0 {
     fail MemoryError.bad_free
@@ -85,6 +96,4 @@ pub fn Heap.pointee(self, value: u64) -> Pointee {
   if offset == u64(block.size) { :just_past } else { :nothing }
 }
 
-fn Heap.block_at_or_before(self, address: u64) -> Block? {
-  (try @blocks.iter().at_most(address).descending().first()).value
-}
+fn Heap.block_at_or_before(self, address: u64) -> Block? { @blocks.at_or_before(address) }
