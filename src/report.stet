@@ -76,7 +76,7 @@ fn Printer.write_type(self, edit out: Text, id: Size, members: [Member]) {
   sizes = if min_size == size {
     size.with_noun("byte", "bytes")
   } else {
-    "{min_size} to {size} bytes"
+    "{min_size.with_commas()} to {size.with_commas()} bytes"
   }
 
   sites = @list_addresses(@group.sites.keys())
@@ -206,14 +206,17 @@ fn Printer.pointers(self, field: Size) -> Text? {
 
   targets = values.targets.entry_list().sorted_by(entry => (-entry.value.count, entry.key))
   var text = "values: {@list(targets, entry => describe_target(entry.key, entry.value))}"
-  if values.nulls > 0 { text.add(", {values.nulls} null") }
-  if values.inconclusive > 0 { text.add(", {values.inconclusive} inconclusive") }
-  if values.numbers > 0 { text.add(", {values.numbers} to no object") }
+  if values.nulls > 0 { text.add(", {values.nulls.with_commas()} null") }
+  if values.inconclusive > 0 {
+    text.add(", {values.inconclusive.with_commas()} inconclusive")
+  }
+
+  if values.numbers > 0 { text.add(", {values.numbers.with_commas()} to no object") }
   text
 }
 
 fn describe_target(group: Size, reach: Reach) -> Text {
-  text = "{reach.count} to {type_name(group)}"
+  text = "{reach.count.with_commas()} to {type_name(group)}"
   if reach.highest == 0 { return text }
   first = "{text} at 0x{reach.lowest.hex(1)}"
   if reach.lowest == reach.highest { first } else { "{first}-0x{reach.highest.hex(1)}" }
@@ -231,7 +234,8 @@ fn Printer.unknown_instances(self, field: Size, counts: [Size]) -> Text? {
     if span.end - span.start == 1 { first } else { "{first} to {subscripts(span.end - 1, counts)}" }
   })
 
-  "unknown in {unseen.sum(span => span.end - span.start)} of {total} elements: {places}"
+  count = unseen.sum(span => span.end - span.start)
+  "unknown in {count.with_commas()} of {total.with_commas()} elements: {places}"
 }
 
 fn subscripts(instance: Int, counts: [Size]) -> Text {
@@ -251,5 +255,6 @@ fn Printer.list_addresses(self, addresses: [u64]) -> Text {
 fn Printer.list<T: Any>(self, items: [T], show: fn(T) -> Text) -> Text {
   shown = if @is_full { items } else { items.first_items(max_listed) }
   text = shown.map(item => show(item)).join(", ")
-  if shown.size < items.size { "{text} and {items.size - shown.size} more" } else { text }
+  hidden = items.size - shown.size
+  if hidden > 0 { "{text} and {hidden.with_commas()} more" } else { text }
 }
