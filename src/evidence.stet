@@ -14,8 +14,27 @@ pub data Evidence { credits: List<Credit> = [], seen: List<Span> = [] }
 // One instance of a field.
 type Fit { field: Size, instance: Int }
 
+// Says whether a member has a field of exactly `width` bytes at `offset` from its start.
+pub spec fn has_field(member: Member, offset: Int, width: Int) -> Bool {
+  0 <= offset and offset + width <= member.size and match member.shape {
+    :field(_) => width == member.size
+    :unknown => false
+    :record(members) => any inner in members { has_field(inner, offset - inner.offset, width) }
+    :union(members) => any inner in members { has_field(inner, offset, width) }
+    :array(_, element) => element.size > 0 and has_field(element, offset % element.size, width)
+  }
+}
+
+pub spec fn record_has_field(members: [Member], offset: Int, width: Int) -> Bool {
+  any member in members { has_field(member, offset - member.offset, width) }
+}
+
 // Returns the evidence for each of the layout's fields.
 pub fn gather(found: Layout, accessors: [Accessor]) -> List<Evidence> {
+  claim every accessor in accessors {
+    every hit in accessor.hits { record_has_field(found.members, hit.offset, accessor.width) }
+  }
+
   var evidence = List.filled(found.fields.size, Evidence {}), fits = List<Fit>()
   for id, accessor in accessors {
     for hit in accessor.hits {
@@ -57,12 +76,16 @@ fn Evidence.add(edit self, accessor: Size, count: Int, instance: Int) {
 }
 
 fn find_in_record(members: [Member], offset: Int, width: Int, instance: Int, edit fits: List<Fit>) {
+  claim fits.size == (old fits).size or record_has_field(members, offset, width)
+
   member = members.get(members.partition_point(member => member.end() <= offset)) else return
   find(member, offset - member.offset, width, instance, edit fits)
 }
 
 // Adds each field that's exactly `width` bytes at `offset` from the member's start.
 fn find(member: Member, offset: Int, width: Int, instance: Int, edit fits: List<Fit>) {
+  claim fits.size == (old fits).size or has_field(member, offset, width)
+
   if offset < 0 or offset > member.size - width { return }
   match member.shape {
     :field(field) => if width == member.size { fits.push(Fit { field, instance }) }

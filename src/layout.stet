@@ -22,11 +22,42 @@ pub data Layout { members: List<Member>, fields: List<Field> }
 
 pub fn Member.end(self) -> Int { @offset + @size }
 
+// A member's size and offsets are those that C gives it in a packed struct, at every depth.
+pub spec fn adds_up(member: Member) -> Bool {
+  match member.shape {
+    :field(_) | :unknown => true
+    :record(members) => is_gapless(members, member.size)
+      and every inner in members { adds_up(inner) }
+    :union(members) => (any inner in members { inner.size == member.size })
+      and every inner in members {
+        inner.offset == 0 and inner.size <= member.size and adds_up(inner)
+      }
+    :array(count, element) => member.size == count * element.size and adds_up(element)
+  }
+}
+
+spec fn all_add_up(members: [Member]) -> Bool {
+  every member in members { adds_up(member) }
+}
+
+// Each member starts where the one before it ends, and together they have exactly this size.
+pub spec fn is_gapless(members: [Member], size: Int) -> Bool {
+  size == end_of(members, members.size)
+    and every i, member in members { member.offset == end_of(members, i) }
+}
+
+// Where the first `count` members end.
+pub spec fn end_of(members: [Member], count: Int) -> Int {
+  if members.get(count - 1) is some(last) { last.offset + last.size } else { 0 }
+}
+
 pub fn Field.has_accessor(self, accessor: Size) -> Bool {
   @accessors.get(@accessors.partition_point(other => other < accessor)) == accessor
 }
 
 pub fn infer(size: Size, accessors: [Accessor]) -> Layout {
+  claim is_gapless(result.members, size) and all_add_up(result.members)
+
   tracks = List.filled_by(accessors.size, i => {
     Track {
       accessor: i,
@@ -46,6 +77,8 @@ type Builder { meanings: List<Meaning>, fields: List<Field> = [] }
 
 // Returns the members of a record of this size.
 fn Builder.arrange(edit self, size: Size, take tracks: List<Track>) -> List<Member> {
+  claim is_gapless(result, size) and all_add_up(result)
+
   array_search.Found { arrays, loose } = array_search.find(size, tracks)
   var members = @make_fields(loose)
   for array in take arrays {
@@ -66,6 +99,8 @@ type Spot { offset: Size, width: Width, accessor: Size }
 
 // Makes a field for each offset and width that was accessed, and for each meaning that it has.
 fn Builder.make_fields(edit self, tracks: [Track]) -> List<Member> {
+  claim all_add_up(result)
+
   var spots = List<Spot>()
   for track in tracks {
     for offset in track.offsets {
@@ -99,30 +134,38 @@ fn Builder.make_fields(edit self, tracks: [Track]) -> List<Member> {
 
 // Replaces each chain of overlapping members with a union, and returns them all in order.
 fn unite_overlaps(take members: List<Member>) -> List<Member> {
+  proved require all_add_up(members)
+  claim all_add_up(result)
+
   members.sort_by(member => (member.offset, -member.size))
 
   var united = List<Member>(), chain = List<Member>(), chain_end = 0
   for member in take members {
     if member.offset >= chain_end and not chain.is_empty() {
-      united.push(unite(replace(edit chain, []), chain_end))
+      united.push(unite(replace(edit chain, [])))
     }
 
     chain_end = max(chain_end, member.end())
     chain.push(member)
   }
 
-  if not chain.is_empty() { united.push(unite(chain, chain_end)) }
+  if not chain.is_empty() { united.push(unite(chain)) }
   united
 }
 
 // Each member goes in the first alternative that has room for it. Since they come in order, that
 // makes as few alternatives as possible.
-fn unite(take chain: List<Member>, end: Size) -> Member {
+fn unite(take chain: List<Member>) -> Member {
+  proved require all_add_up(chain)
+  claim adds_up(result)
+
   if chain.size == 1 { return chain.remove(0) }
 
   start = chain[0].offset
   var lanes = List<List<Member>>(), lane_ends = List<Int>()
   for member in take chain {
+    invariant every lane in lanes { all_add_up(lane) }
+
     lane = lane_ends.find_where(lane_end => lane_end <= member.offset) else lanes.size
     if lane == lanes.size {
       lanes.push([])
@@ -143,11 +186,15 @@ fn unite(take chain: List<Member>, end: Size) -> Member {
     alternatives.push(as_one(with_unknowns(lane, size), size))
   }
 
-  Member { offset: start, size: end - start, shape: :union(alternatives) }
+  widest = alternatives.find_max_by(member => member.size) else panic("a chain isn't empty")
+  Member { offset: start, size: alternatives[widest].size, shape: :union(alternatives) }
 }
 
 // A single member needs no record around it.
 fn as_one(take members: List<Member>, size: Size) -> Member {
+  proved require is_gapless(members, size) and all_add_up(members)
+  claim adds_up(result) and result.offset == 0 and result.size == size
+
   if members.size == 1 {
     members.remove(0)
   } else {
@@ -157,6 +204,10 @@ fn as_one(take members: List<Member>, size: Size) -> Member {
 
 // Fills the gaps among members that are in order and don't overlap.
 fn with_unknowns(take known: List<Member>, size: Size) -> List<Member> {
+  claim is_gapless(result, size)
+  claim every member in known { result.has(member) }
+  claim every member in result { known.has(member) or member.shape is :unknown }
+
   var members = List<Member>(), end: Size = 0
   for member in take known {
     if member.offset != end {

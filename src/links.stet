@@ -60,6 +60,17 @@ pub fn Values.meaning(self) -> Meaning {
 // different meanings are in conflict, except that an untyped link can hold any other link, and that
 // an unclear one goes along with the rest.
 pub fn reconcile(meanings: [Meaning]) -> List<Meaning> {
+  claim result.size == meanings.size
+
+  // A number is never declared as a link, and a link is never lost or given another type.
+  claim every i, meaning in meanings {
+    match meaning {
+      :number | :untyped_link => result[i] == meaning
+      :link(_) => result[i] == meaning or result[i] == :untyped_link
+      :unclear => meanings.has(result[i])
+    }
+  }
+
   has_untyped = meanings.has(:untyped_link)
   clear = if meanings.has(:number) {
     :number

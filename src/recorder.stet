@@ -52,6 +52,11 @@ pub fn Recorder.new(pointer_size: PointerSize) -> Recorder {
 }
 
 pub fn Recorder.add(edit self, event: Event) {
+  // A copy or a fill changes nothing that the inference reads.
+  claim if event is :bulk_copy(_, _, _, _) | :bulk_fill(_, _, _) {
+    identical(self, Recorder { ..old self, bulk_log: @bulk_log })
+  }
+
   match event {
     :alloc(site, address, size) => {
       @heap.allocate(@objects.size, address, size)
