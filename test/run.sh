@@ -23,6 +23,11 @@ expect_exit 0 "$PROGRAM" in
 expect_text out 'uint8_t unknown_0[4];'
 expect_text out 'uint32_t field_4;'
 
+if [ -w /dev/full ]; then
+  expect_exit 3 sh -c '"$PROGRAM" in > /dev/full'
+  expect_text err 'the output is incomplete'
+fi
+
 echo 'load 3 0x108 4' >> in
 expect_exit 1 "$PROGRAM" < in
 expect_text err 'line 3'
