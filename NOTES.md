@@ -13,3 +13,15 @@
 5. Objects that one instruction loads from or stores to have one type.
 6. A field is a link only if its instructions moved a pointer into another object, and never a plain number.
 7. A trace that's malformed or impossible is refused with its line number, and no declarations are printed.
+
+## Other rules
+- An object that's never accessed joins the accessed ones of its allocation site and size, if those all have one type. The rest get one type for each site.
+- Types are numbered in the order of their first allocations. One of no bytes is only named, since C has no empty struct.
+- `free 0` and a copy or fill of no bytes do nothing. An allocation of no bytes still takes up its address.
+- Neighboring fields of one width aren't an array unless one instruction steps through them.
+- A hole in an instruction's steps splits an array in two, unless there are eight or more scattered runs on one grid.
+- An array of just two elements needs its instructions to cover half of an element, counting alignment padding.
+- An access at a constant index is a use of an element. In an array of three or more, it may add a field to the element.
+- In an array of records, a conflict of widths is a union inside the element if its instruction keeps to the array's stride. Any other conflict of widths is a union around the array.
+- An instruction whose values are all absent, null or inconclusive shares a field with the others that use the same bytes, and prefers a number to a link.
+- A `void *` link takes in the typed links on the same bytes. Otherwise, links to different types are alternatives.
