@@ -1,6 +1,6 @@
 // Reads printed declarations back as a C compiler would, working out each offset from sizes alone.
 // It shares no code with the program.
-import ./recorder { Recorder }
+import ./recorder { PointerSize, Recorder }
 import ./report
 import ./trace
 
@@ -13,8 +13,8 @@ pub data Leaf { line: Size, offset: Int, size: Int, subscripts: List<Int> }
 pub data PrintedType { name: Text, header: Text, lines: List<Line>, size: Int, leaves: List<Leaf> }
 
 // Returns what the program prints for a trace, with --full.
-pub fn output_for(lines: [Text]) -> Text {
-  var recorder = Recorder(8)
+pub fn output_for(lines: [Text], pointer_size: PointerSize) -> Text {
+  var recorder = Recorder(pointer_size)
   for line in lines {
     if trace.parse(line) is some(event) { recorder.add(event) }
   }
@@ -23,6 +23,7 @@ pub fn output_for(lines: [Text]) -> Text {
 }
 
 pub fn read_types(output: Str) -> List<PrintedType> {
+  pointer_size = if output.contains("sizeof(void *) == 4") { 4 } else { 8 }
   var types = List<PrintedType>()
   for paragraph in output.split_text("\n\n") {
     if not paragraph.starts_with("//") { continue }
@@ -31,7 +32,7 @@ pub fn read_types(output: Str) -> List<PrintedType> {
     (size, leaves) = if lines[0].code.ends_with(";") {
       (0, List<Leaf>())
     } else {
-      read_body(lines, edit next, is_union: false)
+      read_body(lines, edit next, pointer_size, is_union: false)
     }
 
     name = lines[0].code.words().list()[1].trim_suffix(";")
@@ -53,10 +54,15 @@ fn read_lines(paragraph: Str) -> List<Line> {
 }
 
 // Reads members up to a closing brace, and leaves `next` on that line.
-fn read_body(lines: [Line], edit next: Int, is_union: Bool) -> (Int, List<Leaf>) {
+fn read_body(
+  lines: [Line],
+  edit next: Int,
+  pointer_size: Int,
+  is_union: Bool,
+) -> (Int, List<Leaf>) {
   var size = 0, leaves = List<Leaf>()
   while not lines[next].code.starts_with("}") {
-    (member_size, inner) = read_member(lines, edit next)
+    (member_size, inner) = read_member(lines, edit next, pointer_size)
     start = if is_union { 0 } else { size }
     for leaf in inner { leaves.push(Leaf { ..leaf, offset: start + leaf.offset }) }
     size = max(size, start + member_size)
@@ -65,14 +71,14 @@ fn read_body(lines: [Line], edit next: Int, is_union: Bool) -> (Int, List<Leaf>)
   (size, leaves)
 }
 
-fn read_member(lines: [Line], edit next: Int) -> (Int, List<Leaf>) {
+fn read_member(lines: [Line], edit next: Int, pointer_size: Int) -> (Int, List<Leaf>) {
   first = lines[next].code[..]
   var size = 0, leaves = List<Leaf>()
   if first.ends_with("\{") {
     next += 1
-    (size, leaves) = read_body(lines, edit next, is_union: first.starts_with("union"))
+    (size, leaves) = read_body(lines, edit next, pointer_size, is_union: first.starts_with("union"))
   } else {
-    size = scalar_size(first)
+    size = if first.has('*') { pointer_size } else { scalar_size(first) }
     leaves.push(Leaf { line: next, offset: 0, size, subscripts: [] })
   }
 
@@ -96,7 +102,6 @@ fn read_member(lines: [Line], edit next: Int) -> (Int, List<Leaf>) {
 }
 
 fn scalar_size(code: Str) -> Int {
-  if code.has('*') { return 8 }
   name = code.cut('_').0
   if name.strip_prefix("uint") is some(bits) {
     integer(bits) / 8
@@ -122,10 +127,14 @@ pub fn Line.uses(self, verb: Str) -> Str? {
   (try @comments.first()).split(';').first_where(part => part.contains(verb))?.trim()
 }
 
+pub fn Line.unknown_mark(self) -> Text? {
+  @comments.first_where(comment => comment.starts_with("unknown in"))
+}
+
 pub fn PrintedType.is_unknown(self, leaf: Leaf) -> Bool {
   line = @lines[leaf.line]
   if line.code.contains("unknown_") { return true }
-  mark = line.comments.first_where(comment => comment.starts_with("unknown in")) else return false
+  mark = line.unknown_mark() else return false
   (mark.cut(':').1 else "").split(',').any(range => {
     (first, last) = range.cut_text(" to ")
     subscripts_in(first) <= leaf.subscripts <= subscripts_in(last else first)
