@@ -3,15 +3,27 @@
 
 pub data Hit { offset: Size, count: Int }
 
-// The first `merged` hits are sorted, and have different offsets.
+// `merged` is how many hits there were after the last merge.
 pub type Tally { hits: List<Hit> = [], merged: Size = 0 }
+
+pub spec fn has_offset(hits: [Hit], offset: Int) -> Bool {
+  any hit in hits { hit.offset == offset }
+}
+
+pub spec fn Tally.has(self, offset: Int) -> Bool { has_offset(@hits, offset) }
 
 // So few hits aren't worth sorting.
 const min_unmerged = 32
 
-pub fn Tally.new() -> Tally { Tally {} }
+pub fn Tally.new() -> Tally {
+  claim every offset: Size { not result.has(offset) }
+
+  Tally {}
+}
 
 pub fn Tally.add(edit self, offset: Size) {
+  claim every other: Size { @has(other) == (other == offset or (old self).has(other)) }
+
   if edit @hits.last() is some(last) and last.offset == offset {
     last.count += 1
     return
@@ -23,14 +35,25 @@ pub fn Tally.add(edit self, offset: Size) {
 
 // Returns one hit for each offset, in order.
 pub fn Tally.finish(take self) -> List<Hit> {
+  claim every offset: Size { has_offset(result, offset) == @has(offset) }
+
   @merge()
   take @hits
 }
 
 fn Tally.merge(edit self) {
+  claim every offset: Size { @has(offset) == (old self).has(offset) }
+
   @hits.sort_by_int(hit => hit.offset)
+  spec sorted = @hits
   var kept: Size = 0
   for i in 0..@hits.size {
+    invariant kept <= i and @hits.size == sorted.size
+    invariant every j in i..sorted.size { @hits[j] == sorted[j] }
+    invariant every offset: Size {
+      has_offset(@hits[..kept], offset) == has_offset(sorted[..i], offset)
+    }
+
     if kept > 0 and @hits[kept - 1].offset == @hits[i].offset {
       @hits[kept - 1].count += @hits[i].count
     } else {
