@@ -2,7 +2,7 @@
 // the inference, since an access that fits no field stops the program.
 import ./frame { Span }
 import ./layout { Layout, Member }
-import ./recorder { Accessor }
+import ./access_log { Accessor }
 
 // How often an accessor used a field.
 pub data Credit { accessor: Size, count: Int }

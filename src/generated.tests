@@ -3,7 +3,7 @@
 // Memory has three slots. Each holds one object at a time, so a slot's addresses are used again
 // after a free.
 import ./printed { PrintedType, output_for, read_types }
-import ./recorder { PointerSize }
+import ./access_log { PointerSize }
 
 pub type Slot = Int where 0 <= it < 3
 pub type Offset = Int where 0 <= it < 96

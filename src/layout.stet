@@ -1,7 +1,7 @@
 // Infers the members of a type from where its loads and stores went.
 import ./array_search
 import ./links { Meaning }
-import ./recorder { Accessor }
+import ./access_log { Accessor }
 import ./trace { Width }
 import ./track { Track }
 

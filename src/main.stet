@@ -5,7 +5,8 @@
 import cli
 import io
 import ./heap { MemoryError }
-import ./recorder { PointerSize, Recorder }
+import ./access_log { PointerSize }
+import ./recorder { Recorder }
 import ./report
 import ./trace { SyntaxError }
 

@@ -1,6 +1,7 @@
 // Reads printed declarations back as a C compiler would, working out each offset from sizes alone.
 // It shares no code with the program.
-import ./recorder { PointerSize, Recorder }
+import ./access_log { PointerSize }
+import ./recorder { Recorder }
 import ./report
 import ./trace
 

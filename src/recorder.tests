@@ -1,5 +1,9 @@
+import ./access_log { Accessor }
+import ./links { Reach, Values }
+import ./tally { Hit }
+
 // The lines are separated by semicolons.
-fn groups_of(lines: Str) -> List<Group> {
+fn recording_of(lines: Str) -> Recording {
   var recorder = Recorder(8)
   for line in lines.split(';') {
     if trace.parse(line) is some(event) { recorder.add(event) }
@@ -7,6 +11,8 @@ fn groups_of(lines: Str) -> List<Group> {
 
   recorder.finish()
 }
+
+fn groups_of(lines: Str) -> List<Group> { recording_of(lines).groups }
 
 fn group_sizes(lines: Str) -> List<Int> { groups_of(lines).map(group => group.object_count) }
 
@@ -42,10 +48,11 @@ test "a copy has to stay inside live objects, unless it's empty" {
 }
 
 test "copies are added up for each group" {
-  [group] = groups_of(
+  recording = recording_of(
     "alloc 1 100 16; alloc 1 200 16; fill 7 104 2; load 9 100 1; load 9 200 1; fill 7 208 4"
-  ) else panic("expected one group")
-  expect group.bulk_uses == [BulkUse { instruction: 7, role: :fill, count: 2, start: 4, end: 12 }]
+  )
+  expect recording.bulk_uses
+    == [[BulkUse { instruction: 7, role: :fill, count: 2, start: 4, end: 12 }]]
 }
 
 test "a value is judged by what's at its address when it's moved" {

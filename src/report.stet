@@ -1,16 +1,51 @@
 // Writes the inferred types as C declarations, with their evidence in comments.
-import ./bulk { Role }
+import ./access_log { Group }
+import ./bulk { BulkUse, Role }
 import ./evidence { Evidence }
 import ./layout { Field, Member }
 import ./links { Reach, Values }
-import ./recorder { Group }
+import ./recorder { Recording }
 
 // How many items of a list a comment shows, unless the user asks for them all.
 const max_listed = 6
 
 const comment_column = 36
 
-pub fn write(groups: [Group], is_full: Bool) -> Text {
+const ending = "\n#pragma pack(pop)\n"
+
+pub fn write(recording: Recording, is_full: Bool) -> Text {
+  // Copies and fills reach only their own comments. The rest is made from the groups alone.
+  claim result.bytes
+    == preamble(recording.groups).bytes
+      + range_list(0, recording.groups.size).flat_map(id => section(recording, id, is_full).bytes)
+      + ending.bytes
+
+  var out = preamble(recording.groups)
+  spec start = out.bytes
+  for id in 0..recording.groups.size {
+    invariant out.bytes
+      == start + range_list(0, id).flat_map(each => section(recording, each, is_full).bytes)
+
+    out.add(section(recording, id, is_full))
+  }
+
+  out.add(ending)
+  out
+}
+
+fn section(recording: Recording, id: Size, is_full: Bool) -> Text {
+  claim result
+    == heading(recording.groups[id], is_full)
+      + bulk_comments(recording.bulk_uses[id], is_full)
+      + declaration(id, recording.groups[id], is_full)
+
+  group = recording.groups[id]
+  heading(group, is_full)
+    + bulk_comments(recording.bulk_uses[id], is_full)
+    + declaration(id, group, is_full)
+}
+
+fn preamble(groups: [Group]) -> Text {
   var out = "#include <stdint.h>\n#pragma pack(push, 1)\n"
   for width in odd_widths(groups) {
     out.add("typedef struct \{ uint8_t bytes[{width}]; } {scalar_type(width)};\n")
@@ -22,14 +57,6 @@ pub fn write(groups: [Group], is_full: Bool) -> Text {
     )
   }
 
-  for id, group in groups {
-    found = layout.infer(group.size, group.accessors)
-    gathered = evidence.gather(found, group.accessors)
-    printer = Printer { group, fields: found.fields, evidence: gathered, is_full }
-    printer.write_type(edit out, id, found.members)
-  }
-
-  out.add("\n#pragma pack(pop)\n")
   out
 }
 
@@ -71,33 +98,57 @@ type Printer { group: read Group, fields: [Field], evidence: List<Evidence>, is_
 // `counts` has the lengths of the arrays around it, outermost first.
 type Context { depth: Size, base: Int, counts: [Size] = [], suffix: Str = "" }
 
-fn Printer.write_type(self, edit out: Text, id: Size, members: [Member]) {
-  Group { object_count, min_size, size, .. } = @group
+fn heading(group: Group, is_full: Bool) -> Text {
+  Group { object_count, min_size, size, .. } = group
   sizes = if min_size == size {
     size.with_noun("byte", "bytes")
   } else {
     "{min_size.with_commas()} to {size.with_commas()} bytes"
   }
 
-  sites = @list_addresses(@group.sites.keys())
-  out.add("\n// {object_count.with_noun("object", "objects")} of {sizes}, allocated by {sites}\n")
+  sites = list_addresses(group.sites.keys(), is_full)
+  "\n// {object_count.with_noun("object", "objects")} of {sizes}, allocated by {sites}\n"
+}
+
+fn bulk_comments(uses: [BulkUse], is_full: Bool) -> Text {
+  claim is_only_comments(result.bytes)
+
+  var out = ""
   for role in Role.all {
-    if @bulk_uses(role) is some(comment) { out.add("// {comment}\n") }
+    if describe_bulk(uses, role, is_full) is some(comment) { out.add("// {comment}\n") }
   }
 
-  // C has no empty struct.
-  if members.is_empty() { return out.add("struct {type_name(id)};\n") }
+  out
+}
 
-  out.add("struct {type_name(id)} \{\n")
-  for member in members {
-    @write_member(edit out, member, Context { depth: 1, base: 0 })
+// Says whether a text is made of whole lines that each begin a comment.
+spec fn is_only_comments(text: [u8]) -> Bool {
+  (text.size == 0 or text[text.size - 1] == '\n') and every i in 0..text.size {
+    if i == 0 or text[i - 1] == '\n' { text[i] == '/' and text.get(i + 1) == '/' }
+  }
+}
+
+type OneLine = Text where not it.bytes.has('\n')
+
+fn declaration(id: Size, group: Group, is_full: Bool) -> Text {
+  found = layout.infer(group.size, group.accessors)
+  gathered = evidence.gather(found, group.accessors)
+
+  // C has no empty struct.
+  if found.members.is_empty() { return "struct {type_name(id)};\n" }
+
+  printer = Printer { group, fields: found.fields, evidence: gathered, is_full }
+  var out = "struct {type_name(id)} \{\n"
+  for member in found.members {
+    printer.write_member(edit out, member, Context { depth: 1, base: 0 })
   }
 
   out.add("};\n")
+  out
 }
 
-fn Printer.bulk_uses(self, role: Role) -> Text? {
-  uses = @group.bulk_uses.filter(use => use.role == role)
+fn describe_bulk(all_uses: [BulkUse], role: Role, is_full: Bool) -> OneLine? {
+  uses = all_uses.filter(use => use.role == role)
   start = try uses.map(use => use.start).min()
   end = try uses.map(use => use.end).max()
   count = uses.sum(use => use.count)
@@ -107,7 +158,7 @@ fn Printer.bulk_uses(self, role: Role) -> Text? {
     :copy_out => count.with_noun("copy out", "copies out")
   }
 
-  instructions = @list_addresses(uses.map(use => use.instruction))
+  instructions = list_addresses(uses.map(use => use.instruction), is_full)
   "{total} within 0x{start.hex(1)}-0x{(end - 1).hex(1)} by {instructions}"
 }
 
@@ -189,7 +240,7 @@ fn Printer.uses(self, field: Size) -> Text {
     }
 
     instructions = credits.map(credit => @group.accessors[credit.accessor].instruction)
-    parts.push("{total} by {@list_addresses(instructions)}")
+    parts.push("{total} by {list_addresses(instructions, @is_full)}")
   }
 
   parts.join("; ")
@@ -205,7 +256,7 @@ fn Printer.pointers(self, field: Size) -> Text? {
   if values.targets.is_empty() { return none }
 
   targets = values.targets.entry_list().sorted_by(entry => (-entry.value.count, entry.key))
-  var text = "values: {@list(targets, entry => describe_target(entry.key, entry.value))}"
+  var text = "values: {list(targets, @is_full, entry => describe_target(entry.key, entry.value))}"
   if values.nulls > 0 { text.add(", {values.nulls.with_commas()} null") }
   if values.inconclusive > 0 {
     text.add(", {values.inconclusive.with_commas()} inconclusive")
@@ -229,7 +280,7 @@ fn Printer.unknown_instances(self, field: Size, counts: [Size]) -> Text? {
   unseen = @evidence[field].unseen(total)
   if unseen.is_empty() { return none }
 
-  places = @list(unseen, span => {
+  places = list(unseen, @is_full, span => {
     first = subscripts(span.start, counts)
     if span.end - span.start == 1 { first } else { "{first} to {subscripts(span.end - 1, counts)}" }
   })
@@ -248,12 +299,12 @@ fn subscripts(instance: Int, counts: [Size]) -> Text {
   text
 }
 
-fn Printer.list_addresses(self, addresses: [u64]) -> Text {
-  @list(addresses.sorted(), address => "0x{address.hex(1)}")
+fn list_addresses(addresses: [u64], is_full: Bool) -> Text {
+  list(addresses.sorted(), is_full, address => "0x{address.hex(1)}")
 }
 
-fn Printer.list<T: Any>(self, items: [T], show: fn(T) -> Text) -> Text {
-  shown = if @is_full { items } else { items.first_items(max_listed) }
+fn list<T: Any>(items: [T], is_full: Bool, show: fn(T) -> Text) -> Text {
+  shown = if is_full { items } else { items.first_items(max_listed) }
   text = shown.map(item => show(item)).join(", ")
   hidden = items.size - shown.size
   if hidden > 0 { "{text} and {hidden.with_commas()} more" } else { text }

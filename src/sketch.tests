@@ -1,6 +1,6 @@
 // A short notation for accesses and layouts, for tests.
 import ./layout { Layout, Member }
-import ./recorder { Accessor }
+import ./access_log { Accessor }
 import ./tally { Hit }
 
 // "4@0,8 2@4" is one instruction that loads 4 bytes at 0 and at 8, and another that loads 2 at 4.
