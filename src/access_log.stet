@@ -1,10 +1,10 @@
 // Follows a trace's allocations, loads and stores, and sorts its objects into groups that share a
 // type. It keeps a summary of each instruction, and not the trace itself. The declarations are
 // made from this alone, and it never hears of a copy or a fill.
-import graph { UnionFind }
 import ./heap { Heap, ObjectId, Place }
 import ./links { Reach, Values }
 import ./pace { Pace }
+import ./partition { Partition }
 import ./tally { Hit, Tally }
 import ./trace { Access, Width }
 
@@ -43,18 +43,19 @@ pub type AccessLog {
   pointer_size: PointerSize,
   pub readonly heap: Heap,
   objects: List<Object> = [],
-  same_type: UnionFind,
+  same_type: Partition,
   first_objects: Map<u64, ObjectId> = Map(),  // by instruction
   accessors: Map<AccessorKey, Summary> = Map(),
 }
 
 pub fn AccessLog.new(pointer_size: PointerSize) -> AccessLog {
-  AccessLog { pointer_size, heap: Heap(), same_type: UnionFind() }
+  AccessLog { pointer_size, heap: Heap(), same_type: Partition() }
 }
 
 pub fn AccessLog.allocate(edit self, site: u64, address: u64, size: Size) {
   @heap.allocate(@objects.size, address, size)
   @objects.push(Object { site, size })
+  @same_type.grow()
 }
 
 pub fn AccessLog.free(edit self, address: u64) { @heap.free(address) }
@@ -75,7 +76,7 @@ pub fn AccessLog.add_access(edit self, access: Access) {
   log.pace.add(place)
   edit object = @objects[place.object]
   if object.anchor != log.anchor {
-    _ = @same_type.union(place.object, log.anchor)
+    @same_type.join(place.object, log.anchor)
     object.anchor = log.anchor
   }
 
@@ -165,6 +166,6 @@ fn AccessLog.group_unaccessed_objects(edit self) {
       else => first_left.get_or_insert(object.site, id)
     }
 
-    _ = @same_type.union(id, like)
+    @same_type.join(id, like)
   }
 }
