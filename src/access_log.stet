@@ -1,11 +1,13 @@
 // Follows a trace's allocations, loads and stores, and sorts its objects into groups that share a
 // type. It keeps a summary of each instruction, and not the trace itself. The declarations are
 // made from this alone, and it never hears of a copy or a fill.
-import ./heap { Heap, ObjectId, Place }
+part grouping
+
+import ./heap { Allocation, Heap, ObjectId, Place }
 import ./links { Reach, Values }
 import ./pace { Pace }
 import ./partition { Partition }
-import ./tally { Hit, Tally }
+import ./tally { Hit, Tally, has_offset }
 import ./trace { Access, Width }
 
 // The loads, or the stores, of one width that one instruction made.
@@ -34,8 +36,15 @@ pub data Grouping { groups: List<Group>, group_of: List<Size> }
 // known to be in one group. It has none until it's accessed.
 type Object { site: u64, size: Size, anchor: ObjectId? = none }
 
-type AccessorKey { instruction: u64, is_store: Bool, width: u8 }
+pub data AccessorKey { instruction: u64, is_store: Bool, width: u8 }
 type Summary { anchor: ObjectId, tally: Tally, pace: Pace, values: Values = Values {} }
+
+// One load or store of the trace. Only proofs keep these.
+pub data Touch { key: AccessorKey, place: Place }
+
+pub spec fn Accessor.has_key(self, key: AccessorKey) -> Bool {
+  @instruction == key.instruction and @is_store == key.is_store and @width == key.width
+}
 
 pub type PointerSize = Int where it == 4 or it == 8, "has to be 4 or 8"
 
@@ -46,9 +55,36 @@ pub type AccessLog {
   same_type: Partition,
   first_objects: Map<u64, ObjectId> = Map(),  // by instruction
   accessors: Map<AccessorKey, Summary> = Map(),
+  pub readonly history: ProofOnly<List<Touch>> = proof_only([]),
 }
+  claim @same_type.roots.size == @objects.size
+  claim every live: Allocation {
+    if @heap.is_live(live) {
+      @objects.get(live.object) is some(object) and object.size == live.size
+    }
+  }
+  claim every id, object in @objects {
+    if object.anchor is some(anchor) { @same_type.are_joined(id, anchor) }
+  }
+  claim every _, first in @first_objects { first < @objects.size }
+  claim every key, summary in @accessors { @first_objects.get(key.instruction) == summary.anchor }
+  // The summaries have each load and store, and nothing else.
+  claim every touch in @history {
+    @accessors.get(touch.key) is some(summary)
+      and summary.tally.has(touch.place.offset)
+      and @same_type.are_joined(touch.place.object, summary.anchor)
+  }
+  claim every key, summary in @accessors {
+    every offset: Size {
+      if summary.tally.has(offset) {
+        any touch in @history { touch.key == key and touch.place.offset == offset }
+      }
+    }
+  }
 
 pub fn AccessLog.new(pointer_size: PointerSize) -> AccessLog {
+  claim result.history.size == 0 and every any_one: Allocation { not result.heap.is_live(any_one) }
+
   AccessLog { pointer_size, heap: Heap(), same_type: Partition() }
 }
 
@@ -61,10 +97,27 @@ pub fn AccessLog.allocate(edit self, site: u64, address: u64, size: Size) {
 pub fn AccessLog.free(edit self, address: u64) { @heap.free(address) }
 
 pub fn AccessLog.add_access(edit self, access: Access) {
+  // The access joins the history, at its offset in the live object that holds it.
+  claim every holder: Allocation {
+    if @heap.is_live(holder) and holder.holds(access.address, access.width) {
+      succeeds
+        and @history.size == old @history.size + 1
+        and (old @history).is_prefix_of(@history)
+        and @history.last() is some(touch)
+        and touch.key == AccessorKey {
+          instruction: access.instruction,
+          is_store: access.is_store,
+          width: u8(access.width),
+        }
+        and touch.place.object == holder.object
+        and touch.place.offset == access.address - holder.base
+    }
+  }
+
   Access { instruction, is_store, address, width, .. } = access
   place = @heap.locate(address, width)
   key = AccessorKey { instruction, is_store, width: u8(width) }
-  edit log = @accessors.get_or_insert_by(key, () => {
+  edit summary = @accessors.get_or_insert_by(key, () => {
     Summary {
       anchor: @first_objects.get_or_insert(instruction, place.object),
       tally: Tally(),
@@ -72,16 +125,17 @@ pub fn AccessLog.add_access(edit self, access: Access) {
     }
   })
 
-  log.tally.add(place.offset)
-  log.pace.add(place)
+  @history = proof_only(@history + [Touch { key, place }])
+  summary.tally.add(place.offset)
+  summary.pace.add(place)
   edit object = @objects[place.object]
-  if object.anchor != log.anchor {
-    @same_type.join(place.object, log.anchor)
-    object.anchor = log.anchor
+  if object.anchor != summary.anchor {
+    @same_type.join(place.object, summary.anchor)
+    object.anchor = summary.anchor
   }
 
   if width == @pointer_size and access.value is some(value) {
-    add_value(edit log.values, value, place.object, @heap, @objects)
+    add_value(edit summary.values, value, place.object, @heap, @objects)
   }
 }
 
@@ -106,66 +160,4 @@ fn add_value(edit values: Values, value: u64, holder: ObjectId, memory: Heap, ob
 // Returns an object that's known to be in the same group, and that many others may share.
 pub fn AccessLog.anchor_of(self, object: ObjectId) -> ObjectId {
   @objects[object].anchor else object
-}
-
-pub fn AccessLog.finish(take self) -> Grouping {
-  @group_unaccessed_objects()
-
-  // A set's root is its first object.
-  var groups = List<Group>(), group_of = List<Size>()
-  for id, object in @objects {
-    root = @same_type.find(id)
-    group_of.push(if root == id { groups.size } else { group_of[root] })
-    if root == id {
-      groups.push(Group { min_size: object.size, size: object.size })
-    }
-
-    edit group = groups[group_of[id]]
-    group.object_count += 1
-    group.min_size = min(group.min_size, object.size)
-    group.size = max(group.size, object.size)
-    _ = group.sites.add(object.site)
-  }
-
-  for (key, log) in (take @accessors).into_list() {
-    AccessorKey { instruction, is_store, width } = key
-    var values = Values {}
-    values.add_all(log.values, object => group_of[object])
-    accessor = Accessor {
-      instruction,
-      is_store,
-      width,
-      hits: log.tally.finish(),
-      usual_step: log.pace.usual_step(),
-      values,
-    }
-
-    groups[group_of[log.anchor]].accessors.push(accessor)
-  }
-
-  Grouping { groups, group_of }
-}
-
-// An object that was never accessed joins the accessed ones of its site and size, if those are all
-// in one group. A site alone says little, since it may be in a wrapper around malloc. The objects
-// that are left make one group for each site.
-fn AccessLog.group_unaccessed_objects(edit self) {
-  var only_root = Map<(u64, Size), ObjectId?>()
-  for id, object in @objects {
-    if object.anchor is none { continue }
-    root = @same_type.find(id)
-    edit only = only_root.get_or_insert((object.site, object.size), root)
-    if only != root { only = none }
-  }
-
-  var first_left = Map<u64, ObjectId>()
-  for id, object in @objects {
-    if object.anchor is not none { continue }
-    like = match only_root.get((object.site, object.size)) {
-      some(some(root)) => root
-      else => first_left.get_or_insert(object.site, id)
-    }
-
-    @same_type.join(id, like)
-  }
 }

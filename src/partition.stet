@@ -12,6 +12,10 @@ pub type Partition {
   }
   claim every n, root in @roots { root <= n and @roots[root] == root }
 
+pub spec fn Partition.are_joined(self, a: Int, b: Int) -> Bool {
+  0 <= a < @roots.size and 0 <= b < @roots.size and @roots[a] == @roots[b]
+}
+
 pub fn Partition.new() -> Partition {
   claim result.roots.size == 0
 

@@ -1,0 +1,193 @@
+// Turns a finished log into groups of objects, each with the accessors that touched them.
+part of access_log
+
+pub fn AccessLog.finish(take self) -> Grouping {
+  claim result.group_of.size == old @objects.size
+  claim every group in result.group_of { group < result.groups.size }
+
+  // Each load and store is a hit of its accessor, in the group of the object that it touched.
+  claim every touch in old @history {
+    any accessor in result.groups[result.group_of[touch.place.object]].accessors {
+      accessor.has_key(touch.key) and has_offset(accessor.hits, touch.place.offset)
+    }
+  }
+
+  // Each hit is a load or a store of one of the group's objects.
+  claim every id, group in result.groups {
+    every accessor in group.accessors {
+      every hit in accessor.hits {
+        any touch in old @history {
+          accessor.has_key(touch.key)
+            and touch.place.offset == hit.offset
+            and result.group_of[touch.place.object] == id
+        }
+      }
+    }
+  }
+
+  // Objects that one instruction touched are in one group.
+  claim every a in old @history {
+    every b in old @history {
+      if a.key.instruction == b.key.instruction {
+        result.group_of[a.place.object] == result.group_of[b.place.object]
+      }
+    }
+  }
+
+  // A group is exactly as large as its largest object.
+  claim has_largest_sizes(result.groups, result.group_of, old @objects)
+
+  @group_unaccessed_objects()
+  var grouping = number_groups(@objects, edit @same_type)
+  spec history = @history
+  summaries = (take @accessors).into_list()
+  prove every entry in summaries {
+    every offset: Size {
+      if entry.1.tally.has(offset) {
+        any touch in history {
+          touch.key == entry.0
+            and touch.place.offset == offset
+            and grouping.group_of[touch.place.object] == grouping.group_of[entry.1.anchor]
+        }
+      }
+    }
+  }
+
+  add_accessors(edit grouping.groups, summaries, grouping.group_of)
+  prove every group in grouping.groups {
+    every accessor in group.accessors {
+      every hit in accessor.hits { has_offset(accessor.hits, hit.offset) }
+    }
+  }
+
+  grouping
+}
+
+fn add_accessors(
+  edit groups: List<Group>,
+  take summaries: List<(AccessorKey, Summary)>,
+  group_of: [Size],
+) {
+  proved require every group in groups { group.accessors.is_empty() }
+  claim groups.size == old groups.size
+    and every id, group in groups { group.size == (old groups)[id].size }
+  claim are_summarized(groups, old summaries, group_of)
+
+  for at, (key, summary) in take summaries {
+    invariant groups.size == old groups.size
+      and every id, group in groups { group.size == (old groups)[id].size }
+    invariant are_summarized(groups, (old summaries)[..at], group_of)
+
+    id = group_of[summary.anchor]
+    groups[id].accessors.push(summary.finish(key, group_of))
+  }
+}
+
+// Says whether the groups' accessors are just these, each in the group of its anchor.
+spec fn are_summarized(
+  groups: [Group],
+  summaries: [(AccessorKey, Summary)],
+  group_of: [Size],
+) -> Bool {
+  (every entry in summaries {
+    group_of.get(entry.1.anchor) is some(id)
+      and groups.get(id) is some(group)
+      and any accessor in group.accessors { is_made_from(accessor, entry.0, entry.1) }
+  })
+    and every id, group in groups {
+      every accessor in group.accessors {
+        any entry in summaries {
+          group_of.get(entry.1.anchor) == id and is_made_from(accessor, entry.0, entry.1)
+        }
+      }
+    }
+}
+
+spec fn is_made_from(accessor: Accessor, key: AccessorKey, summary: Summary) -> Bool {
+  accessor.has_key(key) and every offset: Size {
+    has_offset(accessor.hits, offset) == summary.tally.has(offset)
+  }
+}
+
+spec fn has_largest_sizes(groups: [Group], group_of: [Size], objects: [Object]) -> Bool {
+  (every id, object in objects {
+    group_of.get(id) is some(at) and groups.get(at) is some(group) and object.size <= group.size
+  })
+    and every at, group in groups {
+      any id, object in objects { group_of.get(id) == at and object.size == group.size }
+    }
+}
+
+fn Summary.finish(take self, key: AccessorKey, group_of: [Size]) -> Accessor {
+  claim is_made_from(result, key, old self)
+
+  AccessorKey { instruction, is_store, width } = key
+  var values = Values {}
+  values.add_all(@values, object => group_of[object])
+  Accessor {
+    instruction,
+    is_store,
+    width,
+    hits: (take @tally).finish(),
+    usual_step: @pace.usual_step(),
+    values,
+  }
+}
+
+// Makes a group for each set, with no accessors yet.
+fn number_groups(objects: [Object], edit same_type: Partition) -> Grouping {
+  proved require same_type.roots.size == objects.size
+  claim same_type.roots == old same_type.roots and result.group_of.size == objects.size
+  claim every id, root in same_type.roots { result.group_of[id] == result.group_of[root] }
+  claim every group in result.groups { group.accessors.is_empty() }
+  claim has_largest_sizes(result.groups, result.group_of, objects)
+
+  // A set's root is its first object.
+  var groups = List<Group>(), group_of = List<Size>()
+  for id, object in objects {
+    invariant same_type.roots == old same_type.roots and group_of.size == id
+    invariant every done in 0..id { group_of[done] == group_of[same_type.roots[done]] }
+    invariant every group in groups { group.accessors.is_empty() }
+    invariant has_largest_sizes(groups, group_of, objects[..id])
+
+    root = same_type.find(id)
+    group_of.push(if root == id { groups.size } else { group_of[root] })
+    if root == id {
+      groups.push(Group { min_size: object.size, size: object.size })
+    }
+
+    edit group = groups[group_of[id]]
+    group.object_count += 1
+    group.min_size = min(group.min_size, object.size)
+    group.size = max(group.size, object.size)
+    _ = group.sites.add(object.site)
+  }
+
+  Grouping { groups, group_of }
+}
+
+// An object that was never accessed joins the accessed ones of its site and size, if those are all
+// in one group. A site alone says little, since it may be in a wrapper around malloc. The objects
+// that are left make one group for each site.
+fn AccessLog.group_unaccessed_objects(edit self) {
+  claim identical(self, AccessLog { ..old self, same_type: @same_type })
+
+  var only_root = Map<(u64, Size), ObjectId?>()
+  for id, object in @objects {
+    if object.anchor is none { continue }
+    root = @same_type.find(id)
+    edit only = only_root.get_or_insert((object.site, object.size), root)
+    if only != root { only = none }
+  }
+
+  var first_left = Map<u64, ObjectId>()
+  for id, object in @objects {
+    if object.anchor is not none { continue }
+    like = match only_root.get((object.site, object.size)) {
+      some(some(root)) => root
+      else => first_left.get_or_insert(object.site, id)
+    }
+
+    @same_type.join(id, like)
+  }
+}
