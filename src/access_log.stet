@@ -40,10 +40,32 @@ pub data AccessorKey { instruction: u64, is_store: Bool, width: u8 }
 type Summary { anchor: ObjectId, tally: Tally, pace: Pace, values: Values = Values {} }
 
 // One load or store of the trace. Only proofs keep these.
-pub data Touch { key: AccessorKey, place: Place }
+pub data Touch { key: AccessorKey, place: Place, moved: Moved }
 
-pub spec fn Accessor.has_key(self, key: AccessorKey) -> Bool {
-  @instruction == key.instruction and @is_store == key.is_store and @width == key.width
+// A pointer is to a place in another live object.
+pub type Moved = pointer(Place) | plain_number | neither
+
+// Says what an access to the object `holder` moves, if it's made now.
+pub spec fn moved_by(access: Access, holder: ObjectId, memory: Heap, pointer_size: Int) -> Moved {
+  value = access.value else return :neither
+  if access.width != pointer_size or value == 0 { return :neither }
+  match memory.pointee(value) {
+    :inside(place) if place.object != holder => :pointer(place)
+    :nothing => :plain_number
+    else => :neither
+  }
+}
+
+pub spec fn has_moved_number(history: [Touch], key: AccessorKey) -> Bool {
+  any touch in history { touch.key == key and touch.moved is :plain_number }
+}
+
+pub spec fn has_moved_pointer(history: [Touch], key: AccessorKey) -> Bool {
+  any touch in history { touch.key == key and touch.moved is :pointer(_) }
+}
+
+pub spec fn Accessor.key(self) -> AccessorKey {
+  AccessorKey { instruction: @instruction, is_store: @is_store, width: u8(@width) }
 }
 
 pub type PointerSize = Int where it == 4 or it == 8, "has to be 4 or 8"
@@ -81,6 +103,18 @@ pub type AccessLog {
       }
     }
   }
+  // They have the numbers and the pointers that were moved.
+  claim every key, summary in @accessors {
+    (summary.values.numbers > 0) == has_moved_number(@history, key)
+      and (summary.values.targets.size > 0) == has_moved_pointer(@history, key)
+  }
+  claim every touch in @history {
+    if touch.moved is :pointer(place) {
+      @accessors.get(touch.key) is some(summary) and any target, reach in summary.values.targets {
+        @same_type.are_joined(place.object, target) and place.offset <= reach.highest
+      }
+    }
+  }
 
 pub fn AccessLog.new(pointer_size: PointerSize) -> AccessLog {
   claim result.history.size == 0 and every any_one: Allocation { not result.heap.is_live(any_one) }
@@ -111,12 +145,16 @@ pub fn AccessLog.add_access(edit self, access: Access) {
         }
         and touch.place.object == holder.object
         and touch.place.offset == access.address - holder.base
+        and touch.moved == moved_by(access, holder.object, old @heap, @pointer_size)
     }
   }
 
   Access { instruction, is_store, address, width, .. } = access
   place = @heap.locate(address, width)
   key = AccessorKey { instruction, is_store, width: u8(width) }
+  spec moved = moved_by(access, place.object, @heap, @pointer_size)
+  @history = proof_only(@history + [Touch { key, place, moved }])
+
   edit summary = @accessors.get_or_insert_by(key, () => {
     Summary {
       anchor: @first_objects.get_or_insert(instruction, place.object),
@@ -125,7 +163,6 @@ pub fn AccessLog.add_access(edit self, access: Access) {
     }
   })
 
-  @history = proof_only(@history + [Touch { key, place }])
   summary.tally.add(place.offset)
   summary.pace.add(place)
   edit object = @objects[place.object]

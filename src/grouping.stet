@@ -8,7 +8,7 @@ pub fn AccessLog.finish(take self) -> Grouping {
   // Each load and store is a hit of its accessor, in the group of the object that it touched.
   claim every touch in old @history {
     any accessor in result.groups[result.group_of[touch.place.object]].accessors {
-      accessor.has_key(touch.key) and has_offset(accessor.hits, touch.place.offset)
+      accessor.key() == touch.key and has_offset(accessor.hits, touch.place.offset)
     }
   }
 
@@ -17,7 +17,7 @@ pub fn AccessLog.finish(take self) -> Grouping {
     every accessor in group.accessors {
       every hit in accessor.hits {
         any touch in old @history {
-          accessor.has_key(touch.key)
+          accessor.key() == touch.key
             and touch.place.offset == hit.offset
             and result.group_of[touch.place.object] == id
         }
@@ -30,6 +30,29 @@ pub fn AccessLog.finish(take self) -> Grouping {
     every b in old @history {
       if a.key.instruction == b.key.instruction {
         result.group_of[a.place.object] == result.group_of[b.place.object]
+      }
+    }
+  }
+
+  // An accessor is taken for a link exactly when it moved a pointer, and never a plain number. If
+  // the link has a type, all its pointers were to the starts of objects in that group.
+  claim every group in result.groups {
+    every accessor in group.accessors {
+      accessor.values.meaning().is_link()
+          == (has_moved_pointer(old @history, accessor.key())
+            and not has_moved_number(old @history, accessor.key()))
+        and (accessor.values.numbers > 0) == has_moved_number(old @history, accessor.key())
+    }
+  }
+
+  claim every group in result.groups {
+    every accessor in group.accessors {
+      every touch in old @history {
+        if accessor.key() == touch.key
+            and touch.moved is :pointer(place)
+            and accessor.values.meaning() is :link(target) {
+          place.offset == 0 and result.group_of[place.object] == target
+        }
       }
     }
   }
@@ -92,21 +115,32 @@ spec fn are_summarized(
   (every entry in summaries {
     group_of.get(entry.1.anchor) is some(id)
       and groups.get(id) is some(group)
-      and any accessor in group.accessors { is_made_from(accessor, entry.0, entry.1) }
+      and any accessor in group.accessors { is_made_from(accessor, entry.0, entry.1, group_of) }
   })
     and every id, group in groups {
       every accessor in group.accessors {
         any entry in summaries {
-          group_of.get(entry.1.anchor) == id and is_made_from(accessor, entry.0, entry.1)
+          group_of.get(entry.1.anchor) == id and is_made_from(accessor, entry.0, entry.1, group_of)
         }
       }
     }
 }
 
-spec fn is_made_from(accessor: Accessor, key: AccessorKey, summary: Summary) -> Bool {
-  accessor.has_key(key) and every offset: Size {
-    has_offset(accessor.hits, offset) == summary.tally.has(offset)
-  }
+spec fn is_made_from(
+  accessor: Accessor,
+  key: AccessorKey,
+  summary: Summary,
+  group_of: [Size],
+) -> Bool {
+  accessor.key() == key
+    and accessor.values.numbers == summary.values.numbers
+    and accessor.values.targets.is_empty() == summary.values.targets.is_empty()
+    and (every target, reach in summary.values.targets {
+      group_of.get(target) is some(group) and accessor.values.reaches(group, reach.highest)
+    })
+    and every offset: Size {
+      has_offset(accessor.hits, offset) == summary.tally.has(offset)
+    }
 }
 
 spec fn has_largest_sizes(groups: [Group], group_of: [Size], objects: [Object]) -> Bool {
@@ -119,7 +153,7 @@ spec fn has_largest_sizes(groups: [Group], group_of: [Size], objects: [Object]) 
 }
 
 fn Summary.finish(take self, key: AccessorKey, group_of: [Size]) -> Accessor {
-  claim is_made_from(result, key, old self)
+  claim is_made_from(result, key, old self, group_of)
 
   AccessorKey { instruction, is_store, width } = key
   var values = Values {}

@@ -23,7 +23,15 @@ pub type Meaning =
 
 pub fn Meaning.is_link(self) -> Bool { self is :link(_) | :untyped_link }
 
+// Says whether the summary allows for a pointer to this offset of this target.
+pub spec fn Values.reaches(self, target: Size, offset: Int) -> Bool {
+  @targets.get(target) is some(reach) and offset <= reach.highest
+}
+
 pub fn Values.add_target(edit self, target: Size, reach: Reach) {
+  claim @numbers == old @numbers and @reaches(target, reach.highest)
+  claim every other, before in old @targets { @reaches(other, before.highest) }
+
   edit sum = @targets.get_or_insert(target, Reach { ..reach, count: 0 })
   sum.count += reach.count
   sum.lowest = min(sum.lowest, reach.lowest)
@@ -32,6 +40,10 @@ pub fn Values.add_target(edit self, target: Size, reach: Reach) {
 
 // Adds another summary, with each of its targets renamed.
 pub fn Values.add_all(edit self, other: Values, rename: fn(Size) -> Size) {
+  claim @numbers == old @numbers + other.numbers
+  claim @targets.is_empty() == ((old @targets).is_empty() and other.targets.is_empty())
+  claim every target, reach in other.targets { @reaches(rename(target), reach.highest) }
+
   @nulls += other.nulls
   @numbers += other.numbers
   @inconclusive += other.inconclusive
