@@ -51,12 +51,33 @@ pub spec fn end_of(members: [Member], count: Int) -> Int {
   if members.get(count - 1) is some(last) { last.offset + last.size } else { 0 }
 }
 
+// A field's meaning suits all its accessors, and comes from one of them.
+spec fn is_agreed(field: Field, meanings: [Meaning]) -> Bool {
+  (every id in field.accessors { meanings.get(id) is some(use) and field.meaning.admits(use) })
+    and any id in field.accessors { meanings.get(id) == field.meaning }
+}
+
 pub fn Field.has_accessor(self, accessor: Size) -> Bool {
   @accessors.get(@accessors.partition_point(other => other < accessor)) == accessor
 }
 
 pub fn infer(size: Size, accessors: [Accessor]) -> Layout {
   claim is_gapless(result.members, size) and all_add_up(result.members)
+
+  // Uses that conflict in what they point to never share a field.
+  claim every field in result.fields {
+    every id in field.accessors {
+      id < accessors.size and field.meaning.admits(accessors[id].values.meaning())
+    }
+  }
+
+  // A field is a link only if one of its accessors moved a pointer, and none moved a plain number.
+  claim every field in result.fields {
+    if field.meaning.is_link() {
+      (any id in field.accessors { accessors.get(id) is some(it) and it.values.targets.size > 0 })
+        and every id in field.accessors { accessors.get(id) is some(it) and it.values.numbers == 0 }
+    }
+  }
 
   tracks = List.filled_by(accessors.size, i => {
     Track {
@@ -74,10 +95,12 @@ pub fn infer(size: Size, accessors: [Accessor]) -> Layout {
 
 // There's a meaning for each accessor.
 type Builder { meanings: List<Meaning>, fields: List<Field> = [] }
+  claim every field in @fields { is_agreed(field, @meanings) }
 
 // Returns the members of a record of this size.
 fn Builder.arrange(edit self, size: Size, take tracks: List<Track>) -> List<Member> {
   claim is_gapless(result, size) and all_add_up(result)
+  claim @meanings == old @meanings
 
   array_search.Found { arrays, loose } = array_search.find(size, tracks)
   var members = @make_fields(loose)
@@ -113,23 +136,42 @@ fn Builder.make_fields(edit self, tracks: [Track]) -> List<Member> {
 
   var members = List<Member>()
   for same in spots.chunks_by(spot => (spot.offset, spot.width)) {
-    var users = Map<Meaning, List<Size>>()
-    for i, meaning in links.reconcile(same.map(spot => @meanings[spot.accessor])) {
-      users.get_or_insert(meaning, []).push(same[i].accessor)
-    }
-
-    for (meaning, accessors) in users.into_list() {
+    for field in share_fields(same.map(spot => spot.accessor), @meanings) {
       members.push(Member {
         offset: same[0].offset,
         size: same[0].width,
         shape: :field(@fields.size),
       })
 
-      @fields.push(Field { accessors, meaning })
+      @fields.push(field)
     }
   }
 
   members
+}
+
+// Returns the fields for accessors that all use the same bytes.
+fn share_fields(accessors: [Size], meanings: [Meaning]) -> List<Field> {
+  claim every field in result { is_agreed(field, meanings) }
+
+  own = accessors.map(id => meanings[id])
+  agreed = links.reconcile(own)
+  var users = Map<Meaning, List<Size>>()
+  for i, meaning in agreed {
+    invariant every field, ids in users {
+      agreed.has(field) and every id in ids { meanings.get(id) is some(use) and field.admits(use) }
+    }
+
+    invariant every done in 0..i {
+      users.get(agreed[done]) is some(ids) and ids.has(accessors[done])
+    }
+
+    users.get_or_insert(meaning, []).push(accessors[i])
+  }
+
+  var fields = List<Field>()
+  for (meaning, ids) in users.into_list() { fields.push(Field { accessors: ids, meaning }) }
+  fields
 }
 
 // Replaces each chain of overlapping members with a union, and returns them all in order.

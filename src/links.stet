@@ -23,6 +23,11 @@ pub type Meaning =
 
 pub fn Meaning.is_link(self) -> Bool { self is :link(_) | :untyped_link }
 
+// Says whether a field with this meaning can serve an instruction that has the other.
+pub spec fn Meaning.admits(self, use: Meaning) -> Bool {
+  use is :unclear or use == self or (use is :link(_) and self is :untyped_link)
+}
+
 // Says whether the summary allows for a pointer to this offset of this target.
 pub spec fn Values.reaches(self, target: Size, offset: Int) -> Bool {
   @targets.get(target) is some(reach) and offset <= reach.highest
@@ -81,6 +86,11 @@ pub fn reconcile(meanings: [Meaning]) -> List<Meaning> {
       :link(_) => result[i] == meaning or result[i] == :untyped_link
       :unclear => meanings.has(result[i])
     }
+  }
+
+  // No field is made up: some instruction that uses it has exactly its meaning.
+  claim every field in result {
+    any i, meaning in meanings { meaning == field and result[i] == field }
   }
 
   has_untyped = meanings.has(:untyped_link)

@@ -3,7 +3,7 @@ import ./access_log { Group }
 import ./bulk { BulkUse, Role }
 import ./evidence { Evidence }
 import ./layout { Field, Member }
-import ./links { Reach, Values }
+import ./links { Meaning, Reach, Values }
 import ./recorder { Recording }
 
 // How many items of a list a comment shows, unless the user asks for them all.
@@ -91,6 +91,18 @@ fn link_width(groups: [Group]) -> Int? {
 }
 
 fn type_name(group: Size) -> Text { "type_{group + 1}" }
+
+// Returns the part of a field's declaration that comes before its name.
+fn type_before_name(meaning: Meaning, width: Size) -> Text {
+  // It's a pointer in C exactly when it's a link.
+  claim result.ends_with("*") == meaning.is_link()
+
+  match meaning {
+    :link(group) => "struct {type_name(group)} *"
+    :untyped_link => "void *"
+    :unclear | :number => "{scalar_type(width)} "
+  }
+}
 
 type Printer { group: read Group, fields: [Field], evidence: List<Evidence>, is_full: Bool }
 
@@ -185,12 +197,7 @@ fn Printer.declare(self, edit out: Text, name: Str, member: Member, context: Con
       var comments: List<Text> = [@uses(field)]
       if @pointers(field) is some(comment) { comments.push(comment) }
       if @unknown_instances(field, context.counts) is some(comment) { comments.push(comment) }
-      code = match @fields[field].meaning {
-        :link(group) => "struct {type_name(group)} *{name};"
-        :untyped_link => "void *{name};"
-        :unclear | :number => "{scalar_type(member.size)} {name};"
-      }
-
+      code = type_before_name(@fields[field].meaning, member.size) + name + ";"
       write_line(edit out, depth, code, comments)
     }
     :unknown => write_line(edit out, depth, "uint8_t {name}[{member.size}];", [])
