@@ -21,6 +21,15 @@ test "the elements in which a field wasn't accessed are known" {
   accessors = accessors_of("4@0..48/8 4@12 4@20 4@36")
   [always, sometimes] =
     gather(layout.infer(48, accessors), accessors) else panic("expected two fields")
-  expect always.unseen(6) == []
-  expect sometimes.unseen(6).map(span => (span.start, span.end)) == [(0, 1), (3, 4), (5, 6)]
+  expect always.unseen == []
+  expect sometimes.instance_count == 6
+  expect sometimes.unseen.map(span => (span.start, span.end)) == [(0, 1), (3, 4), (5, 6)]
+}
+
+test "a field that's declared twice is caught" {
+  sim.allow_panics(1)
+  accessors = accessors_of("4@0")
+  var found = layout.infer(8, accessors)
+  found.members[1].shape = :field(0)
+  expect tasks.isolated(() => gather(found, accessors).size) fails tasks.StopReport { .. }
 }

@@ -36,7 +36,7 @@ pub spec fn adds_up(member: Member) -> Bool {
   }
 }
 
-spec fn all_add_up(members: [Member]) -> Bool {
+pub spec fn all_add_up(members: [Member]) -> Bool {
   every member in members { adds_up(member) }
 }
 

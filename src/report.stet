@@ -282,9 +282,7 @@ fn describe_target(group: Size, reach: Reach) -> Text {
 
 // Marks the elements in which nothing accessed a field, since the declaration only guesses there.
 fn Printer.unknown_instances(self, field: Size, counts: [Size]) -> Text? {
-  var total = 1
-  for count in counts { total *= count }
-  unseen = @evidence[field].unseen(total)
+  Evidence { instance_count, unseen, .. } = @evidence[field]
   if unseen.is_empty() { return none }
 
   places = list(unseen, @is_full, span => {
@@ -293,7 +291,7 @@ fn Printer.unknown_instances(self, field: Size, counts: [Size]) -> Text? {
   })
 
   count = unseen.sum(span => span.end - span.start)
-  "unknown in {count.with_commas()} of {total.with_commas()} elements: {places}"
+  "unknown in {count.with_commas()} of {instance_count.with_commas()} elements: {places}"
 }
 
 fn subscripts(instance: Int, counts: [Size]) -> Text {
