@@ -1,10 +1,10 @@
 // Looks up each access in a finished layout. That gives each field its evidence, and it also checks
 // the inference, since an access that fits no field stops the program.
 import ./frame { Span }
-import ./instances { Instance, is_among }
+import ./instances { Instance, Location, is_among }
 import ./layout { Layout, all_add_up }
 import ./access_log { Accessor }
-import ./tally { Hit }
+import ./tally { Hit, has_offset }
 
 // How often an accessor used a field.
 pub data Credit { accessor: Size, count: Int }
@@ -14,37 +14,72 @@ pub data Evidence { credits: List<Credit>, instance_count: Int, unseen: List<Spa
 
 // `seen` has the runs of instances that were accessed, in no order.
 type Usage { credits: List<Credit> = [], seen: List<Span> = [] }
+  claim every span in @seen { span.start < span.end }
 
-spec fn all_fit(found: Layout, hits: [Hit], width: Int) -> Bool {
-  every hit in hits {
-    any instance: Instance { is_among(found.members, 0, instance, hit.offset, width) }
+spec fn has_number(spans: [Span], number: Int) -> Bool {
+  any span in spans { span.start <= number < span.end }
+}
+
+pub spec fn is_marked_unknown(evidence: [Evidence], instance: Instance) -> Bool {
+  evidence.get(instance.field) is some(own) and has_number(own.unseen, instance.number)
+}
+
+// Says whether a load or a store used exactly these bytes.
+pub spec fn is_accessed(accessors: [Accessor], offset: Int, width: Int) -> Bool {
+  any accessor in accessors {
+    accessor.width == width and has_offset(accessor.hits, offset)
   }
 }
 
 // Returns the evidence for each of the layout's fields.
 pub fn gather(found: Layout, accessors: [Accessor]) -> List<Evidence> {
   proved require all_add_up(found.members)
-  claim every accessor in accessors { all_fit(found, accessor.hits, accessor.width) }
 
-  var usages = List.filled(found.fields.size, Usage {}), fits = List<Instance>()
-  for id, accessor in accessors {
-    invariant every done in accessors[..id] { all_fit(found, done.hits, done.width) }
+  // Each access fits an instance of one of its accessor's fields, which isn't marked unknown.
+  claim every id, accessor in accessors {
+    every hit in accessor.hits {
+      any instance: Instance {
+        fits(found, id, instance, hit.offset, accessor.width)
+          and not is_marked_unknown(result, instance)
+      }
+    }
+  }
 
-    for at, hit in accessor.hits {
-      invariant all_fit(found, accessor.hits[..at], accessor.width)
-
-      fits.clear()
-      instances.find_in_record(found.members, 0, hit.offset, accessor.width, edit fits)
-      fits.retain(fit => found.fields[fit.field].has_accessor(id))
-      if fits.is_empty() { panic("an access fits no field of the inferred type") }
-      prove is_among(found.members, 0, fits[0], hit.offset, accessor.width)
-      for fit in fits { usages[fit.field].add(id, hit.count, fit.number) }
+  // An instance whose bytes weren't loaded or stored is marked unknown.
+  claim every instance: Instance {
+    every offset: Size {
+      every width: Size {
+        if is_among(found.members, 0, instance, offset, width)
+            and not is_accessed(accessors, offset, width) {
+          is_marked_unknown(result, instance)
+        }
+      }
     }
   }
 
   totals = instances.count_all(found)
+  usages = look_up(found, accessors)
+  spec seen = usages
+  prove every instance: Instance {
+    every offset: Size {
+      every width: Size {
+        if is_among(found.members, 0, instance, offset, width) and is_seen(usages, instance) {
+          is_accessed(accessors, offset, width)
+        }
+      }
+    }
+  } by {
+    was_seen_here(found, accessors, instance, offset, width)
+  }
+
   var evidence = List<Evidence>()
   for field, usage in take usages {
+    invariant evidence.size == field
+    invariant every done, own in evidence {
+      totals[done] == own.instance_count
+        and are_gaps(own.unseen, seen[done].seen, own.instance_count)
+    }
+
     instance_count = totals[field] else panic("a field isn't declared")
     unseen = gaps(take usage.seen, instance_count)
     evidence.push(Evidence { credits: take usage.credits, instance_count, unseen })
@@ -53,30 +88,167 @@ pub fn gather(found: Layout, accessors: [Accessor]) -> List<Evidence> {
   evidence
 }
 
+// Says whether these bytes are an instance of one of this accessor's fields.
+spec fn fits(found: Layout, accessor: Size, instance: Instance, offset: Int, width: Int) -> Bool {
+  is_among(found.members, 0, instance, offset, width)
+    and found.fields.get(instance.field) is some(field)
+    and field.accessors.has(accessor)
+}
+
+spec fn is_seen(usages: [Usage], instance: Instance) -> Bool {
+  usages.get(instance.field) is some(usage) and has_number(usage.seen, instance.number)
+}
+
+spec fn has_witness(found: Layout, accessors: [Accessor], instance: Instance) -> Bool {
+  any accessor in accessors {
+    any hit in accessor.hits {
+      is_among(found.members, 0, instance, hit.offset, accessor.width)
+    }
+  }
+}
+
+spec fn are_all_seen(
+  found: Layout,
+  usages: [Usage],
+  accessor: Size,
+  hits: [Hit],
+  width: Int,
+) -> Bool {
+  every hit in hits {
+    any instance: Instance {
+      fits(found, accessor, instance, hit.offset, width) and is_seen(usages, instance)
+    }
+  }
+}
+
+proof fn was_seen_here(
+  found: Layout,
+  accessors: [Accessor],
+  instance: Instance,
+  offset: Int,
+  width: Int,
+) {
+  require instances.are_distinct(found.members), has_witness(found, accessors, instance)
+  require is_among(found.members, 0, instance, offset, width)
+  claim is_accessed(accessors, offset, width)
+
+  prove every accessor in accessors {
+    every hit in accessor.hits {
+      if is_among(found.members, 0, instance, hit.offset, accessor.width) {
+        hit.offset == offset and accessor.width == width
+      }
+    }
+  } by {
+    instances.has_one_place(
+      found.members,
+      instance,
+      Location { outer: 0, offset, width },
+      Location { outer: 0, offset: hit.offset, width: accessor.width },
+    )
+  }
+}
+
+// Returns how each field was used.
+fn look_up(found: Layout, accessors: [Accessor]) -> List<Usage> {
+  proved require all_add_up(found.members)
+  claim result.size == found.fields.size
+  claim every id, accessor in accessors {
+    are_all_seen(found, result, id, accessor.hits, accessor.width)
+  }
+
+  claim every instance: Instance {
+    if is_seen(result, instance) { has_witness(found, accessors, instance) }
+  }
+
+  var usages = List.filled(found.fields.size, Usage {}), fitting = List<Instance>()
+  for id, accessor in accessors {
+    invariant every done in 0..id {
+      are_all_seen(found, usages, done, accessors[done].hits, accessors[done].width)
+    }
+
+    invariant every instance: Instance {
+      if is_seen(usages, instance) { has_witness(found, accessors, instance) }
+    }
+
+    for at, hit in accessor.hits {
+      invariant every done in 0..id {
+        are_all_seen(found, usages, done, accessors[done].hits, accessors[done].width)
+      }
+
+      invariant are_all_seen(found, usages, id, accessor.hits[..at], accessor.width)
+      invariant every instance: Instance {
+        if is_seen(usages, instance) { has_witness(found, accessors, instance) }
+      }
+
+      fitting.clear()
+      instances.find_in_record(found.members, 0, hit.offset, accessor.width, edit fitting)
+      fitting.retain(fit => found.fields[fit.field].has_accessor(id))
+      if fitting.is_empty() { panic("an access fits no field of the inferred type") }
+      credit(edit usages, fitting, Credit { accessor: id, count: hit.count })
+      prove fits(found, id, fitting[0], hit.offset, accessor.width) and is_seen(usages, fitting[0])
+    }
+  }
+
+  usages
+}
+
+fn credit(edit usages: List<Usage>, used: [Instance], hit: Credit) {
+  claim usages.size == old usages.size
+  claim every instance: Instance {
+    is_seen(usages, instance) == (is_seen(old usages, instance) or used.has(instance))
+  }
+
+  for at, each in used {
+    invariant every instance: Instance {
+      is_seen(usages, instance) == (is_seen(old usages, instance) or used[..at].has(instance))
+    }
+
+    usages[each.field].add(hit, each.number)
+  }
+}
+
+fn Usage.add(edit self, hit: Credit, number: Int) {
+  claim every other: Int {
+    has_number(@seen, other) == (other == number or has_number(old @seen, other))
+  }
+
+  if edit @credits.last() is some(last) and last.accessor == hit.accessor {
+    last.count += hit.count
+  } else {
+    @credits.push(hit)
+  }
+
+  if edit @seen.last() is some(last) and last.end == number {
+    last.end += 1
+  } else {
+    @seen.push(Span { start: number, end: number + 1 })
+  }
+}
+
+spec fn are_gaps(found: [Span], spans: [Span], total: Int) -> Bool {
+  every number in 0..total { has_number(found, number) != has_number(spans, number) }
+}
+
 // Returns the runs of `0..total` that none of these spans has, in order.
 fn gaps(take spans: List<Span>, total: Int) -> List<Span> {
+  proved require every span in spans { span.start < span.end }
+  claim are_gaps(result, old spans, total)
+
   spans.sort_by_int(span => span.start)
 
   var found = List<Span>(), next = 0
-  for span in spans {
+  for at, span in spans {
+    invariant every gap in found {
+      gap.end <= next and every later in spans[at..] { gap.end <= later.start }
+    }
+
+    invariant 0 <= next and every done in spans[..at] { done.end <= next }
+    invariant are_gaps(found, spans[..at], next)
+
     if span.start > next { found.push(Span { start: next, end: span.start }) }
     next = max(next, span.end)
   }
 
   if next < total { found.push(Span { start: next, end: total }) }
   found
-}
-
-fn Usage.add(edit self, accessor: Size, count: Int, instance: Int) {
-  if edit @credits.last() is some(last) and last.accessor == accessor {
-    last.count += count
-  } else {
-    @credits.push(Credit { accessor, count })
-  }
-
-  if edit @seen.last() is some(last) and last.end == instance {
-    last.end += 1
-  } else {
-    @seen.push(Span { start: instance, end: instance + 1 })
-  }
 }

@@ -73,7 +73,7 @@ proof fn is_in_range(
 }
 
 // One instance of a member, and some bytes in it.
-spec data Location { outer: Int, offset: Int, width: Int }
+pub spec data Location { outer: Int, offset: Int, width: Int }
 
 // No two places in a layout have the same instance.
 pub proof fn has_one_place(members: [Member], instance: Instance, a: Location, b: Location) {

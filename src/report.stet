@@ -282,6 +282,8 @@ fn describe_target(group: Size, reach: Reach) -> Text {
 
 // Marks the elements in which nothing accessed a field, since the declaration only guesses there.
 fn Printer.unknown_instances(self, field: Size, counts: [Size]) -> Text? {
+  claim (result is none) == @evidence[field].unseen.is_empty()
+
   Evidence { instance_count, unseen, .. } = @evidence[field]
   if unseen.is_empty() { return none }
 
