@@ -17,8 +17,12 @@ pub data FoundArray { frame: Frame, lengths: List<Size>, tracks: List<Track> }
 // Each offset of each track ends up in one array, or in `loose`.
 pub data Found { arrays: List<FoundArray>, loose: List<Track> }
 
-pub fn find(size: Size, take tracks: List<Track>) -> Found {
-  var search = Search(size, track.without_overlaps(tracks))
+pub fn find(size: Size, tracks: [Track]) -> Found {
+  if tracks.any(each => each.overlaps_itself()) {
+    return find(size, track.without_overlaps(tracks))
+  }
+
+  var search = Search(size, tracks)
   var walks = List<TrackWalk>()
   for id, each in search.tracks { search.add_walks(edit walks, id, 0, each.offsets.size) }
   search.propose(walks)
@@ -40,7 +44,7 @@ type Candidate { id: u32, stride: Size, span: Span, walks: List<TrackWalk> }
 
 type Search {
   size: Size,
-  tracks: List<Track>,
+  tracks: [Track],
   common_steps: List<Size>,     // by track
   holders: List<List<Holder>>,  // by track, and then by index
   cells: List<Cell>,            // in order of offset
@@ -51,7 +55,7 @@ type Search {
   array_ends: SortedSet<Int>,
 }
 
-fn Search.new(size: Size, take tracks: List<Track>) -> Search {
+fn Search.new(size: Size, tracks: [Track]) -> Search {
   var cells = List<Cell>()
   for id, each in tracks {
     for index, offset in each.offsets {

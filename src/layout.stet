@@ -1,5 +1,7 @@
 // Infers the members of a type from where its loads and stores went.
 import ./array_search
+import ./conflicts { has_conflict }
+import ./frame { Span }
 import ./links { Meaning }
 import ./access_log { Accessor }
 import ./trace { Width }
@@ -98,15 +100,20 @@ type Builder { meanings: List<Meaning>, fields: List<Field> = [] }
   claim every field in @fields { is_agreed(field, @meanings) }
 
 // Returns the members of a record of this size.
-fn Builder.arrange(edit self, size: Size, take tracks: List<Track>) -> List<Member> {
+fn Builder.arrange(edit self, size: Size, tracks: [Track]) -> List<Member> {
   claim is_gapless(result, size) and all_add_up(result)
   claim @meanings == old @meanings
+
+  // Each union has two uses that are in conflict.
+  claim every member in result {
+    if member.shape is :union(_) { has_conflict(tracks, @meanings, member.offset, member.end()) }
+  }
 
   array_search.Found { arrays, loose } = array_search.find(size, tracks)
   var members = @make_fields(loose)
   for array in take arrays {
     stride = array.frame.stride
-    var member = as_one(@arrange(stride, take array.tracks), stride)
+    var member = as_one(@arrange(stride, array.tracks), stride)
     for length in array.lengths {
       member = Member { offset: 0, size: member.size * length, shape: :array(length, member) }
     }
@@ -115,7 +122,13 @@ fn Builder.arrange(edit self, size: Size, take tracks: List<Track>) -> List<Memb
     members.push(member)
   }
 
-  with_unknowns(unite_overlaps(members), size)
+  united = unite_overlaps(members)
+  unions = united.filter_map(member => {
+    if member.shape is :union(_) { Span { start: member.offset, end: member.end() } } else { none }
+  })
+
+  if not conflicts.are_in_all(unions, tracks, @meanings) { panic("a union has no conflict") }
+  with_unknowns(united, size)
 }
 
 type Spot { offset: Size, width: Width, accessor: Size }
@@ -180,9 +193,21 @@ fn unite_overlaps(take members: List<Member>) -> List<Member> {
   claim all_add_up(result)
 
   members.sort_by(member => (member.offset, -member.size))
+  spec sorted = members
 
   var united = List<Member>(), chain = List<Member>(), chain_end = 0
-  for member in take members {
+  for at, member in take members {
+    invariant is_chain(chain)
+    invariant if chain.is_empty() {
+      chain_end == 0
+    } else {
+      any last in chain { last.end() == chain_end }
+    }
+
+    invariant every done in chain {
+      every later in sorted[at..] { done.offset <= later.offset }
+    }
+
     if member.offset >= chain_end and not chain.is_empty() {
       united.push(unite(replace(edit chain, [])))
     }
@@ -195,10 +220,20 @@ fn unite_overlaps(take members: List<Member>) -> List<Member> {
   united
 }
 
+// Each member but the first begins inside an earlier one, so no union of them could be split.
+spec fn is_chain(members: [Member]) -> Bool {
+  every i in 1..members.size {
+    any j in 0..i {
+      members[j].offset <= members[i].offset < members[j].offset + members[j].size
+    }
+  }
+}
+
 // Each member goes in the first alternative that has room for it. Since they come in order, that
 // makes as few alternatives as possible.
 fn unite(take chain: List<Member>) -> Member {
   proved require all_add_up(chain)
+  proved require is_chain(chain)
   claim adds_up(result)
 
   if chain.size == 1 { return chain.remove(0) }

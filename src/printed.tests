@@ -132,6 +132,22 @@ pub fn Line.unknown_mark(self) -> Text? {
   @comments.first_where(comment => comment.starts_with("unknown in"))
 }
 
+// Returns the leaves of each union's alternatives, with offsets from the start of that union.
+pub fn PrintedType.unions(self, pointer_size: Int) -> List<List<List<Leaf>>> {
+  var unions = List<List<List<Leaf>>>()
+  for start, line in @lines {
+    if line.code != "union \{" { continue }
+    var alternatives = List<List<Leaf>>(), next = start + 1
+    while not @lines[next].code.starts_with("}") {
+      alternatives.push(read_member(@lines, edit next, pointer_size).1)
+    }
+
+    unions.push(alternatives)
+  }
+
+  unions
+}
+
 pub fn PrintedType.is_unknown(self, leaf: Leaf) -> Bool {
   line = @lines[leaf.line]
   if line.code.contains("unknown_") { return true }

@@ -1,5 +1,5 @@
 // Checks the rules in NOTES.md against the printed text, for generated traces.
-import ./generated { Offset, Plan, Slot, Use }
+import ./generated { Loop, Offset, Plan, Slot, Use }
 import ./printed { Leaf, PrintedType, listed_in, output_for, read_types }
 
 fn PrintedType.has_object(self, object: Int) -> Bool { listed_in(@header).has("0x{object}") }
@@ -78,6 +78,38 @@ test "a field is a link exactly when its instructions moved pointers, and no num
         })
       }
     }
+  }
+}
+
+fn are_in_conflict(printed: PrintedType, a: Leaf, b: Leaf) -> Bool {
+  [first, second] = [a, b].map(leaf => copy printed.lines[leaf.line].code) else panic("two leaves")
+  if first.contains("unknown_") or second.contains("unknown_") { return false }
+  if a.offset != b.offset or a.size != b.size {
+    return a.offset < b.offset + b.size and b.offset < a.offset + a.size
+  }
+
+  first.cut_last(' ').0 != second.cut_last(' ').0
+}
+
+test "each union has alternatives that are in conflict" (plan: Plan) {
+  run = each(plan.of_pointers(), plan).run()
+  for printed in run.printed_types() {
+    for alternatives in printed.unions(run.pointer_size) {
+      var has_conflict = false
+      for i, leaves in alternatives {
+        others = alternatives[..i].flat_map(other => other)
+        if leaves.any(a => others.any(b => are_in_conflict(printed, a, b))) { has_conflict = true }
+      }
+
+      expect has_conflict
+    }
+  }
+}
+
+test "accesses that never conflict make no union" (plan: Plan) {
+  loops = plan.of_pointers().loops.map(each => Loop { ..each, is_aligned: true, value: :absent })
+  for printed in Plan { ..plan, loops }.run().printed_types() {
+    expect printed.unions(plan.pointer_size).is_empty()
   }
 }
 

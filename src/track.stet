@@ -14,9 +14,9 @@ pub fn Track.at(self, take offsets: List<Size>) -> Track {
 
 // Splits each track whose accesses overlap one another, as a sliding window's do, into tracks whose
 // accesses don't.
-pub fn without_overlaps(take tracks: List<Track>) -> List<Track> {
+pub fn without_overlaps(tracks: [Track]) -> List<Track> {
   var apart = List<Track>()
-  for track in take tracks {
+  for track in tracks {
     if not track.overlaps_itself() {
       apart.push(track)
       continue
@@ -30,7 +30,7 @@ pub fn without_overlaps(take tracks: List<Track>) -> List<Track> {
   apart
 }
 
-fn Track.overlaps_itself(self) -> Bool {
+pub fn Track.overlaps_itself(self) -> Bool {
   for i in 1..@offsets.size {
     if @offsets[i] - @offsets[i - 1] < @width { return true }
   }
