@@ -71,7 +71,7 @@ pub spec fn Accessor.key(self) -> AccessorKey {
 pub type PointerSize = Int where it == 4 or it == 8, "has to be 4 or 8"
 
 pub type AccessLog {
-  pointer_size: PointerSize,
+  pub readonly pointer_size: PointerSize,
   pub readonly heap: Heap,
   objects: List<Object> = [],
   same_type: Partition,
@@ -122,6 +122,8 @@ pub fn AccessLog.new(pointer_size: PointerSize) -> AccessLog {
   AccessLog { pointer_size, heap: Heap(), same_type: Partition() }
 }
 
+pub spec fn AccessLog.object_count(self) -> Size { @objects.size }
+
 pub fn AccessLog.allocate(edit self, site: u64, address: u64, size: Size) {
   @heap.allocate(@objects.size, address, size)
   @objects.push(Object { site, size })
@@ -130,24 +132,26 @@ pub fn AccessLog.allocate(edit self, site: u64, address: u64, size: Size) {
 
 pub fn AccessLog.free(edit self, address: u64) { @heap.free(address) }
 
-pub fn AccessLog.add_access(edit self, access: Access) {
-  // The access joins the history, at its offset in the live object that holds it.
-  claim every holder: Allocation {
-    if @heap.is_live(holder) and holder.holds(access.address, access.width) {
-      succeeds
-        and @history.size == old @history.size + 1
-        and (old @history).is_prefix_of(@history)
-        and @history.last() is some(touch)
-        and touch.key == AccessorKey {
-          instruction: access.instruction,
-          is_store: access.is_store,
-          width: u8(access.width),
-        }
-        and touch.place.object == holder.object
-        and touch.place.offset == access.address - holder.base
-        and touch.moved == moved_by(access, holder.object, old @heap, @pointer_size)
+// Says whether the history has gained just this access, at its offset in the object that held it.
+pub spec fn AccessLog.has_added(self, before: AccessLog, access: Access) -> Bool {
+  @history.size == before.history.size + 1
+    and before.history.is_prefix_of(@history)
+    and @history.last() is some(touch)
+    and touch.key.instruction == access.instruction
+    and touch.key.is_store == access.is_store
+    and touch.key.width == access.width
+    and every holder: Allocation {
+      if before.heap.is_live(holder) and holder.holds(access.address, access.width) {
+        touch.place.object == holder.object
+          and touch.place.offset == access.address - holder.base
+          and touch.moved == moved_by(access, holder.object, before.heap, before.pointer_size)
+      }
     }
-  }
+}
+
+pub fn AccessLog.add_access(edit self, access: Access) {
+  claim succeeds == (old @heap).is_allocated(access.address, access.width)
+  claim if succeeds { @has_added(old self, access) }
 
   Access { instruction, is_store, address, width, .. } = access
   place = @heap.locate(address, width)

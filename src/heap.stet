@@ -61,6 +61,20 @@ pub spec fn Heap.is_live(self, it: Allocation) -> Bool {
     and block.size == it.size
 }
 
+// Says whether an allocation would stay in the address space, and clear of every live one.
+pub spec fn Heap.has_room_for(self, new: Allocation) -> Bool {
+  new.end() <= 1 << 64 and every other: Allocation { not (@is_live(other) and other.overlaps(new)) }
+}
+
+pub spec fn Heap.has_live_base(self, base: u64) -> Bool {
+  any live: Allocation { @is_live(live) and live.base == base }
+}
+
+// Says whether the `size` bytes at `address` are inside one live allocation.
+pub spec fn Heap.is_allocated(self, address: u64, size: Int) -> Bool {
+  any holder: Allocation { @is_live(holder) and holder.holds(address, size) }
+}
+
 pub fn Heap.new() -> Heap {
   claim every other: Allocation { not result.is_live(other) }
 
@@ -70,10 +84,7 @@ pub fn Heap.new() -> Heap {
 pub fn Heap.allocate(edit self, object: ObjectId, base: u64, size: Size) {
   spec new = Allocation { object, base, size }
 
-  // It's refused exactly when it would wrap around, or overlap a live allocation.
-  claim fails
-    == (new.end() > 1 << 64
-      or any other: Allocation { (old self).is_live(other) and other.overlaps(new) })
+  claim succeeds == (old self).has_room_for(new)
   claim every other: Allocation {
     @is_live(other) == ((old self).is_live(other) or (succeeds and other == new))
   }
@@ -180,8 +191,7 @@ fn Heap.put(edit self, block: Block) {
 
 // Freeing a null pointer does nothing, as in C.
 pub fn Heap.free(edit self, base: u64) {
-  claim succeeds
-    == (base == 0 or any freed: Allocation { (old self).is_live(freed) and freed.base == base })
+  claim succeeds == (base == 0 or (old self).has_live_base(base))
   claim every other: Allocation {
     @is_live(other) == ((old self).is_live(other) and other.base != base)
   }
@@ -197,7 +207,7 @@ pub fn Heap.free(edit self, base: u64) {
 // Returns where the `size` bytes at `address` are. They have to be inside one live object.
 pub fn Heap.locate(self, address: u64, size: Size) -> Place {
   proved require size > 0
-  claim succeeds == any holder: Allocation { @is_live(holder) and holder.holds(address, size) }
+  claim succeeds == @is_allocated(address, size)
   claim every holder: Allocation {
     if @is_live(holder) and holder.holds(address, size) {
       succeeds and result.object == holder.object and result.offset == address - holder.base

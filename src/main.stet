@@ -30,10 +30,25 @@ fn for_each_line<E>(file: cli.FileOrDash?, handle: fn([u8]) fails E) {
 }
 
 fn refuse(line_number: Int, message: LogLine) -> u8 {
+  claim result == 1
+
   io.report(1, "restruct: line {line_number}: {message}")
 }
 
 fn main() -> u8 {
+  // Nothing is declared once a line has been refused, and the exit code is then 1.
+  claim before report.write(_, _) { trace.parse never failed and Recorder.add never failed }
+  claim before io.with_stdout(_) { report.write returned _ }
+  claim never uses Stdout except [cli.read, cli.report, io.with_stdout]
+  claim (trace.parse never failed and Recorder.add never failed) or refuse called
+  claim if refuse called { result == 1 }
+
+  // A refusal has the number of the last line that was read.
+  claim before refuse(line_number, _) { line_number == trace.parse.calls.size }
+
+  // Every event is recorded.
+  claim after trace.parse(_) returned some(event) { Recorder.add(event: event) called }
+
   options = cli.read<Options>("restruct") catch e { return cli.report(e) }
   var recording = Recorder(options.pointer_size), line_number = 0
   for_each_line(options.file, line => {

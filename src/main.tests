@@ -199,6 +199,25 @@ test "a mistake is reported with its line, and nothing is declared" with scenari
   })
 }
 
+test "lines are counted whatever they hold, and however they end" with scenarios {
+  with_tool(() => {
+    for ending in ["\n", "\r\n"] {
+      lines: List<Text> = [
+        "# {"long ".repeat(20_000)}",
+        "",
+        " ",
+        "alloc 1 100 8",
+        "free 100",
+        "load 1 100 4",
+      ]
+      expect run_command("", input: lines.join(ending)) == CommandResult {
+        exit_code: 1,
+        stderr: "restruct: line 6: the address isn't in a live allocation\n",
+      }
+    }
+  })
+}
+
 test "a missing file, a wrong option and --help" with scenarios {
   with_tool(() => {
     expect run_command("x")

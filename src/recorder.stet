@@ -1,7 +1,7 @@
 // Replays a trace. It keeps the copies and fills apart from all that the inference reads.
 import ./access_log { AccessLog, Group, PointerSize }
 import ./bulk { BulkLog, BulkUse, Role }
-import ./heap { Place }
+import ./heap { Allocation, Heap, Place }
 import ./trace { Event }
 
 pub type Recorder { pub readonly accesses: AccessLog, bulk_log: BulkLog }
@@ -13,7 +13,48 @@ pub fn Recorder.new(pointer_size: PointerSize) -> Recorder {
   Recorder { accesses: AccessLog(pointer_size), bulk_log: BulkLog() }
 }
 
+// Says whether a program could do this next.
+spec fn is_possible(event: Event, memory: Heap) -> Bool {
+  match event {
+    :alloc(_, base, size) => memory.has_room_for(Allocation { object: 0, base, size })
+    :free(base) => base == 0 or memory.has_live_base(base)
+    :access(access) => memory.is_allocated(access.address, access.width)
+    :bulk_copy(_, to, from, size) =>
+      size == 0 or (memory.is_allocated(to, size) and memory.is_allocated(from, size))
+    :bulk_fill(_, to, size) => size == 0 or memory.is_allocated(to, size)
+  }
+}
+
+spec fn is_live_after(event: Event, before: AccessLog, it: Allocation) -> Bool {
+  match event {
+    :alloc(_, base, size) => before.heap.is_live(it)
+      or it == Allocation { object: before.object_count(), base, size }
+    :free(base) => before.heap.is_live(it) and it.base != base
+    else => before.heap.is_live(it)
+  }
+}
+
 pub fn Recorder.add(edit self, event: Event) {
+  // An event is refused exactly when it's impossible.
+  claim succeeds == is_possible(event, (old @accesses).heap)
+
+  // An allocation makes a new object, which lives until it's freed.
+  claim if succeeds {
+    @accesses.object_count() == (old @accesses).object_count() + Int(event is :alloc(_, _, _))
+      and every it: Allocation {
+        @accesses.heap.is_live(it) == is_live_after(event, old @accesses, it)
+      }
+  }
+
+  // The history is the trace's loads and stores.
+  claim if succeeds {
+    if event is :access(access) {
+      @accesses.has_added(old @accesses, access)
+    } else {
+      @accesses.history == (old @accesses).history
+    }
+  }
+
   // A copy or a fill changes nothing that the inference reads.
   claim if event is :bulk_copy(_, _, _, _) | :bulk_fill(_, _, _) {
     identical(self, Recorder { ..old self, bulk_log: @bulk_log })
