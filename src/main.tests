@@ -86,6 +86,17 @@ test "nested arrays are declared, with the elements that were never touched" wit
   })
 }
 
+test "a shortened list of unknown elements still counts them all" with scenarios {
+  var input = "alloc 1 0 41\n"
+  for offset in [0, 1, 3, 6, 10, 15, 21, 28, 40] { input.add("load 2 {offset} 1\n") }
+  with_tool(() => {
+    start = "unknown in 32 of 41 elements: [2], [4] to [5], [7] to [9], [11] to [14], [16] to [20]"
+    expect run_command("", input: input).stdout.contains("{start}, [22] to [27] and 1 more\n")
+    expect run_command("--full", input: input).stdout
+      .contains("{start}, [22] to [27], [29] to [39]\n")
+  })
+}
+
 test "an array has rows if an instruction goes down its columns" with scenarios {
   var by_rows = "alloc 1 0 48\n", by_columns = copy by_rows
   for i in 0..12 {
@@ -139,6 +150,15 @@ test "values that consistently point into other objects become links" with scena
     """
   with_tool(() => {
     expect run_command("", input: linked_trace).stdout.contains(expected)
+  })
+}
+
+test "an instruction's loads and its stores are judged apart" with scenarios {
+  input = "alloc 1 0x100 8\nalloc 2 0x200 8\nload 3 0x100 8 0x200\nstore 3 0x100 8 42\n"
+  with_tool(() => {
+    output = run_command("", input: input).stdout
+    expect output.contains("struct type_2 *link_0_alt1;     // 1 load by 0x3\n")
+    expect output.contains("uint64_t field_0_alt2;          // 1 store by 0x3\n")
   })
 }
 

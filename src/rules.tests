@@ -81,6 +81,42 @@ test "a field is a link exactly when its instructions moved pointers, and no num
   }
 }
 
+// Returns the parts of a `values` comment, with each target's offsets left out.
+fn expected_values(uses: [Use], types: [PrintedType]) -> List<Text> {
+  var counts = Map<Text, Int>()
+  for use in uses {
+    kind: Text = match use.value {
+      :absent => continue
+      :null => "null"
+      :number => "to no object"
+      _ if use.target is some(target) =>
+        "to {types.first_where(printed => printed.has_object(target))?.name else "no type"}"
+      else => "inconclusive"
+    }
+
+    counts.get_or_insert(kind, 0) += 1
+  }
+
+  counts.map((kind, count) => "{count} {kind}").sorted()
+}
+
+test "a field's values are those that its instructions moved" (plan: Plan) {
+  run = plan.of_pointers().run()
+  types = run.printed_types()
+  all_uses = run.uses()
+  for printed in types {
+    for line, _ in printed.leaves.group_by(leaf => leaf.line) {
+      uses = all_uses.filter(use => is_credited(printed, line, use))
+      values = printed.lines[line].comments.filter_map(comment => comment.strip_prefix("values: "))
+      expect values.size == Int(uses.any(use => use.target is not none))
+      for text in values {
+        parts = text.split_text(", ").map(part => copy part.cut_text(" at ").0)
+        expect parts.sorted() == expected_values(uses, types)
+      }
+    }
+  }
+}
+
 fn are_in_conflict(printed: PrintedType, a: Leaf, b: Leaf) -> Bool {
   [first, second] = [a, b].map(leaf => copy printed.lines[leaf.line].code) else panic("two leaves")
   if first.contains("unknown_") or second.contains("unknown_") { return false }
