@@ -140,7 +140,6 @@ fn count_up_to(keys: [u64], address: u64) -> Int {
   claim every i, key in keys { (key <= address) == (i < result) }
 
   spec answer = keys.find_where(key => key > address) else keys.size
-  prove every i, key in keys { (key <= address) == (i < answer) }
   var start = 0, size = keys.size
   while size > 8 {
     invariant 0 <= start <= answer <= start + size <= keys.size

@@ -162,30 +162,14 @@ fn look_up(found: Layout, accessors: [Accessor]) -> List<Usage> {
 
   var usages = List.filled(found.fields.size, Usage {}), fitting = List<Instance>()
   for id, accessor in accessors {
-    invariant every done in 0..id {
-      are_all_seen(found, usages, done, accessors[done].hits, accessors[done].width)
-    }
-
-    invariant every instance: Instance {
-      if is_seen(usages, instance) { has_witness(found, accessors, instance) }
-    }
-
     for at, hit in accessor.hits {
-      invariant every done in 0..id {
-        are_all_seen(found, usages, done, accessors[done].hits, accessors[done].width)
-      }
-
       invariant are_all_seen(found, usages, id, accessor.hits[..at], accessor.width)
-      invariant every instance: Instance {
-        if is_seen(usages, instance) { has_witness(found, accessors, instance) }
-      }
 
       fitting.clear()
       instances.find_in_record(found.members, 0, hit.offset, accessor.width, edit fitting)
       fitting.retain(fit => found.fields[fit.field].has_accessor(id))
       if fitting.is_empty() { panic("an access fits no field of the inferred type") }
       credit(edit usages, fitting, Credit { accessor: id, count: hit.count })
-      prove fits(found, id, fitting[0], hit.offset, accessor.width) and is_seen(usages, fitting[0])
     }
   }
 
@@ -198,13 +182,7 @@ fn credit(edit usages: List<Usage>, used: [Instance], hit: Credit) {
     is_seen(usages, instance) == (is_seen(old usages, instance) or used.has(instance))
   }
 
-  for at, each in used {
-    invariant every instance: Instance {
-      is_seen(usages, instance) == (is_seen(old usages, instance) or used[..at].has(instance))
-    }
-
-    usages[each.field].add(hit, each.number)
-  }
+  for each in used { usages[each.field].add(hit, each.number) }
 }
 
 fn Usage.add(edit self, hit: Credit, number: Int) {

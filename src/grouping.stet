@@ -96,11 +96,7 @@ fn add_accessors(
     and every id, group in groups { group.size == (old groups)[id].size }
   claim are_summarized(groups, old summaries, group_of)
 
-  for at, (key, summary) in take summaries {
-    invariant groups.size == old groups.size
-      and every id, group in groups { group.size == (old groups)[id].size }
-    invariant are_summarized(groups, (old summaries)[..at], group_of)
-
+  for (key, summary) in take summaries {
     id = group_of[summary.anchor]
     groups[id].accessors.push(summary.finish(key, group_of))
   }

@@ -159,10 +159,6 @@ fn Heap.freed_blocks_within(self, first: u64, last: u64) -> List<Block> {
         and first < block.end()
     }
 
-    invariant every j in 0..found.size {
-      every i in 0..j { found[j].base < found[i].base }
-    }
-
     invariant every base: u64 {
       if @blocks.entries.get(base) is some(block) and next < base <= last { found.has(block) }
     }

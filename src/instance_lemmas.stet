@@ -90,6 +90,7 @@ pub proof fn has_one_place(members: [Member], instance: Instance, a: Location, b
       }
     }
   } by {
+    // Both members declare the field, so they're the same one.
     is_declared(first, a.outer, instance, a.offset - first.offset, a.width)
     is_declared(second, b.outer, instance, b.offset - second.offset, b.width)
     prove i == j

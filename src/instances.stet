@@ -68,13 +68,7 @@ fn find(member: Member, outer: Int, offset: Int, width: Width, edit found: List<
     :field(field) => if width == member.size { found.push(Instance { field, number: outer }) }
     :unknown => {}
     :record(members) => find_in_record(members, outer, offset, width, edit found)
-    :union(members) => for inner in members {
-      invariant every instance in found {
-        (old found).has(instance) or is_at(member, outer, instance, offset, width)
-      }
-
-      find(inner, outer, offset, width, edit found)
-    }
+    :union(members) => for inner in members { find(inner, outer, offset, width, edit found) }
     :array(count, element) => {
       index = offset / element.size
       find(element, outer * count + index, offset - index * element.size, width, edit found)
@@ -171,19 +165,11 @@ fn count_in_all(members: [Member], total: Int, edit totals: List<Int?>) {
   }
 
   for at, member in members {
-    invariant totals.size == old totals.size and are_distinct(members[..at])
-    invariant every done in members[..at] { is_counted(done, total, totals) }
     invariant every field, before in old totals {
       if any done in members[..at] { declares(done, field) } {
         before is none and totals[field] is not none
       } else {
         totals[field] == before
-      }
-    }
-
-    invariant every done in members[..at] {
-      every field: Size {
-        if declares(done, field) { field < totals.size }
       }
     }
 

@@ -66,7 +66,7 @@ pub fn Field.has_accessor(self, accessor: Size) -> Bool {
 pub fn infer(size: Size, accessors: [Accessor]) -> Layout {
   claim is_gapless(result.members, size) and all_add_up(result.members)
 
-  // Uses that conflict in what they point to never share a field.
+  // A number never shares a field with a link, and a typed link holds no other type's pointers.
   claim every field in result.fields {
     every id in field.accessors {
       id < accessors.size and field.meaning.admits(accessors[id].values.meaning())
@@ -197,7 +197,6 @@ fn unite_overlaps(take members: List<Member>) -> List<Member> {
 
   var united = List<Member>(), chain = List<Member>(), chain_end = 0
   for at, member in take members {
-    invariant is_chain(chain)
     invariant if chain.is_empty() {
       chain_end == 0
     } else {

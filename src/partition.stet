@@ -35,7 +35,6 @@ pub fn Partition.find(edit self, n: Size) -> Size {
 
   var at = n
   while @parents[at] != at {
-    invariant @roots == old @roots
     invariant if n < @roots.size { at < @roots.size and @roots[at] == @roots[n] } else { at == n }
 
     // Skipping a step shortens the path for next time.

@@ -48,7 +48,6 @@ fn Tally.merge(edit self) {
   spec sorted = @hits
   var kept: Size = 0
   for i in 0..@hits.size {
-    invariant kept <= i and @hits.size == sorted.size
     invariant every j in i..sorted.size { @hits[j] == sorted[j] }
     invariant every offset: Size {
       has_offset(@hits[..kept], offset) == has_offset(sorted[..i], offset)
