@@ -201,6 +201,13 @@ test "a copy is reported, but makes no boundary" with scenarios {
   })
 }
 
+test "one instruction's fills are counted, and their range takes in them all" with scenarios {
+  input = "alloc 1 0x100 24\nfill 3 0x108 8\nfill 3 0x102 2\nfill 3 0x104 4\n"
+  with_tool(() => {
+    expect run_command("", input: input).stdout.contains("// 3 fills within 0x2-0xf by 0x3\n")
+  })
+}
+
 const mistakes: List<(Text, Text)> = [
   ("jump 1", "expected alloc, free, load, store, copy or fill"),
   ("load 1 100 0", "a width has to be from 1 to 64"),
