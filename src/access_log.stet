@@ -88,6 +88,10 @@ pub type AccessLog {
   claim every id, object in @objects {
     if object.anchor is some(anchor) { @same_type.are_joined(id, anchor) }
   }
+  // An object keeps its size, even after it's freed.
+  claim every method {
+    every id, before in old @objects { @objects.get(id) is some(now) and now.size == before.size }
+  }
   claim every _, first in @first_objects { first < @objects.size }
   claim every key, summary in @accessors { @first_objects.get(key.instruction) == summary.anchor }
   // The summaries have each load and store, and nothing else.

@@ -1,9 +1,9 @@
 // Looks up each access in a finished layout. That gives each field its evidence, and it also checks
 // the inference, since an access that fits no field stops the program.
+import ./access_log { Accessor }
 import ./frame { Span }
 import ./instances { Instance, Location, is_among }
 import ./layout { Layout, all_add_up }
-import ./access_log { Accessor }
 import ./tally { Hit, has_offset }
 
 // How often an accessor used a field.

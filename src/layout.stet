@@ -1,9 +1,9 @@
 // Infers the members of a type from where its loads and stores went.
+import ./access_log { Accessor }
 import ./array_search
 import ./conflicts { has_conflict }
 import ./frame { Span }
 import ./links { Meaning }
-import ./access_log { Accessor }
 import ./trace { Width }
 import ./track { Track }
 

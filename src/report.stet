@@ -111,6 +111,8 @@ type Printer { group: read Group, fields: [Field], evidence: List<Evidence>, is_
 type Context { depth: Size, base: Int, counts: [Size] = [], suffix: Str = "" }
 
 fn heading(group: Group, is_full: Bool) -> Text {
+  claim result.ends_with("\n")
+
   Group { object_count, min_size, size, .. } = group
   sizes = if min_size == size {
     size.with_noun("byte", "bytes")
