@@ -4,6 +4,8 @@
 - **Should a helper that serves several types, such as `strlen`, join them?** The spec groups objects by their instructions, so it does, and their differences become unions.
 - **What of an access outside every live allocation?** It can't fit a field, so the trace is refused at that line. A tracer has to leave out stack and global accesses, or give those objects an `alloc` line.
 - **May an array span elements that nothing touched?** Otherwise a hash table would be hundreds of fields. So it may, on strong evidence, and each of its fields then marks the indexes at which it's unknown.
+- **Do uses of different elements of an array conflict?** An array has one type for all its elements, so they do if they'd conflict in one element. Once `a` is found to be an array, a link in `a[0]` and a number in `a[3]` make a union, though no byte had both uses.
+- **Are an instruction's loads and its stores one use?** They're taken as two, and so are its accesses of different widths. One that loads a pointer and stores a number makes a union of a link and a number, and rule 6 holds for each apart.
 
 ## Rules that must always hold
 1. Every load and store in my trace fits a field of its object's type, at the same offset and with the same width.
@@ -17,11 +19,12 @@
 ## Other rules
 - An object that's never accessed joins the accessed ones of its allocation site and size, if those all have one type. The rest get one type for each site.
 - Types are numbered in the order of their first allocations. One of no bytes is only named, since C has no empty struct.
-- `free 0` and a copy or fill of no bytes do nothing. An allocation of no bytes still takes up its address.
+- `free 0` does nothing unless a live allocation starts at 0, and a copy or fill of no bytes does nothing. An allocation of no bytes still takes up its address.
 - Neighboring fields of one width aren't an array unless one instruction steps through them.
 - A hole in an instruction's steps splits an array in two, unless there are eight or more scattered runs on one grid.
 - An array of just two elements needs its instructions to cover half of an element, counting alignment padding.
 - An access at a constant index is a use of an element. In an array of three or more, it may add a field to the element.
 - In an array of records, a conflict of widths is a union inside the element if its instruction keeps to the array's stride. Any other conflict of widths is a union around the array.
 - An instruction whose values are all absent, null or inconclusive shares a field with the others that use the same bytes, and prefers a number to a link.
+- Without `--full`, a field's comment names only the first six runs of elements in which it's unknown, but it counts them all.
 - A `void *` link takes in the typed links on the same bytes. Otherwise, links to different types are alternatives.

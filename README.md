@@ -65,16 +65,24 @@ Numbers have 64 bits, and are decimal, or hex after `0x`. An instruction is any 
 Ten million lines take 2 to 6 seconds, and memory goes with the number of objects and of distinct offsets for each instruction. Time is quadratic in the number of uses that overlap, so tens of thousands of conflicting loops over one object take minutes.
 
 ## How far it's checked
-Proved:
-- No line can crash the parser.
-- A copy or a fill changes nothing but the log of copies and fills.
-- Given a summary of an instruction's values, it's taken for a link exactly when one pointed into another object and none was a plain number. The rule for instructions that share bytes never turns a number into a link, or a link into a number.
+The numbers are those of the rules in NOTES.md. Each stage is proved for any input, but that one stage's result is what the next one gets is mostly just tested. `stet prove --list-claims` has the exact claims.
 
-Checked on every run, which would stop and print no declarations if either failed:
-- Each recorded load and store fits a field of its type, at its offset and with its width. It's proved that this check lets no misfit through.
-- A record's members don't overlap or run past its end. It's proved that a layout which passes adds up as a packed C struct does, at every depth, to exactly its type's size.
+### Proved
+- **Refusals (7).** No line can crash the parser. A well-formed event is refused exactly when it's impossible, given the allocations and frees before it. After any refusal nothing is declared, the exit code is 1, and the line number is the count of lines parsed. Which lines are malformed, and the message for each mistake, are only tested.
+- **Recording (1, 2, 5).** Each load and store is recorded at its offset, with its width, in the type of the live object that it touched, and no other access is. Objects that one instruction touched have one type, which is exactly as large as its largest object. That unrelated objects stay apart is only tested.
+- **Copies (4).** A copy or a fill changes only a log of its own, which no later event or inference reads. That log reaches the output only as whole lines of comment. That no such comment has a line break in it is checked as it's made.
+- **Links (6).** An instruction's loads, or its stores, are taken for a link exactly when they moved a pointer into another live object, and never a plain number. If they're taken for a typed link, all those pointers were to the starts of that type's objects. A field is a link, and gets a pointer type, exactly when one of its instructions is taken for one. Telling a plain number from a pointer that's dangling or just past an object is only tested.
+- **Sharing (2).** A number and a link never share a field, and links to different types share only a `void *`. Members are united only if they overlap, directly or through one another.
 
-Only tested:
-- Tracking the heap, refusing bad traces, grouping objects and summarizing their accesses and values.
-- Which arrays are found. Made-up types, with arrays up to four deep, come back exactly when every field is looped over.
-- The printed text. On generated traces, a separate reader checks that every access fits, that untouched bytes are marked, that counts and links are right, and that copies change only comments. A C compiler confirms the types' sizes and their outermost offsets.
+### Checked on every run
+If one of these checks failed, the program would stop and print no declarations. What each guarantees when it passes is proved. That they always pass is only tested.
+- **Each access fits a field (1),** at its offset and with its width. The field belongs to its instruction, and isn't marked unknown there.
+- **Each field is declared once (3).** It follows that a field is marked unknown in every array element where no access had just its bytes, and that a field outside an array was accessed. The marks are proved as a list of elements, and not as the comment's text.
+- **A record's members don't overlap or run past its end (2, 3).** It follows that the layout adds up as a packed C struct does, at every depth, to exactly its type's size. So each byte is in a field or in an `unknown_` member.
+- **Each union has two uses that conflict (2),** in position, in width or in what they point to. Inside an array, uses are compared by their offsets in an element, and working those out is only tested. A union may also hold uses that conflict with nothing, such as an array's other elements.
+
+### Only tested
+- **The printed text.** On generated traces, which free objects, reuse addresses and have either size of pointer, a separate reader checks that every access fits, that just the untouched bytes are marked, that counts, values and links are right, that each union has a conflict, and that copies change only their comments. A C compiler confirms sizes and offsets at every depth, and for 32 bits too if it has that target.
+- **The parser,** against a plain reading of the format, on words at each side of its limits.
+- **Which arrays are found.** Made-up types, with arrays up to four deep, come back exactly when every field is looped over.
+- **Where an object that's never accessed goes,** and all the counts in the comments.

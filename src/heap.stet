@@ -185,7 +185,7 @@ fn Heap.put(edit self, block: Block) {
   @blocks.insert(block.base, block)
 }
 
-// Freeing a null pointer does nothing, as in C.
+// Freeing a null pointer does nothing, as in C, unless an object was allocated there.
 pub fn Heap.free(edit self, base: u64) {
   claim succeeds == (base == 0 or (old self).has_live_base(base))
   claim every other: Allocation {
