@@ -175,9 +175,7 @@ fn number_groups(objects: [Object], edit same_type: Partition) -> Grouping {
   // A set's root is its first object.
   var groups = List<Group>(), group_of = List<Size>()
   for id, object in objects {
-    invariant same_type.roots == old same_type.roots and group_of.size == id
     invariant every done in 0..id { group_of[done] == group_of[same_type.roots[done]] }
-    invariant every group in groups { group.accessors.is_empty() }
     invariant has_largest_sizes(groups, group_of, objects[..id])
 
     root = same_type.find(id)

@@ -165,6 +165,7 @@ fn count_in_all(members: [Member], total: Int, edit totals: List<Int?>) {
   }
 
   for at, member in members {
+    // Only the fields that have been passed are newly counted, which is why none can come twice.
     invariant every field, before in old totals {
       if any done in members[..at] { declares(done, field) } {
         before is none and totals[field] is not none
