@@ -64,6 +64,10 @@ test "a constant index is a use of an element" {
   expect inferred(32, "4@0..32/8 4@28") == "4*(4 4)"
 }
 
+test "the field after an array isn't made an alternative of an element's field" {
+  expect inferred(88, "8@8..88/16 2@0 2@64 4@80") == "5*(2 ?6 8) 4 ?4"
+}
+
 test "conflicts with an array are unions, inside or around it" {
   expect inferred(16, "4@0..16/4 1@0..16/1") == "<16*1|4*4>"
   expect inferred(16, "4@0..16/4 8@0") == "<4*4|8>"
