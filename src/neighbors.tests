@@ -1,0 +1,76 @@
+// Makes up an array of records with other members around it, and loops over only some of the
+// element's fields, so that the steps alone don't show where the elements begin.
+import random
+import ./access_log { Accessor }
+import ./layout
+import ./links { Reach, Values }
+import ./sketch { sketch }
+import ./tally { Hit }
+
+data Scalar { offset: Int, width: Int, values: Values }
+
+// A type without unions, as it's being made up, and the accesses to it.
+data Draft { size: Int = 0, accessors: List<Accessor> = [] }
+
+// Adds an aligned field. One of eight bytes is a number or a link.
+fn Draft.add_scalar(edit self, edit rng: random.Rng) -> Scalar {
+  width = 1 << rng.below(4)
+  var values = Values {}
+  if width == 8 and rng.below(2) == 0 {
+    values.add_target(rng.below(2), Reach { count: 1, lowest: 0, highest: 0 })
+  } else if width == 8 {
+    values.numbers = 1
+  }
+
+  offset = @size.round_up(width)
+  @size = offset + width
+  Scalar { offset, width, values }
+}
+
+// Adds an instruction that loads this field of the elements with these indexes.
+fn Draft.access(edit self, field: Scalar, stride: Int, indexes: [Int]) {
+  @accessors.push(Accessor {
+    instruction: u64(@accessors.size),
+    is_store: false,
+    width: field.width,
+    hits: indexes.map(index => Hit { offset: field.offset + index * stride, count: 1 }),
+    values: field.values,
+  })
+}
+
+fn Draft.add_neighbors(edit self, edit rng: random.Rng) {
+  for _ in 0..rng.below(4) {
+    field = @add_scalar(edit rng)
+    if rng.below(4) > 0 { @access(field, 0, [0]) }
+  }
+}
+
+// Returns the array's count and stride.
+fn Draft.add_array(edit self, edit rng: random.Rng) -> (Int, Int) {
+  start = @size.round_up(8)
+  @size = start
+  fields = List.filled_by(2 + rng.below(4), _ => @add_scalar(edit rng))
+  (count, stride) = (3 + rng.below(4), @size.round_up(8) - start)
+  @size = start + count * stride
+
+  looped = rng.below(fields.size)
+  for at, field in fields {
+    if at == looped or rng.below(4) == 0 { @access(field, stride, List.filled_by(count, i => i)) }
+    for _ in 0..rng.below(4) { @access(field, stride, [rng.below(count)]) }
+  }
+
+  (count, stride)
+}
+
+test "a partly looped array is found, and makes no union with its neighbors" (seed: u64) {
+  var rng = random.new(seed), draft = Draft {}
+  draft.add_neighbors(edit rng)
+  (count, stride) = draft.add_array(edit rng)
+  draft.add_neighbors(edit rng)
+
+  found = layout.infer(draft.size, draft.accessors)
+  expect not sketch(found).has('<')
+  expect found.members.any(member => {
+    member.shape is :array(length, element) and length == count and element.size == stride
+  })
+}
