@@ -4,7 +4,10 @@
 // that an outer array comes before those nested in it. One that's accepted takes in the other
 // accesses that agree with it. One that's refused is broken into smaller candidates.
 import sorted { SortedSet }
+import ./conflicts { Use }
 import ./frame { Frame, Span }
+import ./links { Meaning }
+import ./neighbors { Surroundings }
 import ./proposal
 import ./rows { Sweep }
 import ./steps
@@ -17,12 +20,13 @@ pub data FoundArray { frame: Frame, lengths: List<Size>, tracks: List<Track> }
 // Each offset of each track ends up in one array, or in `loose`.
 pub data Found { arrays: List<FoundArray>, loose: List<Track> }
 
-pub fn find(size: Size, tracks: [Track]) -> Found {
+// There's a meaning for each accessor.
+pub fn find(size: Size, tracks: [Track], meanings: [Meaning]) -> Found {
   if tracks.any(each => each.overlaps_itself()) {
-    return find(size, track.without_overlaps(tracks))
+    return find(size, track.without_overlaps(tracks), meanings)
   }
 
-  var search = Search(size, tracks)
+  var search = Search(size, tracks, meanings)
   var walks = List<TrackWalk>()
   for id, each in search.tracks { search.add_walks(edit walks, id, 0, each.offsets.size) }
   search.propose(walks)
@@ -45,6 +49,7 @@ type Candidate { id: u32, stride: Size, span: Span, walks: List<TrackWalk> }
 type Search {
   size: Size,
   tracks: [Track],
+  meanings: [Meaning],          // by accessor
   common_steps: List<Size>,     // by track
   holders: List<List<Holder>>,  // by track, and then by index
   cells: List<Cell>,            // in order of offset
@@ -55,7 +60,7 @@ type Search {
   array_ends: SortedSet<Int>,
 }
 
-fn Search.new(size: Size, tracks: [Track]) -> Search {
+fn Search.new(size: Size, tracks: [Track], meanings: [Meaning]) -> Search {
   var cells = List<Cell>()
   for id, each in tracks {
     for index, offset in each.offsets {
@@ -69,6 +74,7 @@ fn Search.new(size: Size, tracks: [Track]) -> Search {
   Search {
     size,
     tracks,
+    meanings,
     common_steps,
     holders,
     cells,
@@ -161,6 +167,54 @@ fn Search.break_up(edit self, candidate: Candidate) {
 }
 
 fn Search.try_array(edit self, candidate: Candidate) -> Bool {
+  fit = @best_fit(candidate) else return false
+  @accept(candidate, fit.proposed, fit.rivals)
+  true
+}
+
+// An array that can be accepted, and the candidates that will be its alternatives.
+type Fit { proposed: proposal.Proposal, rivals: Set<u32> }
+
+fn Search.best_fit(self, candidate: Candidate) -> Fit? {
+  Candidate { span, stride, .. } = candidate
+  own = @own_accesses(candidate)
+  room = @room_around(span)
+  clear = @clear_around(span, room)
+
+  var first: Fit? = none
+  for choice in frame.choices(stride, span, clear, room) {
+    first = @fit(candidate, own, choice)
+    if first is none { continue }
+    if choice.is_inside(clear) and choice.end() >= span.end { return first }
+    break
+  }
+
+  // Another search reads every cell in the span. That isn't worth it for a single step, or where
+  // many candidates may be competing for the same bytes.
+  if first is none and (candidate.reach() <= stride or @has_overlaps_in(span)) { return none }
+
+  around = @surroundings(candidate, room, first?.rivals else Set())
+  better = around.better_frame(first?.proposed.frame) else return first
+  @fit(candidate, own, better) else first
+}
+
+// Says whether two cells that begin in this span share some of their bytes, but not all.
+fn Search.has_overlaps_in(self, span: Span) -> Bool {
+  for at in @first_cell_from(span.start) + 1..@first_cell_from(span.end) {
+    (a, b) = (@use_at(@cells[at - 1]), @use_at(@cells[at]))
+    if b.offset < a.offset + a.width and (a.offset, a.width) != (b.offset, b.width) { return true }
+  }
+
+  false
+}
+
+fn Search.use_at(self, cell: Cell) -> Use {
+  Track { accessor, width, .. } = @tracks[cell.track]
+  Use { offset: cell.offset, width, meaning: @meanings[accessor] }
+}
+
+// Returns them in order of their starts.
+fn Search.own_accesses(self, candidate: Candidate) -> List<Span> {
   var own = List<Span>()
   for walk in candidate.walks {
     Track { offsets, width, .. } = @tracks[walk.track]
@@ -170,20 +224,25 @@ fn Search.try_array(edit self, candidate: Candidate) -> Bool {
   }
 
   if candidate.walks.size > 1 { own.sort_by_int(span => span.start) }
-  room = @room_around(candidate.span)
-  for choice in frame.choices(
-    candidate.stride,
-    candidate.span,
-    @clear_around(candidate.span, room),
-    room,
-  ) {
-    proposed = proposal.of(choice, own) else continue
-    rivals = @rivals(candidate, proposed) else continue
-    @accept(candidate, proposed, rivals)
-    return true
+  own
+}
+
+fn Search.fit(self, candidate: Candidate, own: [Span], choice: Frame) -> Fit? {
+  proposed = try proposal.of(choice, own)
+  rivals = try @rivals(candidate, proposed)
+  Fit { proposed, rivals }
+}
+
+fn Search.surroundings(self, candidate: Candidate, room: Span, rivals: Set<u32>) -> Surroundings {
+  Candidate { span, stride, .. } = candidate
+  var uses = List<Use>()
+  for cell in @cells[@first_cell_from(span.start - stride)..@first_cell_from(span.end + stride)] {
+    holder = @holders[cell.track][cell.index]
+    if holder is :array or (holder is :candidate(id) and rivals.has(id)) { continue }
+    uses.push(@use_at(cell))
   }
 
-  false
+  Surroundings { stride, touched: span, room, uses }
 }
 
 // Reaches out to the nearest arrays, or the ends of the record.

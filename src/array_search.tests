@@ -8,12 +8,16 @@ fn tracks_of(accesses: [(Int, Str)]) -> List<Track> {
   })
 }
 
+fn found_in(size: Size, accesses: [(Int, Str)]) -> Found {
+  find(size, tracks_of(accesses), List.filled(accesses.size, Meaning.unclear))
+}
+
 fn frames_of(found: Found) -> List<(Int, Int, Int)> {
   found.arrays.map(array => (array.frame.start, array.frame.stride, array.frame.count))
 }
 
 test "walks with one stride make one array, which takes in a single use of an element" {
-  found = find(64, tracks_of([(4, "8..40/8"), (2, "20..52/8"), (1, "22"), (8, "0")]))
+  found = found_in(64, [(4, "8..40/8"), (2, "20..52/8"), (1, "22"), (8, "0")])
   expect frames_of(found) == [(8, 8, 5)]
   expect found.arrays[0].tracks.map(each => (each.accessor, each.offsets))
     == [(0, [0]), (1, [4]), (2, [6])]
@@ -21,21 +25,21 @@ test "walks with one stride make one array, which takes in a single use of an el
 }
 
 test "walks that conflict make an array each" {
-  found = find(16, tracks_of([(4, "0..16/4"), (1, "0..16/1"), (8, "8")]))
+  found = found_in(16, [(4, "0..16/4"), (1, "0..16/1"), (8, "8")])
   expect frames_of(found) == [(0, 1, 16), (0, 4, 4)]
   expect found.loose == [Track { accessor: 2, width: 8, offsets: [8] }]
 }
 
 test "a refused array is broken into its runs" {
-  found = find(48, tracks_of([(4, "0,4,8,24,28,32"), (8, "16")]))
+  found = found_in(48, [(4, "0,4,8,24,28,32"), (8, "16")])
   expect frames_of(found) == [(0, 4, 3), (24, 4, 3)]
 }
 
 test "what an array leaves of a walk is looked at again" {
-  found = find(200, tracks_of([(4, "0..100/4"), (4, "80..128/8")]))
+  found = found_in(200, [(4, "0..100/4"), (4, "80..128/8")])
   expect frames_of(found) == [(0, 4, 25), (104, 8, 3)]
 }
 
 test "a sliding window is an array for each alignment" {
-  expect frames_of(find(9, tracks_of([(2, "0..8/1")]))) == [(0, 2, 4), (1, 2, 4)]
+  expect frames_of(found_in(9, [(2, "0..8/1")])) == [(0, 2, 4), (1, 2, 4)]
 }

@@ -1,12 +1,11 @@
-// Finds two uses of the same bytes that can't share a field. It checks the inference, and takes no
-// part in it.
+// Finds two uses of the same bytes that can't share a field.
 import ./frame { Span }
 import ./links { Meaning }
 import ./trace { Width }
 import ./track { Track }
 
 // One access, at its offset in a record. An array's accesses are all folded into one element.
-data Use { offset: Size, width: Width, meaning: Meaning }
+pub data Use { offset: Size, width: Width, meaning: Meaning }
 
 // Uses conflict if they overlap, and differ in position, in width or in what they point to.
 spec fn are_in_conflict(a: Use, b: Use) -> Bool {
@@ -85,11 +84,10 @@ fn has_neighbors_in_conflict(uses: [Use], span: Span) -> Bool {
   false
 }
 
-fn is_conflict(a: Use, b: Use) -> Bool {
-  proved require a.offset <= b.offset
+pub fn is_conflict(a: Use, b: Use) -> Bool {
   claim result == are_in_conflict(a, b)
 
-  if a.offset != b.offset { return b.offset < a.offset + a.width }
+  if a.offset != b.offset { return a.offset - b.width < b.offset < a.offset + a.width }
   a.width != b.width or match (a.meaning, b.meaning) {
     (:link(first), :link(second)) => first != second
     (:number, other) | (other, :number) => other.is_link()

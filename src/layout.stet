@@ -109,7 +109,7 @@ fn Builder.arrange(edit self, size: Size, tracks: [Track]) -> List<Member> {
     if member.shape is :union(_) { has_conflict(tracks, @meanings, member.offset, member.end()) }
   }
 
-  array_search.Found { arrays, loose } = array_search.find(size, tracks)
+  array_search.Found { arrays, loose } = array_search.find(size, tracks, @meanings)
   var members = @make_fields(loose)
   for array in take arrays {
     stride = array.frame.stride

@@ -68,6 +68,10 @@ test "the field after an array isn't made an alternative of an element's field" 
   expect inferred(88, "8@8..88/16 2@0 2@64 4@80") == "5*(2 ?6 8) 4 ?4"
 }
 
+test "an array keeps its last element, even if nothing around it shows where it begins" {
+  expect inferred(258, "1@12 4@40..280/40 8@88 8@96") == "?12 1 ?3 6*(8 ?16 4 ?4 8) ?2"
+}
+
 test "conflicts with an array are unions, inside or around it" {
   expect inferred(16, "4@0..16/4 1@0..16/1") == "<16*1|4*4>"
   expect inferred(16, "4@0..16/4 8@0") == "<4*4|8>"
