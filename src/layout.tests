@@ -72,6 +72,10 @@ test "an array keeps its last element, even if nothing around it shows where it 
   expect inferred(258, "1@12 4@40..280/40 8@88 8@96") == "?12 1 ?3 6*(8 ?16 4 ?4 8) ?2"
 }
 
+test "an array doesn't take the first elements of the next one" {
+  expect inferred(40, "4@0 1@4..28/8 2@24..40/2") == "3*(4 1 ?3) 8*2"
+}
+
 test "conflicts with an array are unions, inside or around it" {
   expect inferred(16, "4@0..16/4 1@0..16/1") == "<16*1|4*4>"
   expect inferred(16, "4@0..16/4 8@0") == "<4*4|8>"
