@@ -38,10 +38,13 @@ fn Draft.access(edit self, field: Scalar, stride: Int, indexes: [Int]) {
   })
 }
 
+// Adds fields and arrays of them, each of which is used in full or not at all.
 fn Draft.add_neighbors(edit self, edit rng: random.Rng) {
   for _ in 0..rng.below(4) {
     field = @add_scalar(edit rng)
-    if rng.below(4) > 0 { @access(field, 0, [0]) }
+    count = if rng.below(3) == 0 { 2 + rng.below(8) } else { 1 }
+    @size = field.offset + count * field.width
+    if rng.below(4) > 0 { @access(field, field.width, List.filled_by(count, i => i)) }
   }
 }
 
@@ -62,7 +65,7 @@ fn Draft.add_array(edit self, edit rng: random.Rng) -> (Int, Int) {
   (count, stride)
 }
 
-test "a partly looped array is found, and makes no union with its neighbors" (seed: u64) {
+test "a partly looped array is found, and neither cuts nor overlaps its neighbors" (seed: u64) {
   var rng = random.new(seed), draft = Draft {}
   draft.add_neighbors(edit rng)
   (count, stride) = draft.add_array(edit rng)
@@ -73,4 +76,9 @@ test "a partly looped array is found, and makes no union with its neighbors" (se
   expect found.members.any(member => {
     member.shape is :array(length, element) and length == count and element.size == stride
   })
+
+  // No loop is split between two declarations.
+  for id in 0..draft.accessors.size {
+    expect found.fields.count(field => field.accessors.has(id)) == 1
+  }
 }
