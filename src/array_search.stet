@@ -54,7 +54,7 @@ type Search {
   holders: List<List<Holder>>,  // by track, and then by index
   cells: List<Cell>,            // in order of offset
   queue: Heap<Candidate> = Heap(),
-  next_id: u32 = 0,
+  spans: List<Span> = [],  // by candidate
   arrays: List<FoundArray> = [],
   array_starts: SortedSet<Int>,
   array_ends: SortedSet<Int>,
@@ -110,7 +110,7 @@ fn Search.propose(edit self, take walks: List<TrackWalk>) {
   var next = 0
   while next < walks.size {
     TrackWalk { stride, span, .. } = walks[next]
-    var candidate = Candidate { id: @next_id, stride, span, walks: [] }
+    var candidate = Candidate { id: u32(@spans.size), stride, span, walks: [] }
     while walks.get(next) is some(walk)
         and walk.stride == stride
         and walk.span.start < candidate.span.end {
@@ -120,7 +120,7 @@ fn Search.propose(edit self, take walks: List<TrackWalk>) {
       next += 1
     }
 
-    @next_id += 1
+    @spans.push(candidate.span)
     @queue.push(candidate, is_tried_before)
   }
 }
@@ -235,14 +235,20 @@ fn Search.fit(self, candidate: Candidate, own: [Span], choice: Frame) -> Fit? {
 
 fn Search.surroundings(self, candidate: Candidate, room: Span, rivals: Set<u32>) -> Surroundings {
   Candidate { span, stride, .. } = candidate
-  var uses = List<Use>()
+  var uses = List<Use>(), others = Set<Span>()
   for cell in @cells[@first_cell_from(span.start - stride)..@first_cell_from(span.end + stride)] {
-    holder = @holders[cell.track][cell.index]
-    if holder is :array or (holder is :candidate(id) and rivals.has(id)) { continue }
+    match @holders[cell.track][cell.index] {
+      :array => continue
+      :candidate(id) if rivals.has(id) => continue
+      :candidate(id) if @spans[id].end <= span.start or @spans[id].start >= span.end =>
+        _ = others.add(@spans[id])
+      else => {}
+    }
+
     uses.push(@use_at(cell))
   }
 
-  Surroundings { stride, touched: span, room, uses }
+  Surroundings { stride, touched: span, room, uses, others }
 }
 
 // Reaches out to the nearest arrays, or the ends of the record.

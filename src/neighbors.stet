@@ -5,14 +5,25 @@ import ./frame { Frame, Span }
 import ./trace { max_width }
 
 // `touched` spans the array's own steps, and it has to stay in `room`. `uses` has the accesses that
-// it could take in, in order of offset.
-pub data Surroundings { stride: Size, touched: Span, room: Span, uses: List<Use> }
+// it could take in, in order of offset. `others` spans the would-be arrays on each side of it.
+pub data Surroundings {
+  stride: Size,
+  touched: Span,
+  room: Span,
+  uses: List<Use>,
+  others: Set<Span>,
+}
 
-// Returns the highest frame that has all the steps, runs over no neighbor and splits no access.
-// Returns none if there isn't one, or if the frame that was found first is as good.
+// Returns the highest frame that has all the steps, runs over no neighbor, and splits no access or
+// other array. Returns none if there isn't one, or if the frame that was found first is as good.
 pub fn Surroundings.better_frame(self, first: Frame?) -> Frame? {
   free = @between_neighbors()
-  if first is some(found) and found.end() >= @touched.end and found.is_inside(free) { return none }
+  if first is some(found)
+      and found.end() >= @touched.end
+      and found.is_inside(free)
+      and not @others.any(other => splits(found.start, other) or splits(found.end(), other)) {
+    return none
+  }
 
   count = (@touched.end - @touched.start).ceil_div(@stride)
   size = @stride * count
@@ -24,6 +35,11 @@ pub fn Surroundings.better_frame(self, first: Frame?) -> Frame? {
     if use.offset + use.width <= lowest or use.offset >= highest + size { continue }
     start = highest - (highest - use.offset).floor_mod(@stride)
     _ = uncut.add(Span { start, end: start + use.width })
+  }
+
+  // A frame that starts in the second span ends in the first.
+  for other in @others {
+    uncut.extend([other, Span { start: other.start - size, end: other.end - size }])
   }
 
   start = highest_cut(highest, uncut.keys())
@@ -69,12 +85,14 @@ fn conflicts_with_any(use: Use, others: [Use]) -> Bool {
   others[from..to].any(other => is_conflict(use, other))
 }
 
+fn splits(cut: Int, span: Span) -> Bool { span.start < cut < span.end }
+
 // Returns the highest offset up to `limit` that doesn't split one of these spans.
 fn highest_cut(limit: Int, take spans: List<Span>) -> Int {
   spans.sort_by_int(span => span.start)
   var cut = limit
   for span in reverse spans {
-    if span.start < cut < span.end { cut = span.start }
+    if splits(cut, span) { cut = span.start }
   }
 
   cut
