@@ -172,6 +172,21 @@ test "only a value of the pointer size can be a link" with scenarios {
   })
 }
 
+test "a 32-bit program has no allocation above its address space" with scenarios {
+  with_tool(() => {
+    for place in ["0x7f0000000000 8", "0x100000000 0", "0xfffffff8 9"] {
+      expect run_command("--pointer-size 4", input: "alloc 1 {place}\n") == CommandResult {
+        exit_code: 1,
+        stderr: "restruct: line 1: the allocation runs past the end of the address space\n",
+      }
+    }
+
+    for place in ["0xfffffff8 8", "0xffffffff 0"] {
+      expect run_command("--pointer-size 4", input: "alloc 1 {place}\n").exit_code == 0
+    }
+  })
+}
+
 test "a copy is reported, but makes no boundary" with scenarios {
   input = """
     alloc 1 0x100 24
