@@ -85,6 +85,10 @@ pub type AccessLog {
       @objects.get(live.object) is some(object) and object.size == live.size
     }
   }
+  // A pointer can reach every byte of a live object.
+  claim every live: Allocation {
+    if @heap.is_live(live) { live.end() <= 1 << (8 * @pointer_size) }
+  }
   claim every id, object in @objects {
     if object.anchor is some(anchor) { @same_type.are_joined(id, anchor) }
   }
