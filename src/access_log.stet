@@ -3,7 +3,7 @@
 // made from this alone, and it never hears of a copy or a fill.
 part grouping
 
-import ./heap { Allocation, Heap, ObjectId, Place }
+import ./heap { Allocation, Heap, MemoryError, ObjectId, Place }
 import ./links { Reach, Values }
 import ./pace { Pace }
 import ./partition { Partition }
@@ -133,6 +133,7 @@ pub fn AccessLog.new(pointer_size: PointerSize) -> AccessLog {
 pub spec fn AccessLog.object_count(self) -> Size { @objects.size }
 
 pub fn AccessLog.allocate(edit self, site: u64, address: u64, size: Size) {
+  if @pointer_size == 4 and i128(address) + max(size, 1) > 1 << 32 { fail MemoryError.wraps }
   @heap.allocate(@objects.size, address, size)
   @objects.push(Object { site, size })
   @same_type.grow()

@@ -14,9 +14,10 @@ pub fn Recorder.new(pointer_size: PointerSize) -> Recorder {
 }
 
 // Says whether a program could do this next.
-spec fn is_possible(event: Event, memory: Heap) -> Bool {
+spec fn is_possible(event: Event, memory: Heap, pointer_size: PointerSize) -> Bool {
   match event {
     :alloc(_, base, size) => memory.has_room_for(Allocation { object: 0, base, size })
+      and base + max(size, 1) <= 1 << (8 * pointer_size)
     :free(base) => base == 0 or memory.has_live_base(base)
     :access(access) => memory.is_allocated(access.address, access.width)
     :bulk_copy(_, to, from, size) =>
@@ -36,7 +37,8 @@ spec fn is_live_after(event: Event, before: AccessLog, it: Allocation) -> Bool {
 
 pub fn Recorder.add(edit self, event: Event) {
   // An event is refused exactly when it's impossible.
-  claim succeeds == is_possible(event, (old @accesses).heap)
+  claim succeeds == is_possible(event, (old @accesses).heap, @accesses.pointer_size)
+  claim @accesses.pointer_size == (old @accesses).pointer_size
 
   // An allocation makes a new object, which lives until it's freed.
   claim if succeeds {
