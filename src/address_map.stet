@@ -183,6 +183,17 @@ test "a map agrees with a plain set" (toggles: List<Small>) {
   }
 }
 
+// An insertion or a removal may move all the chunks, and all the entries of one.
+test "a map's lists are far shorter than the map, in whatever order it's filled" (factor: u16) {
+  size = 1 << 14
+  step = each(1, -1, Int(factor) | 1)
+  var map = AddressMap<Int>(1)
+  for i in 1..=size { map.insert(u64((i * step).floor_mod(size)), i) }
+
+  limit = 16 * size.isqrt()
+  expect map.chunks.size <= limit and map.chunks.all(chunk => chunk.keys.size <= limit)
+}
+
 test "counting finds every position in a list of any length" {
   for size in 0..200 {
     keys = List.filled_by(size, i => u64(2 * i + 1))
