@@ -3,13 +3,16 @@
 
 type Chunk<V> { keys: List<u64>, values: List<V> }
 
+// A split moves all the later chunks, so chunks may grow longer once there are very many of them.
+const chunks_per_key = 64
+
 pub type AddressMap<V> {
-  max_chunk_size: Size,
+  chunk_size: Size,
   first_keys: List<u64> = [],
   chunks: List<Chunk<V>> = [],
   pub readonly entries: ProofOnly<SpecMap<u64, V>>,
 }
-  claim @max_chunk_size >= 1 and @first_keys.size == @chunks.size
+  claim @chunk_size >= 1 and @first_keys.size == @chunks.size
   claim every at, chunk in @chunks {
     chunk.keys.size == chunk.values.size
       and chunk.keys.size > 0
@@ -37,11 +40,11 @@ spec fn is_ascending(keys: [u64]) -> Bool {
   }
 }
 
-pub fn AddressMap.new<V: Plain>(max_chunk_size: Size = 128) -> AddressMap<V> {
-  require max_chunk_size >= 1
+pub fn AddressMap.new<V: Plain>(chunk_size: Size = 128) -> AddressMap<V> {
+  require chunk_size >= 1
   claim every key: u64 { not result.entries.has(key) }
 
-  AddressMap { max_chunk_size, entries: proof_only(SpecMap<u64, V>()) }
+  AddressMap { chunk_size, entries: proof_only(SpecMap<u64, V>()) }
 }
 
 // An entry, and where it was found.
@@ -99,7 +102,7 @@ pub fn AddressMap.insert<V: Plain>(edit self, address: u64, value: V) {
   chunk.keys.insert(index, address)
   chunk.values.insert(index, value)
   @first_keys[at] = chunk.keys[0]
-  if chunk.keys.size > @max_chunk_size { @split(at) }
+  if chunk.keys.size > max(@chunk_size, @first_keys.size / chunks_per_key) { @split(at) }
 }
 
 fn AddressMap.split<V: Plain>(edit self, at: Size) {
