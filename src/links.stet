@@ -64,6 +64,11 @@ pub fn Values.meaning(self) -> Meaning {
     every target, reach in @targets { target == group and reach.highest == 0 }
   }
 
+  // A link loses its type only if it pointed into the middle of an object, or to several types.
+  claim if result is :untyped_link {
+    @targets.size > 1 or any _, reach in @targets { reach.highest > 0 }
+  }
+
   if @numbers > 0 { return :number }
   if @targets.is_empty() { return :unclear }
   if @targets.size == 1 and @targets.value_at(0).highest == 0 {
@@ -86,6 +91,11 @@ pub fn reconcile(meanings: [Meaning]) -> List<Meaning> {
       :link(_) => result[i] == meaning or result[i] == :untyped_link
       :unclear => meanings.has(result[i])
     }
+  }
+
+  // Instructions get different fields only if those are in conflict.
+  claim every a in result {
+    every b in result { a == b or not a.admits(b) }
   }
 
   // No field is made up: some instruction that uses it has exactly its meaning.

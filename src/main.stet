@@ -43,6 +43,12 @@ fn main() -> u8 {
   claim (trace.parse never failed and Recorder.add never failed) or refuse called
   claim if refuse called { result == 1 }
 
+  // Nor is anything declared from a trace that couldn't be read to its end.
+  claim before report.write(_, _) { for_each_line returned _ }
+
+  // Apart from --help, the exit code is 0 only if all the output was written.
+  claim if result == 0 { cli.report called or io.with_stdout returned _ }
+
   // A refusal has the number of the last line that was read.
   claim before refuse(line_number, _) { line_number == trace.parse.calls.size }
 
