@@ -28,7 +28,7 @@ pub fn of(frame: Frame, own: [Span]) -> Proposal? {
   }
 
   is_record = pattern.all(access => access.end - access.start < frame.stride)
-  length = (try touched.last()).end - touched[0].start
+  length = touched[touched.size - 1].end - touched[0].start
   is_pair = length <= 2 * frame.stride
 
   // One step is little evidence, since a helper may have been given two unrelated fields. So the
@@ -48,7 +48,7 @@ fn cover(edit spans: List<Span>, span: Span) {
 
 // Counts the bytes of these fields, and of the padding that aligning the widest would leave.
 fn padded_size(fields: [Span]) -> Int {
-  alignment = fields.map(field => field.end - field.start).max() else return 0
+  alignment = fields.map(field => field.end - field.start).max() else panic("no fields")
   var merged = List<Span>()
   for field in fields.sorted_by(field => field.start) {
     cover(edit merged, Span { start: field.start, end: field.end.round_up(alignment) })
