@@ -84,6 +84,10 @@ test "conflicts with an array are unions, inside or around it" {
   expect inferred(48, "1@0..48/16 8@8..48/16 4@8,40") == "3*(1 ?7 <8|4>)"
 }
 
+test "an array of tagged unions doesn't slide off a variant that its other elements have" {
+  expect inferred(96, "1@8..88/16 8@16,48,80 4@32,64") == "?8 5*(1 ?7 <8|4>) ?8"
+}
+
 test "the largest object costs no more than its accesses" {
   size = 1 << 56
   expect inferred(size, "8@0..{size}/{size / 4} 1@{size - 1}") == "4*(8 ?{size / 4 - 9} 1)"
