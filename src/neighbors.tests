@@ -60,13 +60,17 @@ fn Draft.add_array(edit self, edit rng: random.Rng) -> (Int, Int) {
   for at, field in fields {
     if at == looped or rng.below(4) == 0 { @access(field, stride, List.filled_by(count, i => i)) }
     for _ in 0..rng.below(4) { @access(field, stride, [rng.below(count)]) }
+    if rng.below(4) == 0 {
+      indexes = Set.of(List.filled_by(count, _ => Int(rng.below(count))))
+      @access(field, stride, indexes.keys().sorted())
+    }
   }
 
   (count, stride)
 }
 
-test "a partly looped array is found, and neither cuts nor overlaps its neighbors" (seed: u64) {
-  var rng = random.new(seed), draft = Draft {}
+fn check_one_type(edit rng: random.Rng) {
+  var draft = Draft {}
   draft.add_neighbors(edit rng)
   (count, stride) = draft.add_array(edit rng)
   draft.add_neighbors(edit rng)
@@ -81,4 +85,9 @@ test "a partly looped array is found, and neither cuts nor overlaps its neighbor
   for id in 0..draft.accessors.size {
     expect found.fields.count(field => field.accessors.has(id)) == 1
   }
+}
+
+test "a partly looped array is found, and neither cuts nor overlaps its neighbors" (seed: u64) {
+  var rng = random.new(seed)
+  for _ in 0..50 { check_one_type(edit rng) }
 }
