@@ -167,16 +167,56 @@ fn Search.break_up(edit self, candidate: Candidate) {
 }
 
 fn Search.try_array(edit self, candidate: Candidate) -> Bool {
-  fit = @best_fit(candidate) else return false
+  var fit = @best_fit(candidate, candidate.span) else return false
+  widened = @widened_span(candidate)
+  if widened != candidate.span
+      and @best_fit(candidate, widened) is some(wider)
+      and wider.proposed.frame.end() >= widened.end {
+    fit = wider
+  }
+
   @accept(candidate, fit.proposed, fit.rivals)
   true
+}
+
+// Other instructions that keep to the candidate's stride may show more of its first and last
+// elements. This takes those cells in, as far as it can without adding an element.
+fn Search.widened_span(self, candidate: Candidate) -> Span {
+  Candidate { span, stride, .. } = candidate
+  size = (span.end - span.start).round_up(stride)
+  room = @room_around(span)
+  before = @cells[@first_cell_from(span.end - size)..@first_cell_from(span.start)]
+  after = @cells[@first_cell_from(span.end)..@first_cell_from(span.start + size)]
+
+  var widened = span
+  for cell in before + after {
+    Track { offsets, width, .. } = @tracks[cell.track]
+
+    // The track's next offset in the direction of the span has to be inside it.
+    inward = offsets.get(Int(cell.index) + (span.start - cell.offset).sign()) else continue
+    is_in_step = span.start <= inward < span.end and @common_steps[cell.track] % stride == 0
+    wider = Span {
+      start: min(widened.start, cell.offset),
+      end: max(widened.end, cell.offset + width),
+    }
+
+    if is_in_step
+        and wider.end - wider.start <= size
+        and room.start <= wider.start
+        and wider.end <= room.end {
+      widened = wider
+    }
+  }
+
+  widened
 }
 
 // An array that can be accepted, and the candidates that will be its alternatives.
 type Fit { proposed: proposal.Proposal, rivals: Set<u32> }
 
-fn Search.best_fit(self, candidate: Candidate) -> Fit? {
-  Candidate { span, stride, .. } = candidate
+// Looks for an array over this span, which has all of the candidate's.
+fn Search.best_fit(self, candidate: Candidate, span: Span) -> Fit? {
+  stride = candidate.stride
   own = @own_accesses(candidate)
   room = @room_around(span)
   clear = @clear_around(span, room)
@@ -193,7 +233,7 @@ fn Search.best_fit(self, candidate: Candidate) -> Fit? {
   // many candidates may be competing for the same bytes.
   if first is none and (candidate.reach() <= stride or @has_overlaps_in(span)) { return none }
 
-  around = @surroundings(candidate, room, first?.rivals else Set())
+  around = @surroundings(stride, span, room, first?.rivals else Set())
   better = around.better_frame(first?.proposed.frame) else return first
   @fit(candidate, own, better) else first
 }
@@ -233,8 +273,13 @@ fn Search.fit(self, candidate: Candidate, own: [Span], choice: Frame) -> Fit? {
   Fit { proposed, rivals }
 }
 
-fn Search.surroundings(self, candidate: Candidate, room: Span, rivals: Set<u32>) -> Surroundings {
-  Candidate { span, stride, .. } = candidate
+fn Search.surroundings(
+  self,
+  stride: Size,
+  span: Span,
+  room: Span,
+  rivals: Set<u32>,
+) -> Surroundings {
   var uses = List<Use>(), others = Set<Span>()
   for cell in @cells[@first_cell_from(span.start - stride)..@first_cell_from(span.end + stride)] {
     match @holders[cell.track][cell.index] {
