@@ -1,10 +1,11 @@
 # Notes
 
 ## Open questions about the spec
+- **Should links be judged by the field, and not by the instruction?** Rule 6 goes by the instruction, at all its offsets together. So if one helper stores a pointer at offset 0 and a number at 40, neither field is a link, though the first only ever held pointers. If it stores null at 40, both are. Going by the field would mend that, but it would change rule 6, and keep a summary of values for each offset.
 - **Should a helper that serves several types, such as `strlen`, join them?** The spec groups objects by their instructions, so it does, and their differences become unions.
 - **What of an access outside every live allocation?** It can't fit a field, so the trace is refused at that line. A tracer has to leave out stack and global accesses, or give those objects an `alloc` line.
 - **May an array span elements that nothing touched?** Otherwise a hash table would be hundreds of fields. So it may, on strong evidence, and each of its fields then marks the indexes at which it's unknown.
-- **Do uses of different elements of an array conflict?** An array has one type for all its elements, so they do if they'd conflict in one element. Once `a` is found to be an array, a link in `a[0]` and a number in `a[3]` make a union, though no byte had both uses.
+- **Do uses of different elements of an array conflict?** An array has one type for all its elements, so they do if they'd conflict in one element. Once `a` is found to be an array, a link in `a[0]` and a number in `a[3]` make a union, though no byte had both uses. That's right for an array of tagged values. It's wrong if the array is a false one, as when a loop reads a record word by word. The alternative is to refuse such arrays, which would make a table of tagged values into separate fields.
 - **Are an instruction's loads and its stores one use?** They're taken as two, and so are its accesses of different widths. One that loads a pointer and stores a number makes a union of a link and a number, and rule 6 holds for each apart.
 
 ## Rules that must always hold
@@ -23,6 +24,7 @@
 - Neighboring fields of one width aren't an array unless one instruction steps through them.
 - A hole in an instruction's steps splits an array in two, unless there are eight or more scattered runs on one grid.
 - An array of just two elements needs its instructions to cover half of an element, counting alignment padding.
+- Where the steps leave an array's start open, it's placed, if it can be, so that it makes no union with a neighbor and splits no other instruction's steps. Arrays are placed one at a time, longest first.
 - An access at a constant index is a use of an element. In an array of three or more, it may add a field to the element.
 - In an array of records, a conflict of widths is a union inside the element if its instruction keeps to the array's stride. Any other conflict of widths is a union around the array.
 - An instruction whose values are all absent, null or inconclusive shares a field with the others that use the same bytes, and prefers a number to a link.
