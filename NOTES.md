@@ -2,11 +2,6 @@
 
 ## Open questions about the spec
 - **Should links be judged by the field, and not by the instruction?** Rule 6 goes by the instruction, at all its offsets together. So if one helper stores a pointer at offset 0 and a number at 40, neither field is a link, though the first only ever held pointers. If it stores null at 40, both are. Going by the field would mend that, but it would change rule 6, and keep a summary of values for each offset.
-- **Should a helper that serves several types, such as `strlen`, join them?** The spec groups objects by their instructions, so it does, and their differences become unions.
-- **What of an access outside every live allocation?** It can't fit a field, so the trace is refused at that line. A tracer has to leave out stack and global accesses, or give those objects an `alloc` line.
-- **May an array span elements that nothing touched?** Otherwise a hash table would be hundreds of fields. So it may, on strong evidence, and each of its fields then marks the indexes at which it's unknown.
-- **Do uses of different elements of an array conflict?** An array has one type for all its elements, so they do if they'd conflict in one element. Once `a` is found to be an array, a link in `a[0]` and a number in `a[3]` make a union, though no byte had both uses. That's right for an array of tagged values. It's wrong if the array is a false one, as when a loop reads a record word by word. The alternative is to refuse such arrays, which would make a table of tagged values into separate fields.
-- **Are an instruction's loads and its stores one use?** They're taken as two, and so are its accesses of different widths. One that loads a pointer and stores a number makes a union of a link and a number, and rule 6 holds for each apart.
 
 ## Rules that must always hold
 1. Every load and store in my trace fits a field of its object's type, at the same offset and with the same width.
@@ -18,6 +13,11 @@
 7. A trace that's malformed or impossible is refused with its line number, and no declarations are printed.
 
 ## Other rules
+- A helper that serves several types, such as `strlen`, joins them, and their differences become unions.
+- An access outside every live allocation is refused. A tracer has to leave out stack and global accesses, or give those objects an `alloc` line.
+- An array may span elements that nothing touched. Each of its fields then marks the indexes at which it's unknown.
+- Uses of different elements of an array conflict if they would in one element. A link in `a[0]` and another instruction's number in `a[3]` make a union.
+- An instruction's loads and its stores are two uses, and so are its accesses of different widths. One that loads a pointer from a field and stores a number there makes a union.
 - An object that's never accessed joins the accessed ones of its allocation site and size, if those all have one type. The rest get one type for each site.
 - Types are numbered in the order of their first allocations. One of no bytes is only named, since C has no empty struct.
 - `free 0` does nothing unless a live allocation starts at 0, and a copy or fill of no bytes does nothing. An allocation of no bytes still takes up its address.

@@ -62,6 +62,8 @@ Numbers have 64 bits, and are decimal, or hex after `0x`. An instruction is any 
 - **Unions** hold uses of the same bytes that differ in width, in position, or in what they point to. Inside an array, those uses may have been in different elements, and each alternative's comment names the elements that didn't have it.
 - **Unknown bytes** are `unknown_` members. If a field was accessed in only some of an array's elements, its comment names the others.
 
+A trace can't tell a table of tagged values from a record that's read word by word, so both come back as an array of unions.
+
 Ten million lines take 2 to 6 seconds, or about 20 if they're all allocations at random addresses. Memory goes with the number of objects, and with the distinct offsets and targets of each instruction. Time is quadratic in the number of uses that overlap, so tens of thousands of conflicting loops over one object, or of link types in one union, can take minutes. It's also quadratic if one instruction moves pointers to thousands of types through thousands of fields.
 
 ## How far it's checked
@@ -84,5 +86,5 @@ If one of these checks failed, the program would stop and print no declarations.
 ### Only tested
 - **The printed text.** On generated traces, which free objects, reuse addresses and have either size of pointer, a separate reader checks that every access fits, that just the untouched bytes are marked, that counts, values and links are right, that each union has a conflict, and that copies change only their comments. A C compiler confirms sizes and offsets at every depth, and for 32 bits too if it has that target.
 - **The parser,** against a plain reading of the format, on words at each side of its limits.
-- **Which arrays are found.** Made-up types, with arrays up to four deep, come back exactly when every field is looped over. One array of records among fields and plain arrays comes back with its count and stride, with no union and with no loop split, even if only one of its fields is looped over. Where its elements begin is then a guess. Partly looped arrays of records that are nested or side by side can still come back wrong.
+- **Which arrays are found.** Made-up types, with arrays up to four deep, come back exactly when every field is looped over. One array of records among fields and plain arrays comes back with its count and stride, with no union and with no loop split, even if only one of its fields is looped over. Where its elements begin is then a guess. Partly looped arrays of records that are nested or side by side can still come back wrong. Rarely, an instruction that skips elements makes a false union even when every field is looped over.
 - **Where an object that's never accessed goes,** and all the counts in the comments.
