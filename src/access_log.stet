@@ -4,10 +4,10 @@
 part grouping
 
 import ./heap { Allocation, Heap, MemoryError, ObjectId, Place }
-import ./links { Reach, Values }
+import ./links { Meaning, Value }
 import ./pace { Pace }
 import ./partition { Partition }
-import ./tally { Hit, Tally, has_offset }
+import ./tally { Hit, Tally, has_hit, is_tally_of }
 import ./trace { Access, Width }
 
 // The loads, or the stores, of one width that one instruction made.
@@ -17,7 +17,19 @@ pub data Accessor {
   width: Width,
   hits: List<Hit>,
   usual_step: Size? = none,
-  values: Values = Values {},
+}
+
+pub fn Accessor.offsets(self) -> List<Size> {
+  var offsets = @hits.map(hit => hit.offset)
+  offsets.dedup()
+  offsets
+}
+
+// What all its values mean together, whatever their offsets.
+pub fn Accessor.meaning(self) -> Meaning {
+  var meaning = Meaning.unclear
+  for hit in @hits { meaning = meaning.join(hit.value.meaning()) }
+  meaning
 }
 
 // The objects of one type, and their loads and stores. `size` is the largest one's.
@@ -37,10 +49,10 @@ pub data Grouping { groups: List<Group>, group_of: List<Size> }
 type Object { site: u64, size: Size, anchor: ObjectId? = none }
 
 pub data AccessorKey { instruction: u64, is_store: Bool, width: u8 }
-type Summary { anchor: ObjectId, tally: Tally, pace: Pace, values: Values = Values {} }
+type Summary { anchor: ObjectId, tally: Tally, pace: Pace }
 
-// One load or store of the trace. Only proofs keep these.
-pub data Touch { key: AccessorKey, place: Place, moved: Moved }
+// One load or store of the trace. Only proofs keep these. `value` is how it was tallied.
+pub data Touch { key: AccessorKey, place: Place, moved: Moved, value: Value }
 
 // A pointer is to a place in another live object.
 pub type Moved = pointer(Place) | plain_number | neither
@@ -56,12 +68,15 @@ pub spec fn moved_by(access: Access, holder: ObjectId, memory: Heap, pointer_siz
   }
 }
 
-pub spec fn has_moved_number(history: [Touch], key: AccessorKey) -> Bool {
-  any touch in history { touch.key == key and touch.moved is :plain_number }
-}
-
-pub spec fn has_moved_pointer(history: [Touch], key: AccessorKey) -> Bool {
-  any touch in history { touch.key == key and touch.moved is :pointer(_) }
+// Says whether a value tells what was moved. Its target may be any object of the same type.
+spec fn is_told_by(moved: Moved, value: Value, same_type: Partition) -> Bool {
+  match value {
+    :absent | :null | :inconclusive => moved is :neither
+    :number => moved is :plain_number
+    :start_of(target) | :middle_of(target) => moved is :pointer(place)
+      and same_type.are_joined(place.object, target)
+      and (place.offset == 0) == (value is :start_of(_))
+  }
 }
 
 pub spec fn Accessor.key(self) -> AccessorKey {
@@ -101,28 +116,22 @@ pub type AccessLog {
   // The summaries have each load and store, and nothing else.
   claim every touch in @history {
     @accessors.get(touch.key) is some(summary)
-      and summary.tally.has(touch.place.offset)
+      and summary.tally.has(touch.place.offset, touch.value)
       and @same_type.are_joined(touch.place.object, summary.anchor)
   }
   claim every key, summary in @accessors {
     every offset: Size {
-      if summary.tally.has(offset) {
-        any touch in @history { touch.key == key and touch.place.offset == offset }
+      every value: Value {
+        if summary.tally.has(offset, value) {
+          any touch in @history {
+            touch.key == key and touch.place.offset == offset and touch.value == value
+          }
+        }
       }
     }
   }
   // They have the numbers and the pointers that were moved.
-  claim every key, summary in @accessors {
-    (summary.values.numbers > 0) == has_moved_number(@history, key)
-      and (summary.values.targets.size > 0) == has_moved_pointer(@history, key)
-  }
-  claim every touch in @history {
-    if touch.moved is :pointer(place) {
-      @accessors.get(touch.key) is some(summary) and any target, reach in summary.values.targets {
-        @same_type.are_joined(place.object, target) and place.offset <= reach.highest
-      }
-    }
-  }
+  claim every touch in @history { is_told_by(touch.moved, touch.value, @same_type) }
 
 pub fn AccessLog.new(pointer_size: PointerSize) -> AccessLog {
   claim result.history.size == 0 and every any_one: Allocation { not result.heap.is_live(any_one) }
@@ -165,8 +174,9 @@ pub fn AccessLog.add_access(edit self, access: Access) {
   Access { instruction, is_store, address, width, .. } = access
   place = @heap.locate(address, width)
   key = AccessorKey { instruction, is_store, width: u8(width) }
+  hit = @hit_of(access, place)
   spec moved = moved_by(access, place.object, @heap, @pointer_size)
-  @history = proof_only(@history + [Touch { key, place, moved }])
+  @history = proof_only(@history + [Touch { key, place, moved, value: hit.value }])
 
   edit summary = @accessors.get_or_insert_by(key, () => {
     Summary {
@@ -176,34 +186,30 @@ pub fn AccessLog.add_access(edit self, access: Access) {
     }
   })
 
-  summary.tally.add(place.offset)
+  summary.tally.add(hit)
   summary.pace.add(place)
   edit object = @objects[place.object]
   if object.anchor != summary.anchor {
     @same_type.join(place.object, summary.anchor)
     object.anchor = summary.anchor
   }
-
-  if width == @pointer_size and access.value is some(value) {
-    add_value(edit summary.values, value, place.object, @heap, @objects)
-  }
 }
 
-// `holder` is the object that the value was loaded from or stored to.
-fn add_value(edit values: Values, value: u64, holder: ObjectId, memory: Heap, objects: [Object]) {
-  if value == 0 {
-    values.nulls += 1
-    return
-  }
+fn AccessLog.hit_of(self, access: Access, place: Place) -> Hit {
+  hit = Hit { offset: place.offset, count: 1 }
+  address = access.value else return hit
+  if access.width != @pointer_size { return hit }
+  if address == 0 { return Hit { ..hit, value: :null } }
 
-  match memory.pointee(value) {
-    :inside(Place { object, offset }) if object != holder => {
-      // Only the target's group matters, and using its anchor keeps the summary small.
-      target = objects[object].anchor else object
-      values.add_target(target, Reach { count: 1, lowest: offset, highest: offset })
+  match @heap.pointee(address) {
+    :inside(Place { object, offset }) if object != place.object => {
+      // Only the target's group matters, and using its anchor keeps the tally small.
+      target = u32(@anchor_of(object))
+      value: Value = if offset == 0 { :start_of(target) } else { :middle_of(target) }
+      Hit { ..hit, value, lowest: offset, highest: offset }
     }
-    :inside(_) | :just_past | :freed => values.inconclusive += 1
-    :nothing => values.numbers += 1
+    :inside(_) | :just_past | :freed => Hit { ..hit, value: :inconclusive }
+    :nothing => Hit { ..hit, value: :number }
   }
 }
 

@@ -8,7 +8,8 @@ pub fn AccessLog.finish(take self) -> Grouping {
   // Each load and store is a hit of its accessor, in the group of the object that it touched.
   claim every touch in old @history {
     any accessor in result.groups[result.group_of[touch.place.object]].accessors {
-      accessor.key() == touch.key and has_offset(accessor.hits, touch.place.offset)
+      accessor.key() == touch.key
+        and any hit in accessor.hits { is_hit_of(hit, touch, result.group_of) }
     }
   }
 
@@ -18,7 +19,7 @@ pub fn AccessLog.finish(take self) -> Grouping {
       every hit in accessor.hits {
         any touch in old @history {
           accessor.key() == touch.key
-            and touch.place.offset == hit.offset
+            and is_hit_of(hit, touch, result.group_of)
             and result.group_of[touch.place.object] == id
         }
       }
@@ -34,29 +35,6 @@ pub fn AccessLog.finish(take self) -> Grouping {
     }
   }
 
-  // An accessor is taken for a link exactly when it moved a pointer, and never a plain number. If
-  // the link has a type, all its pointers were to the starts of objects in that group.
-  claim every group in result.groups {
-    every accessor in group.accessors {
-      accessor.values.meaning().is_link()
-          == (has_moved_pointer(old @history, accessor.key())
-            and not has_moved_number(old @history, accessor.key()))
-        and (accessor.values.numbers > 0) == has_moved_number(old @history, accessor.key())
-    }
-  }
-
-  claim every group in result.groups {
-    every accessor in group.accessors {
-      every touch in old @history {
-        if accessor.key() == touch.key
-            and touch.moved is :pointer(place)
-            and accessor.values.meaning() is :link(target) {
-          place.offset == 0 and result.group_of[place.object] == target
-        }
-      }
-    }
-  }
-
   // A group is exactly as large as its largest object.
   claim has_largest_sizes(result.groups, result.group_of, old @objects)
 
@@ -66,11 +44,14 @@ pub fn AccessLog.finish(take self) -> Grouping {
   summaries = (take @accessors).into_list()
   prove every entry in summaries {
     every offset: Size {
-      if entry.1.tally.has(offset) {
-        any touch in history {
-          touch.key == entry.0
-            and touch.place.offset == offset
-            and grouping.group_of[touch.place.object] == grouping.group_of[entry.1.anchor]
+      every value: Value {
+        if entry.1.tally.has(offset, value) {
+          any touch in history {
+            touch.key == entry.0
+              and touch.place.offset == offset
+              and touch.value == value
+              and grouping.group_of[touch.place.object] == grouping.group_of[entry.1.anchor]
+          }
         }
       }
     }
@@ -79,11 +60,22 @@ pub fn AccessLog.finish(take self) -> Grouping {
   add_accessors(edit grouping.groups, summaries, grouping.group_of)
   prove every group in grouping.groups {
     every accessor in group.accessors {
-      every hit in accessor.hits { has_offset(accessor.hits, hit.offset) }
+      every hit in accessor.hits { has_hit(accessor.hits, hit.offset, hit.value) }
     }
   }
 
   grouping
+}
+
+// Says whether a hit has the offset of this load or store, and tells what it moved.
+spec fn is_hit_of(hit: Hit, touch: Touch, group_of: [Size]) -> Bool {
+  hit.offset == touch.place.offset and match hit.value {
+    :absent | :null | :inconclusive => touch.moved is :neither
+    :number => touch.moved is :plain_number
+    :start_of(group) | :middle_of(group) => touch.moved is :pointer(place)
+      and group_of.get(place.object) == Int(group)
+      and (place.offset == 0) == (hit.value is :start_of(_))
+  }
 }
 
 fn add_accessors(
@@ -128,15 +120,7 @@ spec fn is_made_from(
   summary: Summary,
   group_of: [Size],
 ) -> Bool {
-  accessor.key() == key
-    and accessor.values.numbers == summary.values.numbers
-    and accessor.values.targets.is_empty() == summary.values.targets.is_empty()
-    and (every target, reach in summary.values.targets {
-      group_of.get(target) is some(group) and accessor.values.reaches(group, reach.highest)
-    })
-    and every offset: Size {
-      has_offset(accessor.hits, offset) == summary.tally.has(offset)
-    }
+  accessor.key() == key and is_tally_of(accessor.hits, summary.tally, group_of)
 }
 
 spec fn has_largest_sizes(groups: [Group], group_of: [Size], objects: [Object]) -> Bool {
@@ -152,15 +136,12 @@ fn Summary.finish(take self, key: AccessorKey, group_of: [Size]) -> Accessor {
   claim is_made_from(result, key, old self, group_of)
 
   AccessorKey { instruction, is_store, width } = key
-  var values = Values {}
-  values.add_all(@values, object => group_of[object])
   Accessor {
     instruction,
     is_store,
     width,
-    hits: (take @tally).finish(),
+    hits: (take @tally).finish(group_of),
     usual_step: @pace.usual_step(),
-    values,
   }
 }
 

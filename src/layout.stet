@@ -69,15 +69,17 @@ pub fn infer(size: Size, accessors: [Accessor]) -> Layout {
   // A number never shares a field with a link, and a typed link holds no other type's pointers.
   claim every field in result.fields {
     every id in field.accessors {
-      id < accessors.size and field.meaning.admits(accessors[id].values.meaning())
+      id < accessors.size and field.meaning.admits(accessors[id].meaning())
     }
   }
 
   // A field is a link only if one of its accessors moved a pointer, and none moved a plain number.
   claim every field in result.fields {
     if field.meaning.is_link() {
-      (any id in field.accessors { accessors.get(id) is some(it) and it.values.targets.size > 0 })
-        and every id in field.accessors { accessors.get(id) is some(it) and it.values.numbers == 0 }
+      (any id in field.accessors { accessors.get(id) is some(it) and it.meaning().is_link() })
+        and every id in field.accessors {
+          accessors.get(id) is some(it) and it.meaning() != :number
+        }
     }
   }
 
@@ -85,12 +87,12 @@ pub fn infer(size: Size, accessors: [Accessor]) -> Layout {
     Track {
       accessor: i,
       width: accessors[i].width,
-      offsets: accessors[i].hits.map(hit => hit.offset),
+      offsets: accessors[i].offsets(),
       usual_step: accessors[i].usual_step,
     }
   })
 
-  var builder = Builder { meanings: accessors.map(accessor => accessor.values.meaning()) }
+  var builder = Builder { meanings: accessors.map(accessor => accessor.meaning()) }
   members = builder.arrange(size, tracks)
   Layout { members, fields: take builder.fields }
 }

@@ -1,24 +1,89 @@
-// Decides from the values that an instruction moved whether it handles pointers.
+// Decides from the values that were moved whether they're pointers.
+
+// An object while a trace is replayed, and a group afterward.
+pub type Target = u32
+
+// What a load or a store moved.
+pub type Value =
+  | absent  // The trace doesn't say, or it isn't as wide as a pointer.
+  | null
+  | number  // It points nowhere.
+  // It points into its own object, just past an object or into freed memory. A link may hold that,
+  // but it doesn't show that it's a link.
+  | inconclusive
+  | start_of(Target)
+  | middle_of(Target)
+
+// Says whether the other value is this one, with its object's group for a target.
+pub spec fn Value.becomes(self, other: Value, group_of: [Size]) -> Bool {
+  match self {
+    :start_of(object) => other is :start_of(group) and group_of.get(object) == Int(group)
+    :middle_of(object) => other is :middle_of(group) and group_of.get(object) == Int(group)
+    else => other == self
+  }
+}
+
+pub fn Value.in_groups(self, group_of: [Size]) -> Value {
+  claim @becomes(result, group_of)
+
+  match self {
+    :start_of(object) => :start_of(u32(group_of[object]))
+    :middle_of(object) => :middle_of(u32(group_of[object]))
+    :absent | :null | :number | :inconclusive => self
+  }
+}
+
+// A key to sort by, which is different for each value.
+pub fn Value.rank(self) -> Int {
+  match self {
+    :absent => -4
+    :null => -3
+    :number => -2
+    :inconclusive => -1
+    :start_of(target) => 2 * Int(target)
+    :middle_of(target) => 2 * Int(target) + 1
+  }
+}
+
+pub fn Value.meaning(self) -> Meaning {
+  match self {
+    :absent | :null | :inconclusive => :unclear
+    :number => :number
+    :start_of(group) => :link(group)
+    :middle_of(_) => :untyped_link
+  }
+}
 
 // How many values pointed into one target, and the lowest and highest offsets that they reached.
-pub data Reach { count: Size, lowest: Size, highest: Size }
+pub data Reach { count: Int, lowest: Size, highest: Size }
 
-// A summary of pointer-sized values. The targets are objects while a trace is replayed, and groups
-// afterward.
+// How many values there were of each kind.
 pub data Values {
-  nulls: Size = 0,
-  numbers: Size = 0,  // values that point nowhere
+  nulls: Int = 0,
+  numbers: Int = 0,
+  inconclusive: Int = 0,
+  targets: Map<Target, Reach> = Map(),
+}
 
-  // Values that point into their own object, just past an object or into freed memory. A link may
-  // hold those, but they don't show that it's a link.
-  inconclusive: Size = 0,
-  targets: Map<Size, Reach> = Map(),
+pub fn Values.add(edit self, value: Value, reach: Reach) {
+  match value {
+    :absent => {}
+    :null => @nulls += reach.count
+    :number => @numbers += reach.count
+    :inconclusive => @inconclusive += reach.count
+    :start_of(target) | :middle_of(target) => {
+      edit sum = @targets.get_or_insert(target, Reach { ..reach, count: 0 })
+      sum.count += reach.count
+      sum.lowest = min(sum.lowest, reach.lowest)
+      sum.highest = max(sum.highest, reach.highest)
+    }
+  }
 }
 
 pub type Meaning =
   | unclear
   | number
-  | link(Size)    // to the start of objects in this group
+  | link(Target)  // to the start of objects in this group
   | untyped_link  // into the middle of objects, or to several groups
 
 pub fn Meaning.is_link(self) -> Bool { self is :link(_) | :untyped_link }
@@ -28,54 +93,17 @@ pub spec fn Meaning.admits(self, use: Meaning) -> Bool {
   use is :unclear or use == self or (use is :link(_) and self is :untyped_link)
 }
 
-// Says whether the summary allows for a pointer to this offset of this target.
-pub spec fn Values.reaches(self, target: Size, offset: Int) -> Bool {
-  @targets.get(target) is some(reach) and offset <= reach.highest
-}
+// Says whether this meaning still stands after values that have the other are moved too. A number
+// may look like a pointer by chance, but a link never holds a plain number.
+pub spec fn Meaning.covers(self, other: Meaning) -> Bool { self is :number or @admits(other) }
 
-pub fn Values.add_target(edit self, target: Size, reach: Reach) {
-  claim @numbers == old @numbers and @reaches(target, reach.highest)
-  claim every other, before in old @targets { @reaches(other, before.highest) }
+// Returns what two sets of values mean together.
+pub fn Meaning.join(self, other: Meaning) -> Meaning {
+  claim every it: Meaning { it.covers(result) == (it.covers(self) and it.covers(other)) }
 
-  edit sum = @targets.get_or_insert(target, Reach { ..reach, count: 0 })
-  sum.count += reach.count
-  sum.lowest = min(sum.lowest, reach.lowest)
-  sum.highest = max(sum.highest, reach.highest)
-}
-
-// Adds another summary, with each of its targets renamed.
-pub fn Values.add_all(edit self, other: Values, rename: fn(Size) -> Size) {
-  claim @numbers == old @numbers + other.numbers
-  claim @targets.is_empty() == ((old @targets).is_empty() and other.targets.is_empty())
-  claim every target, reach in other.targets { @reaches(rename(target), reach.highest) }
-
-  @nulls += other.nulls
-  @numbers += other.numbers
-  @inconclusive += other.inconclusive
-  for target, reach in other.targets { @add_target(rename(target), reach) }
-}
-
-pub fn Values.meaning(self) -> Meaning {
-  // It's a link exactly when some value pointed into another object, and none was a plain number.
-  claim (result is :link(_) | :untyped_link) == (@numbers == 0 and @targets.size > 0)
-
-  // A typed link never pointed to anything but the start of that type.
-  claim if result is :link(group) {
-    every target, reach in @targets { target == group and reach.highest == 0 }
-  }
-
-  // A link loses its type only if it pointed into the middle of an object, or to several types.
-  claim if result is :untyped_link {
-    @targets.size > 1 or any _, reach in @targets { reach.highest > 0 }
-  }
-
-  if @numbers > 0 { return :number }
-  if @targets.is_empty() { return :unclear }
-  if @targets.size == 1 and @targets.value_at(0).highest == 0 {
-    :link(@targets.key_at(0))
-  } else {
-    :untyped_link
-  }
+  if self == other or other is :unclear { return self }
+  if self is :unclear { return other }
+  if self is :number or other is :number { :number } else { :untyped_link }
 }
 
 // Says which field each instruction uses, when they all use the same bytes. Instructions with

@@ -3,11 +3,11 @@
 import random
 import ./access_log { Accessor }
 import ./layout
-import ./links { Reach, Values }
+import ./links { Value }
 import ./sketch { sketch }
 import ./tally { Hit }
 
-data Scalar { offset: Int, width: Int, values: Values }
+data Scalar { offset: Int, width: Int, value: Value }
 
 // A type without unions, as it's being made up, and the accesses to it.
 data Draft { size: Int = 0, accessors: List<Accessor> = [] }
@@ -15,16 +15,16 @@ data Draft { size: Int = 0, accessors: List<Accessor> = [] }
 // Adds an aligned field. One of eight bytes is a number or a link.
 fn Draft.add_scalar(edit self, edit rng: random.Rng) -> Scalar {
   width = 1 << rng.below(4)
-  var values = Values {}
+  var value = Value.absent
   if width == 8 and rng.below(2) == 0 {
-    values.add_target(rng.below(2), Reach { count: 1, lowest: 0, highest: 0 })
+    value = :start_of(u32(rng.below(2)))
   } else if width == 8 {
-    values.numbers = 1
+    value = :number
   }
 
   offset = @size.round_up(width)
   @size = offset + width
-  Scalar { offset, width, values }
+  Scalar { offset, width, value }
 }
 
 // Adds an instruction that loads this field of the elements with these indexes.
@@ -33,8 +33,11 @@ fn Draft.access(edit self, field: Scalar, stride: Int, indexes: [Int]) {
     instruction: u64(@accessors.size),
     is_store: false,
     width: field.width,
-    hits: indexes.map(index => Hit { offset: field.offset + index * stride, count: 1 }),
-    values: field.values,
+    hits: indexes.map(index => Hit {
+      offset: field.offset + index * stride,
+      count: 1,
+      value: field.value,
+    }),
   })
 }
 

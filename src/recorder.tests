@@ -1,5 +1,4 @@
 import ./access_log { Accessor }
-import ./links { Reach, Values }
 import ./tally { Hit }
 
 // The lines are separated by semicolons.
@@ -62,9 +61,14 @@ test "a value is judged by what's at its address when it's moved" {
       + "store 8 100 4 100"
   )
 
-  targets: Map<Size, Reach> = Map.of_pairs([(1, Reach { count: 1, lowest: 4, highest: 4 })])
-  expect groups[0].accessors[0].values == Values { nulls: 1, numbers: 1, inconclusive: 3, targets }
-  expect groups[0].accessors[1].values == Values {}
+  expect groups[0].accessors[0].hits == [
+    Hit { offset: 0, count: 1, value: :absent },
+    Hit { offset: 0, count: 1, value: :null },
+    Hit { offset: 0, count: 1, value: :number },
+    Hit { offset: 0, count: 3, value: :inconclusive },
+    Hit { offset: 0, count: 1, value: :middle_of(1), lowest: 4, highest: 4 },
+  ]
+  expect groups[0].accessors[1].hits == [Hit { offset: 0, count: 1, value: :absent }]
 }
 
 type Few = Int where 0 <= it < 6

@@ -81,8 +81,7 @@ fn odd_widths(groups: [Group]) -> List<Int> {
 // Returns none if there are no links.
 fn link_width(groups: [Group]) -> Int? {
   for group in groups {
-    if group.accessors.first_where(accessor => accessor.values.meaning().is_link())
-        is some(accessor) {
+    if group.accessors.first_where(accessor => accessor.meaning().is_link()) is some(accessor) {
       return accessor.width
     }
   }
@@ -259,7 +258,7 @@ fn Printer.uses(self, field: Size) -> Text {
 fn Printer.pointers(self, field: Size) -> Text? {
   var values = Values {}
   for accessor in @fields[field].accessors {
-    values.add_all(@group.accessors[accessor].values, group => group)
+    for hit in @group.accessors[accessor].hits { values.add(hit.value, hit.reach()) }
   }
 
   if values.targets.is_empty() { return none }

@@ -1,7 +1,26 @@
-// Counts an instruction's accesses at each offset. It appends to a list and now and then sorts
+// Counts an instruction's accesses by offset and value. It appends to a list and now and then sorts
 // that, which misses the cache far less than a hash table does when an array is large.
+import ./links { Reach, Value }
 
-pub data Hit { offset: Size, count: Int }
+// If the value is a pointer, `lowest` and `highest` are the offsets that it reached in its target.
+pub data Hit {
+  offset: Size,
+  count: Int,
+  value: Value = :absent,
+  lowest: Size = 0,
+  highest: Size = 0,
+}
+
+pub fn Hit.reach(self) -> Reach { Reach { count: @count, lowest: @lowest, highest: @highest } }
+
+// Adds the other hit to this one if it has the same offset and value, and says whether it did.
+fn Hit.absorb(edit self, other: Hit) -> Bool {
+  if @offset != other.offset or @value != other.value { return false }
+  @count += other.count
+  @lowest = min(@lowest, other.lowest)
+  @highest = max(@highest, other.highest)
+  true
+}
 
 // `merged` is how many hits there were after the last merge.
 pub type Tally { hits: List<Hit> = [], merged: Size = 0 }
@@ -10,53 +29,76 @@ pub spec fn has_offset(hits: [Hit], offset: Int) -> Bool {
   any hit in hits { hit.offset == offset }
 }
 
-pub spec fn Tally.has(self, offset: Int) -> Bool { has_offset(@hits, offset) }
+pub spec fn has_hit(hits: [Hit], offset: Int, value: Value) -> Bool {
+  any hit in hits { hit.offset == offset and hit.value == value }
+}
+
+pub spec fn Tally.has(self, offset: Int, value: Value) -> Bool { has_hit(@hits, offset, value) }
 
 // So few hits aren't worth sorting.
 const min_unmerged = 32
 
 pub fn Tally.new() -> Tally {
-  claim every offset: Size { not result.has(offset) }
+  claim every offset: Size {
+    every value: Value { not result.has(offset, value) }
+  }
 
   Tally {}
 }
 
-pub fn Tally.add(edit self, offset: Size) {
-  claim every other: Size { @has(other) == (other == offset or (old self).has(other)) }
-
-  if edit @hits.last() is some(last) and last.offset == offset {
-    last.count += 1
-    return
+pub fn Tally.add(edit self, hit: Hit) {
+  claim every offset: Size {
+    every value: Value {
+      @has(offset, value)
+        == ((offset == hit.offset and value == hit.value) or (old self).has(offset, value))
+    }
   }
 
-  @hits.push(Hit { offset, count: 1 })
+  if edit @hits.last() is some(last) and last.absorb(hit) { return }
+  @hits.push(hit)
   if @hits.size >= 2 * @merged + min_unmerged { @merge() }
 }
 
-// Returns one hit for each offset, in order.
-pub fn Tally.finish(take self) -> List<Hit> {
-  claim every offset: Size { has_offset(result, offset) == @has(offset) }
+// Returns one hit for each offset and value, in order of offset. Their targets are groups.
+pub fn Tally.finish(take self, group_of: [Size]) -> List<Hit> {
+  claim is_tally_of(result, old self, group_of)
 
+  for edit hit in @hits { hit.value = hit.value.in_groups(group_of) }
   @merge()
   take @hits
 }
 
-fn Tally.merge(edit self) {
-  claim every offset: Size { @has(offset) == (old self).has(offset) }
+pub spec fn is_tally_of(hits: [Hit], tally: Tally, group_of: [Size]) -> Bool {
+  every offset: Size {
+    every value: Value {
+      has_hit(hits, offset, value) == any before: Value {
+        tally.has(offset, before) and before.becomes(value, group_of)
+      }
+    }
+  }
+}
 
+fn Tally.merge(edit self) {
+  claim every offset: Size {
+    every value: Value { @has(offset, value) == (old self).has(offset, value) }
+  }
+
+  // Two stable sorts by number are faster than one by a pair.
+  @hits.sort_by_int(hit => hit.value.rank())
   @hits.sort_by_int(hit => hit.offset)
   spec sorted = @hits
   var kept: Size = 0
   for i in 0..@hits.size {
     invariant every j in i..sorted.size { @hits[j] == sorted[j] }
     invariant every offset: Size {
-      has_offset(@hits[..kept], offset) == has_offset(sorted[..i], offset)
+      every value: Value {
+        has_hit(@hits[..kept], offset, value) == has_hit(sorted[..i], offset, value)
+      }
     }
 
-    if kept > 0 and @hits[kept - 1].offset == @hits[i].offset {
-      @hits[kept - 1].count += @hits[i].count
-    } else {
-      @hits[kept] = @hits[i]
+    hit = @hits[i]
+    if kept == 0 or not @hits[kept - 1].absorb(hit) {
+      @hits[kept] = hit
       kept += 1
     }
   }
@@ -65,15 +107,28 @@ fn Tally.merge(edit self) {
   @merged = kept
 }
 
-test "a tally agrees with plain counting" (offsets: List<u8>, rounds: u8) {
-  var tally = Tally(), counts = [0; 256]
-  for _ in 0..rounds {
-    for offset in offsets {
-      tally.add(offset)
-      counts[offset] += 1
+test "a tally agrees with plain counting" (accesses: List<(u8, u8)>, rounds: u8) {
+  values: List<Value> = [
+    :absent,
+    :null,
+    :number,
+    :inconclusive,
+    :start_of(0),
+    :middle_of(0),
+    :start_of(1),
+  ]
+  var tally = Tally(), hits = List<Hit>()
+  for offset in 0..256 {
+    for value in values { hits.push(Hit { offset, count: 0, value }) }
+  }
+
+  for round in 0..rounds {
+    for (offset, step) in accesses {
+      choice = Int(round) * step % values.size
+      tally.add(Hit { offset, count: 1, value: values[choice] })
+      hits[offset * values.size + choice].count += 1
     }
   }
 
-  hits = List.filled_by(256, offset => Hit { offset, count: counts[offset] })
-  expect tally.finish() == hits.filter(hit => hit.count > 0)
+  expect tally.finish([0, 1]) == hits.filter(hit => hit.count > 0)
 }
