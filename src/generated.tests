@@ -53,6 +53,13 @@ pub fn Plan.of_pointers(self) -> Plan {
   Plan { ..self, loops: @loops.map(each => Loop { ..each, bytes }) }
 }
 
+// Returns the plan of pointers with just two instructions, so that each serves many fields.
+pub fn Plan.of_helpers(self) -> Plan {
+  loops = @of_pointers().loops
+    .map(each => Loop { ..each, instruction: each.instruction % 2, slot: 0, is_store: true })
+  Plan { ..self, loops }
+}
+
 // `pointee` is the object that the value refers to. `target` is the same, if the value is as wide
 // as a pointer and is inside a live object other than the one being accessed.
 pub data Use {

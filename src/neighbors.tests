@@ -72,12 +72,17 @@ fn Draft.add_array(edit self, edit rng: random.Rng) -> (Int, Int) {
   (count, stride)
 }
 
-fn check_one_type(edit rng: random.Rng) {
+// Returns a type, and the count and stride of its array of records.
+fn draw_type(edit rng: random.Rng) -> (Draft, Int, Int) {
   var draft = Draft {}
   draft.add_neighbors(edit rng)
   (count, stride) = draft.add_array(edit rng)
   draft.add_neighbors(edit rng)
+  (draft, count, stride)
+}
 
+fn check_one_type(edit rng: random.Rng) {
+  (draft, count, stride) = draw_type(edit rng)
   found = layout.infer(draft.size, draft.accessors)
   expect not sketch(found).has('<')
   expect found.members.any(member => {
@@ -93,4 +98,25 @@ fn check_one_type(edit rng: random.Rng) {
 test "a partly looped array is found, and neither cuts nor overlaps its neighbors" (seed: u64) {
   var rng = random.new(seed)
   for _ in 0..50 { check_one_type(edit rng) }
+}
+
+// Has each instruction that moves values move this one too, through a distant field of its own.
+fn Draft.sketch_with_distant(self, value: Value) -> Text {
+  var accessors = @accessors, size = @size
+  for edit accessor in accessors {
+    if accessor.width != 8 { continue }
+    size += 100_003
+    accessor.hits.push(Hit { offset: size - 8, count: 1, value })
+  }
+
+  sketch(layout.infer(size, accessors))
+}
+
+test "what's moved through a distant field doesn't move an array" (seed: u64) {
+  var rng = random.new(seed)
+  value = each(Value.number, Value.start_of(2))
+  for _ in 0..20 {
+    (draft, _, _) = draw_type(edit rng)
+    expect draft.sketch_with_distant(value) == draft.sketch_with_distant(:null)
+  }
 }

@@ -54,31 +54,32 @@ test "a field's counts are those of the accesses that fit it" (plan: Plan) {
   }
 }
 
-test "a field is a link exactly when its instructions moved pointers, and no numbers" (plan: Plan) {
-  run = each(plan.of_pointers(), plan).run()
+test "a field is a link exactly when pointers were moved through it, and no numbers" (plan: Plan) {
+  run = each(plan.of_helpers(), plan.of_pointers(), plan).run()
   types = run.printed_types()
   all_uses = run.uses()
   for printed in types {
     for line, leaves in printed.leaves.group_by(leaf => leaf.line) {
       code = printed.lines[line].code
-      uses = all_uses.filter(use => use.width == leaves[0].size and is_credited(printed, line, use))
-      for _, same in uses.group_by(use => (use.instruction, use.verb)) {
-        if same.any(use => use.value is :number) {
-          expect not code.has('*')
-        } else if same.any(use => use.target is not none) {
-          expect code.has('*')
-        }
-      }
-
+      uses = all_uses.filter(use => leaves.any(leaf => fits(printed, leaf, use)))
       pointers = uses.filter(use => use.target is not none)
-      if code.has('*') { expect not pointers.is_empty() }
-      if types.first_where(other => code.starts_with("struct {other.name} *")) is some(pointee) {
-        expect pointers.all(use => {
-          use.value is :start_of(_) and use.target is some(target) and pointee.has_object(target)
-        })
-      }
+      expect code.has('*') == (pointers.size > 0 and not uses.any(use => use.value is :number))
+      if not code.has('*') { continue }
+
+      pointee = types.first_where(other => pointers.all(use => {
+        use.value is :start_of(_) and use.target is some(target) and other.has_object(target)
+      }))
+
+      expect code.starts_with(if pointee is some(only) { "struct {only.name} *" } else { "void *" })
     }
   }
+}
+
+test "the pointer size is asserted exactly when a link is declared" (plan: Plan) {
+  run = each(plan.of_helpers(), plan.of_pointers()).run()
+  output = output_for(run.lines(), run.pointer_size)
+  expect output.contains("_Static_assert")
+    == read_types(output).any(printed => printed.lines.any(line => line.code.has('*')))
 }
 
 // Returns the parts of a `values` comment, with each target's offsets left out.
@@ -100,13 +101,13 @@ fn expected_values(uses: [Use], types: [PrintedType]) -> List<Text> {
   counts.map((kind, count) => "{count} {kind}").sorted()
 }
 
-test "a field's values are those that its instructions moved" (plan: Plan) {
-  run = plan.of_pointers().run()
+test "a field's values are those that were moved through it" (plan: Plan) {
+  run = each(plan.of_helpers(), plan.of_pointers()).run()
   types = run.printed_types()
   all_uses = run.uses()
   for printed in types {
-    for line, _ in printed.leaves.group_by(leaf => leaf.line) {
-      uses = all_uses.filter(use => is_credited(printed, line, use))
+    for line, leaves in printed.leaves.group_by(leaf => leaf.line) {
+      uses = all_uses.filter(use => leaves.any(leaf => fits(printed, leaf, use)))
       values = printed.lines[line].comments.filter_map(comment => comment.strip_prefix("values: "))
       expect values.size == Int(uses.any(use => use.target is not none))
       for text in values {
@@ -128,7 +129,7 @@ fn are_in_conflict(printed: PrintedType, a: Leaf, b: Leaf) -> Bool {
 }
 
 test "each union has alternatives that are in conflict" (plan: Plan) {
-  run = each(plan.of_pointers(), plan).run()
+  run = each(plan.of_helpers(), plan.of_pointers(), plan).run()
   for printed in run.printed_types() {
     for alternatives in printed.unions(run.pointer_size) {
       var has_conflict = false
