@@ -1,16 +1,14 @@
 # Notes
 
-## Open questions about the spec
-- **Should links be judged by the field, and not by the instruction?** Rule 6 goes by the instruction, at all its offsets together. So if one helper stores a pointer at offset 0 and a number at 40, neither field is a link, though the first only ever held pointers. If it stores null at 40, both are. Going by the field would mend that, but it would change rule 6, and keep a summary of values for each offset.
-
 ## Rules that must always hold
 1. Every load and store in my trace fits a field of its object's type, at the same offset and with the same width.
 2. Conflicting uses of the same bytes are alternatives of a union. Nothing else overlaps, and a type is exactly as large as its largest object.
 3. Bytes that nothing loaded or stored are marked as unknown.
 4. A bulk copy never changes a declaration. If I delete the copies from my trace, only comments change.
 5. Objects that one instruction loads from or stores to have one type.
-6. A field is a link only if its instructions moved a pointer into another object, and never a plain number.
+6. A field is a link only if a pointer into another object was moved through that field, and never a plain number. If only such pointers and nulls were, with at least one pointer, it is a link.
 7. A trace that's malformed or impossible is refused with its line number, and no declarations are printed.
+8. Each count on a `values` line is of accesses to that field.
 
 ## Other rules
 - A helper that serves several types, such as `strlen`, joins them, and their differences become unions.

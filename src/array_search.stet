@@ -387,7 +387,7 @@ fn fold_track(chosen: Frame, source: Track, offsets: [Size]) -> Track {
     if folded.last() != inner { folded.push(inner) }
   }
 
-  source.at(folded)
+  Track { ..source.at(folded), meanings: source.meanings.folded(chosen, source.width) }
 }
 
 fn Search.loose_tracks(self) -> List<Track> {

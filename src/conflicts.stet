@@ -16,20 +16,20 @@ spec fn are_in_conflict(a: Use, b: Use) -> Bool {
       or not (a.meaning.admits(b.meaning) or b.meaning.admits(a.meaning)))
 }
 
-spec fn is_among(use: Use, tracks: [Track], meanings: [Meaning]) -> Bool {
+spec fn is_among(use: Use, tracks: [Track]) -> Bool {
   any track in tracks {
     track.offsets.has(use.offset)
       and track.width == use.width
-      and meanings.get(track.accessor) == use.meaning
+      and track.meanings.at(use.offset) == use.meaning
   }
 }
 
 // Says whether two accesses that begin in `start..end` are in conflict.
-pub spec fn has_conflict(tracks: [Track], meanings: [Meaning], start: Int, end: Int) -> Bool {
+pub spec fn has_conflict(tracks: [Track], start: Int, end: Int) -> Bool {
   any a: Use {
     any b: Use {
-      is_among(a, tracks, meanings)
-        and is_among(b, tracks, meanings)
+      is_among(a, tracks)
+        and is_among(b, tracks)
         and start <= a.offset < end
         and start <= b.offset < end
         and are_in_conflict(a, b)
@@ -38,13 +38,13 @@ pub spec fn has_conflict(tracks: [Track], meanings: [Meaning], start: Int, end: 
 }
 
 // Says whether each of these spans has a conflict.
-pub fn are_in_all(spans: [Span], tracks: [Track], meanings: [Meaning]) -> Bool {
+pub fn are_in_all(spans: [Span], tracks: [Track]) -> Bool {
   claim if result {
-    every span in spans { has_conflict(tracks, meanings, span.start, span.end) }
+    every span in spans { has_conflict(tracks, span.start, span.end) }
   }
 
   if spans.is_empty() { return true }
-  uses = sorted_uses(tracks, meanings)
+  uses = sorted_uses(tracks)
   spans.all(span => {
     has_neighbors_in_conflict(uses[uses.partition_point(use => use.offset < span.start)..], span)
   })
@@ -52,13 +52,13 @@ pub fn are_in_all(spans: [Span], tracks: [Track], meanings: [Meaning]) -> Bool {
 
 // If any two uses are in conflict, then so are two neighbors in this order. An unclear use agrees
 // with any other, so it mustn't come between two at its offset.
-fn sorted_uses(tracks: [Track], meanings: [Meaning]) -> List<Use> {
-  claim every use in result { is_among(use, tracks, meanings) }
+fn sorted_uses(tracks: [Track]) -> List<Use> {
+  claim every use in result { is_among(use, tracks) }
 
   var uses = List<Use>()
   for track in tracks {
     for offset in track.offsets {
-      uses.push(Use { offset, width: track.width, meaning: meanings[track.accessor] })
+      uses.push(Use { offset, width: track.width, meaning: track.meanings.at(offset) })
     }
   }
 

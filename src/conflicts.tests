@@ -1,8 +1,13 @@
+import ./profile { Mark, Profile }
+
 // Each use is a width, an offset and a meaning.
 fn has_conflict_in(uses: [(Int, Int, Meaning)], start: Int, end: Int) -> Bool {
-  tracks =
-    List.filled_by(uses.size, i => Track { accessor: i, width: uses[i].0, offsets: [uses[i].1] })
-  are_in_all([Span { start, end }], tracks, uses.map(use => use.2))
+  tracks = List.filled_by(uses.size, accessor => {
+    (width, offset, meaning) = uses[accessor]
+    Track { accessor, width, offsets: [offset], meanings: Profile([Mark { offset, meaning }]) }
+  })
+
+  are_in_all([Span { start, end }], tracks)
 }
 
 test has_conflict_in {

@@ -1,19 +1,26 @@
-// Looks up each access in a finished layout. That gives each field its evidence, and it also checks
-// the inference, since an access that fits no field stops the program.
+// Looks up each access in a finished layout. That gives each field its evidence and its type, and
+// it also checks the inference, since an access that fits no field stops the program.
 import ./access_log { Accessor }
 import ./frame { Span }
 import ./instances { Instance, Location, is_among }
 import ./layout { Layout, all_add_up }
+import ./links { Meaning, Values }
 import ./tally { Hit, has_offset }
 
-// How often an accessor used a field.
-pub data Credit { accessor: Size, count: Int }
+// How often an accessor used a field, and what the values that it moved through that field mean.
+pub data Credit { accessor: Size, count: Int, meaning: Meaning = :unclear }
 
 // `unseen` has the runs of a field's instances that nothing accessed, in order.
-pub data Evidence { credits: List<Credit>, instance_count: Int, unseen: List<Span> }
+pub data Evidence {
+  credits: List<Credit>,
+  values: Values,
+  meaning: Meaning,
+  instance_count: Int,
+  unseen: List<Span>,
+}
 
 // `seen` has the runs of instances that were accessed, in no order.
-type Usage { credits: List<Credit> = [], seen: List<Span> = [] }
+type Usage { credits: List<Credit> = [], values: Values = Values {}, seen: List<Span> = [] }
   claim every span in @seen { span.start < span.end }
 
 spec fn has_number(spans: [Span], number: Int) -> Bool {
@@ -82,10 +89,27 @@ pub fn gather(found: Layout, accessors: [Accessor]) -> List<Evidence> {
 
     instance_count = totals[field] else panic("a field isn't declared")
     unseen = gaps(take usage.seen, instance_count)
-    evidence.push(Evidence { credits: take usage.credits, instance_count, unseen })
+    meaning = agreed_meaning(usage.credits)
+    evidence.push(Evidence {
+      credits: take usage.credits,
+      values: take usage.values,
+      meaning,
+      instance_count,
+      unseen,
+    })
   }
 
   evidence
+}
+
+// Returns what all the values of a field mean together. It stops the program if the layout gave the
+// field to accessors that are in conflict.
+fn agreed_meaning(credits: [Credit]) -> Meaning {
+  var meaning = Meaning.unclear
+  for each in credits { meaning = meaning.join(each.meaning) }
+  shared = links.reconcile(credits.map(each => each.meaning))
+  if shared.any(other => other != meaning) { panic("a field has uses that conflict") }
+  meaning
 }
 
 // Says whether these bytes are an instance of one of this accessor's fields.
@@ -169,31 +193,34 @@ fn look_up(found: Layout, accessors: [Accessor]) -> List<Usage> {
       instances.find_in_record(found.members, 0, hit.offset, accessor.width, edit fitting)
       fitting.retain(fit => found.fields[fit.field].has_accessor(id))
       if fitting.is_empty() { panic("an access fits no field of the inferred type") }
-      credit(edit usages, fitting, Credit { accessor: id, count: hit.count })
+      credit(edit usages, fitting, id, hit)
     }
   }
 
   usages
 }
 
-fn credit(edit usages: List<Usage>, used: [Instance], hit: Credit) {
+fn credit(edit usages: List<Usage>, used: [Instance], accessor: Size, hit: Hit) {
   claim usages.size == old usages.size
   claim every instance: Instance {
     is_seen(usages, instance) == (is_seen(old usages, instance) or used.has(instance))
   }
 
-  for each in used { usages[each.field].add(hit, each.number) }
+  for each in used { usages[each.field].add(accessor, hit, each.number) }
 }
 
-fn Usage.add(edit self, hit: Credit, number: Int) {
+fn Usage.add(edit self, accessor: Size, hit: Hit, number: Int) {
   claim every other: Int {
     has_number(@seen, other) == (other == number or has_number(old @seen, other))
   }
 
-  if edit @credits.last() is some(last) and last.accessor == hit.accessor {
+  @values.add(hit.value, hit.reach())
+  meaning = hit.value.meaning()
+  if edit @credits.last() is some(last) and last.accessor == accessor {
     last.count += hit.count
+    last.meaning = last.meaning.join(meaning)
   } else {
-    @credits.push(hit)
+    @credits.push(Credit { accessor, count: hit.count, meaning })
   }
 
   if edit @seen.last() is some(last) and last.end == number {

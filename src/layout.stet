@@ -4,6 +4,7 @@ import ./array_search
 import ./conflicts { has_conflict }
 import ./frame { Span }
 import ./links { Meaning }
+import ./profile
 import ./trace { Width }
 import ./track { Track }
 
@@ -18,7 +19,7 @@ pub type Shape =
   | array(count: Size, element: Member)
 
 // A field's accessors are positions in its group, in order.
-pub data Field { accessors: List<Size>, meaning: Meaning }
+pub data Field { accessors: List<Size> }
 
 pub data Layout { members: List<Member>, fields: List<Field> }
 
@@ -53,12 +54,6 @@ pub spec fn end_of(members: [Member], count: Int) -> Int {
   if members.get(count - 1) is some(last) { last.offset + last.size } else { 0 }
 }
 
-// A field's meaning suits all its accessors, and comes from one of them.
-spec fn is_agreed(field: Field, meanings: [Meaning]) -> Bool {
-  (every id in field.accessors { meanings.get(id) is some(use) and field.meaning.admits(use) })
-    and any id in field.accessors { meanings.get(id) == field.meaning }
-}
-
 pub fn Field.has_accessor(self, accessor: Size) -> Bool {
   @accessors.get(@accessors.partition_point(other => other < accessor)) == accessor
 }
@@ -66,29 +61,13 @@ pub fn Field.has_accessor(self, accessor: Size) -> Bool {
 pub fn infer(size: Size, accessors: [Accessor]) -> Layout {
   claim is_gapless(result.members, size) and all_add_up(result.members)
 
-  // A number never shares a field with a link, and a typed link holds no other type's pointers.
-  claim every field in result.fields {
-    every id in field.accessors {
-      id < accessors.size and field.meaning.admits(accessors[id].meaning())
-    }
-  }
-
-  // A field is a link only if one of its accessors moved a pointer, and none moved a plain number.
-  claim every field in result.fields {
-    if field.meaning.is_link() {
-      (any id in field.accessors { accessors.get(id) is some(it) and it.meaning().is_link() })
-        and every id in field.accessors {
-          accessors.get(id) is some(it) and it.meaning() != :number
-        }
-    }
-  }
-
   tracks = List.filled_by(accessors.size, i => {
     Track {
       accessor: i,
       width: accessors[i].width,
       offsets: accessors[i].offsets(),
       usual_step: accessors[i].usual_step,
+      meanings: profile.of_hits(accessors[i].hits),
     }
   })
 
@@ -99,16 +78,14 @@ pub fn infer(size: Size, accessors: [Accessor]) -> Layout {
 
 // There's a meaning for each accessor.
 type Builder { meanings: List<Meaning>, fields: List<Field> = [] }
-  claim every field in @fields { is_agreed(field, @meanings) }
 
 // Returns the members of a record of this size.
 fn Builder.arrange(edit self, size: Size, tracks: [Track]) -> List<Member> {
   claim is_gapless(result, size) and all_add_up(result)
-  claim @meanings == old @meanings
 
   // Each union has two uses that are in conflict.
   claim every member in result {
-    if member.shape is :union(_) { has_conflict(tracks, @meanings, member.offset, member.end()) }
+    if member.shape is :union(_) { has_conflict(tracks, member.offset, member.end()) }
   }
 
   array_search.Found { arrays, loose } = array_search.find(size, tracks, @meanings)
@@ -129,11 +106,11 @@ fn Builder.arrange(edit self, size: Size, tracks: [Track]) -> List<Member> {
     if member.shape is :union(_) { Span { start: member.offset, end: member.end() } } else { none }
   })
 
-  if not conflicts.are_in_all(unions, tracks, @meanings) { panic("a union has no conflict") }
+  if not conflicts.are_in_all(unions, tracks) { panic("a union has no conflict") }
   with_unknowns(united, size)
 }
 
-type Spot { offset: Size, width: Width, accessor: Size }
+type Spot { offset: Size, width: Width, accessor: Size, meaning: Meaning }
 
 // Makes a field for each offset and width that was accessed, and for each meaning that it has.
 fn Builder.make_fields(edit self, tracks: [Track]) -> List<Member> {
@@ -142,7 +119,12 @@ fn Builder.make_fields(edit self, tracks: [Track]) -> List<Member> {
   var spots = List<Spot>()
   for track in tracks {
     for offset in track.offsets {
-      spots.push(Spot { offset, width: track.width, accessor: track.accessor })
+      spots.push(Spot {
+        offset,
+        width: track.width,
+        accessor: track.accessor,
+        meaning: track.meanings.at(offset),
+      })
     }
   }
 
@@ -151,7 +133,7 @@ fn Builder.make_fields(edit self, tracks: [Track]) -> List<Member> {
 
   var members = List<Member>()
   for same in spots.chunks_by(spot => (spot.offset, spot.width)) {
-    for field in share_fields(same.map(spot => spot.accessor), @meanings) {
+    for field in share_fields(same) {
       members.push(Member {
         offset: same[0].offset,
         size: same[0].width,
@@ -165,27 +147,38 @@ fn Builder.make_fields(edit self, tracks: [Track]) -> List<Member> {
   members
 }
 
-// Returns the fields for accessors that all use the same bytes.
-fn share_fields(accessors: [Size], meanings: [Meaning]) -> List<Field> {
-  claim every field in result { is_agreed(field, meanings) }
+// Says whether one of a field's accessors has a meaning that suits them all.
+spec fn is_agreed(field: Field, spots: [Spot]) -> Bool {
+  any lead in spots {
+    field.accessors.has(lead.accessor) and suits_all(lead.meaning, field.accessors, spots)
+  }
+}
 
-  own = accessors.map(id => meanings[id])
-  agreed = links.reconcile(own)
+spec fn suits_all(meaning: Meaning, accessors: [Size], spots: [Spot]) -> Bool {
+  every id in accessors {
+    any spot in spots { spot.accessor == id and meaning.admits(spot.meaning) }
+  }
+}
+
+// Returns the fields for accessors that all use the same bytes.
+fn share_fields(spots: [Spot]) -> List<Field> {
+  // A number never shares a field with a link, and links to different types share only a `void *`.
+  claim every field in result { is_agreed(field, spots) }
+
+  agreed = links.reconcile(spots.map(spot => spot.meaning))
   var users = Map<Meaning, List<Size>>()
   for i, meaning in agreed {
-    invariant every field, ids in users {
-      agreed.has(field) and every id in ids { meanings.get(id) is some(use) and field.admits(use) }
-    }
+    invariant every field, ids in users { agreed.has(field) and suits_all(field, ids, spots) }
 
     invariant every done in 0..i {
-      users.get(agreed[done]) is some(ids) and ids.has(accessors[done])
+      users.get(agreed[done]) is some(ids) and ids.has(spots[done].accessor)
     }
 
-    users.get_or_insert(meaning, []).push(accessors[i])
+    users.get_or_insert(meaning, []).push(spots[i].accessor)
   }
 
   var fields = List<Field>()
-  for (meaning, ids) in users.into_list() { fields.push(Field { accessors: ids, meaning }) }
+  for (_, accessors) in users.into_list() { fields.push(Field { accessors }) }
   fields
 }
 

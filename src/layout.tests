@@ -9,8 +9,7 @@ test "widths make fields, and the rest is unknown" {
 
 test "instructions that agree share a field" {
   found = infer(8, accessors_of("4@0 4@4 4@0"))
-  expect found.fields
-    == [Field { accessors: [0, 2], meaning: :unclear }, Field { accessors: [1], meaning: :unclear }]
+  expect found.fields == [Field { accessors: [0, 2] }, Field { accessors: [1] }]
 }
 
 test "conflicting widths make a union of just the bytes in conflict" {

@@ -2,8 +2,8 @@
 import ./access_log { Group }
 import ./bulk { BulkUse, Role }
 import ./evidence { Evidence }
-import ./layout { Field, Member }
-import ./links { Meaning, Reach, Values }
+import ./layout { Member }
+import ./links { Meaning, Reach }
 import ./recorder { Recording }
 
 // How many items of a list a comment shows, unless the user asks for them all.
@@ -13,45 +13,56 @@ const comment_column = 36
 
 const ending = "\n#pragma pack(pop)\n"
 
+// A type's declaration. `link_width` is none if it has no links.
+type Declaration { text: Text, link_width: Int? = none }
+
 pub fn write(recording: Recording, is_full: Bool) -> Text {
+  spec declared = declare_all(recording.groups, is_full)
+
   // Copies and fills reach only their own comments. The rest is made from the groups alone.
   claim result.bytes
-    == preamble(recording.groups).bytes
-      + range_list(0, recording.groups.size).flat_map(id => section(recording, id, is_full).bytes)
+    == preamble(recording.groups, declared).bytes
+      + range_list(0, recording.groups.size)
+        .flat_map(id => section(recording, declared, id, is_full).bytes)
       + ending.bytes
 
-  var out = preamble(recording.groups)
+  declarations = declare_all(recording.groups, is_full)
+  var out = preamble(recording.groups, declarations)
   spec start = out.bytes
   for id in 0..recording.groups.size {
     invariant out.bytes
-      == start + range_list(0, id).flat_map(each => section(recording, each, is_full).bytes)
+      == start
+        + range_list(0, id).flat_map(each => section(recording, declarations, each, is_full).bytes)
 
-    out.add(section(recording, id, is_full))
+    out.add(section(recording, declarations, id, is_full))
   }
 
   out.add(ending)
   out
 }
 
-fn section(recording: Recording, id: Size, is_full: Bool) -> Text {
+fn declare_all(groups: [Group], is_full: Bool) -> List<Declaration> {
+  List.filled_by(groups.size, id => declaration(id, groups[id], is_full))
+}
+
+fn section(recording: Recording, declarations: [Declaration], id: Size, is_full: Bool) -> Text {
   claim result
     == heading(recording.groups[id], is_full)
       + bulk_comments(recording.bulk_uses[id], is_full)
-      + declaration(id, recording.groups[id], is_full)
+      + declarations[id].text
 
-  group = recording.groups[id]
-  heading(group, is_full)
+  heading(recording.groups[id], is_full)
     + bulk_comments(recording.bulk_uses[id], is_full)
-    + declaration(id, group, is_full)
+    + declarations[id].text
 }
 
-fn preamble(groups: [Group]) -> Text {
+fn preamble(groups: [Group], declarations: [Declaration]) -> Text {
   var out = "#include <stdint.h>\n#pragma pack(push, 1)\n"
   for width in odd_widths(groups) {
     out.add("typedef struct \{ uint8_t bytes[{width}]; } {scalar_type(width)};\n")
   }
 
-  if link_width(groups) is some(width) {
+  if declarations.filter_map(each => each.link_width).first() is some(width) {
     out.add(
       "_Static_assert(sizeof(void *) == {width}, \"the trace's pointers have {width} bytes\");\n"
     )
@@ -78,17 +89,6 @@ fn odd_widths(groups: [Group]) -> List<Int> {
   widths.keys().sorted()
 }
 
-// Returns none if there are no links.
-fn link_width(groups: [Group]) -> Int? {
-  for group in groups {
-    if group.accessors.first_where(accessor => accessor.meaning().is_link()) is some(accessor) {
-      return accessor.width
-    }
-  }
-
-  none
-}
-
 fn type_name(group: Size) -> Text { "type_{group + 1}" }
 
 // Returns the part of a field's declaration that comes before its name.
@@ -103,7 +103,7 @@ fn type_before_name(meaning: Meaning, width: Size) -> Text {
   }
 }
 
-type Printer { group: read Group, fields: [Field], evidence: List<Evidence>, is_full: Bool }
+type Printer { group: read Group, evidence: List<Evidence>, is_full: Bool }
 
 // Where a member is declared. `base` is its parent's offset from the start of the object, and
 // `counts` has the lengths of the arrays around it, outermost first.
@@ -143,21 +143,26 @@ spec fn is_only_comments(text: [u8]) -> Bool {
 
 type OneLine = Text where not it.bytes.has('\n')
 
-fn declaration(id: Size, group: Group, is_full: Bool) -> Text {
+fn declaration(id: Size, group: Group, is_full: Bool) -> Declaration {
   found = layout.infer(group.size, group.accessors)
   gathered = evidence.gather(found, group.accessors)
 
   // C has no empty struct.
-  if found.members.is_empty() { return "struct {type_name(id)};\n" }
+  if found.members.is_empty() { return Declaration { text: "struct {type_name(id)};\n" } }
 
-  printer = Printer { group, fields: found.fields, evidence: gathered, is_full }
+  printer = Printer { group, evidence: gathered, is_full }
   var out = "struct {type_name(id)} \{\n"
   for member in found.members {
     printer.write_member(edit out, member, Context { depth: 1, base: 0 })
   }
 
   out.add("};\n")
-  out
+  Declaration { text: out, link_width: printer.link_width() }
+}
+
+fn Printer.link_width(self) -> Int? {
+  link = try @evidence.first_where(field => field.meaning.is_link())
+  @group.accessors[link.credits[0].accessor].width
 }
 
 fn describe_bulk(all_uses: [BulkUse], role: Role, is_full: Bool) -> OneLine? {
@@ -179,7 +184,7 @@ fn describe_bulk(all_uses: [BulkUse], role: Role, is_full: Bool) -> OneLine? {
 fn Printer.write_member(self, edit out: Text, member: Member, context: Context) {
   offset = context.base + member.offset
   prefix = match member.shape {
-    :field(field) => if @fields[field].meaning.is_link() { "link" } else { "field" }
+    :field(field) => if @evidence[field].meaning.is_link() { "link" } else { "field" }
     :unknown => "unknown"
     :record(_) => "record"
     :union(_) => "union"
@@ -198,7 +203,7 @@ fn Printer.declare(self, edit out: Text, name: Str, member: Member, context: Con
       var comments: List<Text> = [@uses(field)]
       if @pointers(field) is some(comment) { comments.push(comment) }
       if @unknown_instances(field, context.counts) is some(comment) { comments.push(comment) }
-      code = type_before_name(@fields[field].meaning, member.size) + name + ";"
+      code = type_before_name(@evidence[field].meaning, member.size) + name + ";"
       write_line(edit out, depth, code, comments)
     }
     :unknown => write_line(edit out, depth, "uint8_t {name}[{member.size}];", [])
@@ -254,13 +259,9 @@ fn Printer.uses(self, field: Size) -> Text {
   parts.join("; ")
 }
 
-// Sums up the values that a field's instructions moved, if any of them pointed to another object.
+// Sums up the values that were moved through a field, if any of them pointed to another object.
 fn Printer.pointers(self, field: Size) -> Text? {
-  var values = Values {}
-  for accessor in @fields[field].accessors {
-    for hit in @group.accessors[accessor].hits { values.add(hit.value, hit.reach()) }
-  }
-
+  values = @evidence[field].values
   if values.targets.is_empty() { return none }
 
   targets = values.targets.entry_list().sorted_by(entry => (-entry.value.count, entry.key))

@@ -1,15 +1,28 @@
 // The input to each level of a layout.
+import ./profile { Profile }
 import ./trace { Width }
 
 // Where one accessor went in a record. `accessor` is its position in its group. The offsets count
 // from the start of the record, and are strictly increasing.
-pub data Track { accessor: Size, width: Width, offsets: List<Size>, usual_step: Size? = none }
+pub data Track {
+  accessor: Size,
+  width: Width,
+  offsets: List<Size>,
+  usual_step: Size? = none,
+  meanings: Profile = Profile([]),
+}
 
 // Returns the same accessor at other offsets, which may be in any order and may repeat.
 pub fn Track.at(self, take offsets: List<Size>) -> Track {
   offsets.sort_by_int(offset => offset)
   offsets.dedup()
-  Track { accessor: @accessor, width: @width, offsets, usual_step: @usual_step }
+  Track {
+    accessor: @accessor,
+    width: @width,
+    offsets,
+    usual_step: @usual_step,
+    meanings: @meanings,
+  }
 }
 
 // Splits each track whose accesses overlap one another, as a sliding window's do, into tracks whose
