@@ -22,7 +22,7 @@
 - Neighboring fields of one width aren't an array unless one instruction steps through them.
 - A hole in an instruction's steps splits an array in two, unless there are eight or more scattered runs on one grid.
 - An array of just two elements needs its instructions to cover half of an element, counting alignment padding.
-- Where the steps leave an array's start open, it's placed, if it can be, so that it makes no union with a neighbor and splits no other instruction's steps. Arrays are placed one at a time, longest first.
+- Where the steps leave an array's start open, it's placed, if it can be, so that it makes no union with a neighbor and splits no other instruction's steps. Arrays are placed one at a time, longest first. Each use around one goes by the values of its own field, in a draft of the layout.
 - An access at a constant index is a use of an element. In an array of three or more, it may add a field to the element.
 - In an array of records, a conflict of widths is a union inside the element if its instruction keeps to the array's stride. Any other conflict of widths is a union around the array.
 - An instruction whose values are all absent, null or inconclusive shares a field with the others that use the same bytes, and prefers a number to a link.

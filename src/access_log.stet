@@ -32,6 +32,10 @@ pub fn Accessor.meaning(self) -> Meaning {
   meaning
 }
 
+pub fn Accessor.has_mixed_values(self) -> Bool {
+  @hits.any(hit => hit.value.meaning() != @hits[0].value.meaning())
+}
+
 // The objects of one type, and their loads and stores. `size` is the largest one's.
 pub data Group {
   object_count: Int = 0,

@@ -6,7 +6,6 @@
 import sorted { SortedSet }
 import ./conflicts { Use }
 import ./frame { Frame, Span }
-import ./links { Meaning }
 import ./neighbors { Surroundings }
 import ./proposal
 import ./rows { Sweep }
@@ -20,13 +19,12 @@ pub data FoundArray { frame: Frame, lengths: List<Size>, tracks: List<Track> }
 // Each offset of each track ends up in one array, or in `loose`.
 pub data Found { arrays: List<FoundArray>, loose: List<Track> }
 
-// There's a meaning for each accessor.
-pub fn find(size: Size, tracks: [Track], meanings: [Meaning]) -> Found {
+pub fn find(size: Size, tracks: [Track]) -> Found {
   if tracks.any(each => each.overlaps_itself()) {
-    return find(size, track.without_overlaps(tracks), meanings)
+    return find(size, track.without_overlaps(tracks))
   }
 
-  var search = Search(size, tracks, meanings)
+  var search = Search(size, tracks)
   var walks = List<TrackWalk>()
   for id, each in search.tracks { search.add_walks(edit walks, id, 0, each.offsets.size) }
   search.propose(walks)
@@ -49,7 +47,6 @@ type Candidate { id: u32, stride: Size, span: Span, walks: List<TrackWalk> }
 type Search {
   size: Size,
   tracks: [Track],
-  meanings: [Meaning],          // by accessor
   common_steps: List<Size>,     // by track
   holders: List<List<Holder>>,  // by track, and then by index
   cells: List<Cell>,            // in order of offset
@@ -60,7 +57,7 @@ type Search {
   array_ends: SortedSet<Int>,
 }
 
-fn Search.new(size: Size, tracks: [Track], meanings: [Meaning]) -> Search {
+fn Search.new(size: Size, tracks: [Track]) -> Search {
   var cells = List<Cell>()
   for id, each in tracks {
     for index, offset in each.offsets {
@@ -74,7 +71,6 @@ fn Search.new(size: Size, tracks: [Track], meanings: [Meaning]) -> Search {
   Search {
     size,
     tracks,
-    meanings,
     common_steps,
     holders,
     cells,
@@ -249,8 +245,8 @@ fn Search.has_overlaps_in(self, span: Span) -> Bool {
 }
 
 fn Search.use_at(self, cell: Cell) -> Use {
-  Track { accessor, width, .. } = @tracks[cell.track]
-  Use { offset: cell.offset, width, meaning: @meanings[accessor] }
+  Track { guess, width, .. } = @tracks[cell.track]
+  Use { offset: cell.offset, width, meaning: guess.at(cell.offset) }
 }
 
 // Returns them in order of their starts.
@@ -387,7 +383,11 @@ fn fold_track(chosen: Frame, source: Track, offsets: [Size]) -> Track {
     if folded.last() != inner { folded.push(inner) }
   }
 
-  Track { ..source.at(folded), meanings: source.meanings.folded(chosen, source.width) }
+  Track {
+    ..source.at(folded),
+    meanings: source.meanings.folded(chosen, source.width),
+    guess: source.guess.folded(chosen, source.width),
+  }
 }
 
 fn Search.loose_tracks(self) -> List<Track> {

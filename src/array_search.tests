@@ -8,9 +8,7 @@ fn tracks_of(accesses: [(Int, Str)]) -> List<Track> {
   })
 }
 
-fn found_in(size: Size, accesses: [(Int, Str)]) -> Found {
-  find(size, tracks_of(accesses), List.filled(accesses.size, Meaning.unclear))
-}
+fn found_in(size: Size, accesses: [(Int, Str)]) -> Found { find(size, tracks_of(accesses)) }
 
 fn frames_of(found: Found) -> List<(Int, Int, Int)> {
   found.arrays.map(array => (array.frame.start, array.frame.stride, array.frame.count))

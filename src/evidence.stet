@@ -189,10 +189,7 @@ fn look_up(found: Layout, accessors: [Accessor]) -> List<Usage> {
     for at, hit in accessor.hits {
       invariant are_all_seen(found, usages, id, accessor.hits[..at], accessor.width)
 
-      fitting.clear()
-      instances.find_in_record(found.members, 0, hit.offset, accessor.width, edit fitting)
-      fitting.retain(fit => found.fields[fit.field].has_accessor(id))
-      if fitting.is_empty() { panic("an access fits no field of the inferred type") }
+      instances.find_fitting(found, id, hit.offset, accessor.width, edit fitting)
       credit(edit usages, fitting, id, hit)
     }
   }

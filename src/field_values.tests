@@ -1,6 +1,6 @@
 // Traces in which one instruction serves several fields, each of which has its own values.
 import ./access_log { PointerSize }
-import ./printed { output_for }
+import ./printed { output_for, read_types }
 
 fn output_of(trace: Str, pointer_size: PointerSize = 8) -> Text {
   output_for(trace.lines().map(line => copy line), pointer_size)
@@ -211,4 +211,43 @@ test "a pointer into the middle of an object takes only its own link's type" {
     };
     """
   expect output_of(trace, 4) == header_with(types, 4)
+}
+
+// Returns the code of the first type on one line. Each store is an instruction, an offset and a
+// value, and 1000 is the address of another object.
+fn code_for(size: Size, stores: [(Int, Int, Int)]) -> Text {
+  lines: List<Text> = ["alloc 1 100 {size}", "alloc 2 1000 8"]
+  accesses =
+    stores.map(((instruction, offset, value)) => "store {instruction} {100 + offset} 8 {value}")
+  code = read_types(output_for(lines + accesses, 8))[0].lines.map(line => line.code)
+  code[1..code.size - 1].join(" ")
+}
+
+test "two fields of one element are judged apart, and each across all the elements" {
+  stores = [(3, 0, 1000), (3, 24, 1000), (3, 56, 0), (3, 80, 7), (3, 112, 1000), (3, 136, 0)]
+  expect code_for(168, stores)
+    == "struct \{ struct type_2 *link_0; uint8_t unknown_8[16]; "
+      + "uint64_t field_18; uint8_t unknown_20[24]; } array_0[3];"
+}
+
+// A loop over the second half of five elements, which could as well begin at 8 as at 0.
+const partial_loop: List<(Int, Int, Int)> = List.filled_by(5, i => (3, 8 + 16 * i, 7))
+
+test "an array's link isn't united with the number after it, if one helper stores both" {
+  stores = partial_loop + [(4, 16, 1000), (4, 80, 7), (4, 216, 0), (5, 16, 1000)]
+  expect code_for(224, stores).starts_with(
+    "struct \{ struct type_2 *link_0; uint64_t field_8; } array_0[5]; uint64_t field_50;"
+  )
+}
+
+test "an array is placed by what its field means across the elements" {
+  stores = partial_loop + [(4, 16, 1000), (4, 48, 7), (4, 216, 0), (5, 80, 1000)]
+  expect code_for(224, stores).starts_with(
+    "struct \{ uint64_t field_0; uint64_t field_8; } array_0[5]; struct type_2 *link_50;"
+  )
+}
+
+test "the pointer size is asserted for a link whose instruction moved a number elsewhere" {
+  trace = "alloc 1 100 48\nalloc 2 1000 8\nstore 3 100 8 1000\nstore 3 140 8 7"
+  expect output_of(trace).contains("_Static_assert(sizeof(void *) == 8")
 }

@@ -40,8 +40,25 @@ pub spec fn is_among(
   }
 }
 
+// Sets `fitting` to the instances of this accessor's fields that are exactly these bytes. There may
+// be several in a union. It stops the program if there are none.
+pub fn find_fitting(
+  found: Layout,
+  accessor: Size,
+  offset: Size,
+  width: Width,
+  edit fitting: List<Instance>,
+) {
+  proved require all_add_up(found.members)
+
+  fitting.clear()
+  find_in_record(found.members, 0, offset, width, edit fitting)
+  fitting.retain(fit => found.fields[fit.field].has_accessor(accessor))
+  if fitting.is_empty() { panic("an access fits no field of the inferred type") }
+}
+
 // Adds each instance that's exactly `width` bytes at `offset` in a record.
-pub fn find_in_record(
+fn find_in_record(
   members: [Member],
   outer: Int,
   offset: Int,

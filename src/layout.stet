@@ -3,8 +3,9 @@ import ./access_log { Accessor }
 import ./array_search
 import ./conflicts { has_conflict }
 import ./frame { Span }
+import ./instances { Instance }
 import ./links { Meaning }
-import ./profile
+import ./profile { Mark, Profile }
 import ./trace { Width }
 import ./track { Track }
 
@@ -61,23 +62,72 @@ pub fn Field.has_accessor(self, accessor: Size) -> Bool {
 pub fn infer(size: Size, accessors: [Accessor]) -> Layout {
   claim is_gapless(result.members, size) and all_add_up(result.members)
 
-  tracks = List.filled_by(accessors.size, i => {
+  var tracks = List.filled_by(accessors.size, i => {
     Track {
       accessor: i,
       width: accessors[i].width,
       offsets: accessors[i].offsets(),
       usual_step: accessors[i].usual_step,
       meanings: profile.of_hits(accessors[i].hits),
+      guess: :everywhere(accessors[i].meaning()),
     }
   })
 
-  var builder = Builder { meanings: accessors.map(accessor => accessor.meaning()) }
+  // Where an array goes can depend on what the uses around it mean, and that depends on which
+  // accesses share a field. So first suppose that each accessor keeps to one field.
+  first = lay_out(size, tracks)
+  helpers = first.shared_accessors().filter(id => accessors[id].has_mixed_values())
+  if helpers.is_empty() { return first }
+
+  // Those that don't are judged offset by offset to draft their fields, and then field by field.
+  for id in helpers { tracks[id].guess = :by_offset(tracks[id].meanings) }
+  draft = lay_out(size, tracks)
+  for id in helpers {
+    tracks[id].guess = :by_offset(draft.meanings_by_field(tracks[id]))
+  }
+
+  lay_out(size, tracks)
+}
+
+fn lay_out(size: Size, tracks: [Track]) -> Layout {
+  claim is_gapless(result.members, size) and all_add_up(result.members)
+
+  var builder = Builder {}
   members = builder.arrange(size, tracks)
   Layout { members, fields: take builder.fields }
 }
 
-// There's a meaning for each accessor.
-type Builder { meanings: List<Meaning>, fields: List<Field> = [] }
+// Returns the accessors that have several fields.
+fn Layout.shared_accessors(self) -> List<Size> {
+  var counts = Map<Size, Int>()
+  for field in @fields {
+    for id in field.accessors { counts.increment(id) }
+  }
+
+  counts.filter_map((id, count) => if count > 1 { id } else { none })
+}
+
+// Gives each of a track's offsets the meaning of all that it moved through the field there.
+fn Layout.meanings_by_field(self, track: Track) -> Profile {
+  proved require all_add_up(@members)
+
+  var joined = Map<Size, Meaning>(), field_of = List<Size>(), fitting = List<Instance>()
+  for offset in track.offsets {
+    instances.find_fitting(self, track.accessor, offset, track.width, edit fitting)
+    field_of.push(fitting[0].field)
+    for fit in fitting {
+      edit meaning = joined.get_or_insert(fit.field, :unclear)
+      meaning = meaning.join(track.meanings.at(offset))
+    }
+  }
+
+  Profile(List.filled_by(field_of.size, i => Mark {
+    offset: track.offsets[i],
+    meaning: joined[field_of[i]],
+  }))
+}
+
+type Builder { fields: List<Field> = [] }
 
 // Returns the members of a record of this size.
 fn Builder.arrange(edit self, size: Size, tracks: [Track]) -> List<Member> {
@@ -88,7 +138,7 @@ fn Builder.arrange(edit self, size: Size, tracks: [Track]) -> List<Member> {
     if member.shape is :union(_) { has_conflict(tracks, member.offset, member.end()) }
   }
 
-  array_search.Found { arrays, loose } = array_search.find(size, tracks, @meanings)
+  array_search.Found { arrays, loose } = array_search.find(size, tracks)
   var members = @make_fields(loose)
   for array in take arrays {
     stride = array.frame.stride

@@ -1,15 +1,18 @@
 // The input to each level of a layout.
+import ./guess { Guess }
 import ./profile { Profile }
 import ./trace { Width }
 
 // Where one accessor went in a record. `accessor` is its position in its group. The offsets count
-// from the start of the record, and are strictly increasing.
+// from the start of the record, and are strictly increasing. Arrays are placed by `guess`, and
+// fields are then shared by `meanings`.
 pub data Track {
   accessor: Size,
   width: Width,
   offsets: List<Size>,
   usual_step: Size? = none,
   meanings: Profile = Profile([]),
+  guess: Guess = :everywhere(:unclear),
 }
 
 // Returns the same accessor at other offsets, which may be in any order and may repeat.
@@ -22,6 +25,7 @@ pub fn Track.at(self, take offsets: List<Size>) -> Track {
     offsets,
     usual_step: @usual_step,
     meanings: @meanings,
+    guess: @guess,
   }
 }
 
