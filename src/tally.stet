@@ -83,9 +83,7 @@ fn Tally.merge(edit self) {
     every value: Value { @has(offset, value) == (old self).has(offset, value) }
   }
 
-  // Two stable sorts by number are faster than one by a pair.
-  @hits.sort_by_int(hit => hit.value.rank())
-  @hits.sort_by_int(hit => hit.offset)
+  sort(edit @hits)
   spec sorted = @hits
   var kept: Size = 0
   for i in 0..@hits.size {
@@ -105,6 +103,24 @@ fn Tally.merge(edit self) {
 
   @hits.truncate(kept)
   @merged = kept
+}
+
+// Sorts by offset and then by value. That's much faster than one sort by the pair.
+fn sort(edit hits: List<Hit>) {
+  claim is_permutation(hits, old hits)
+
+  hits.sort_by_int(hit => hit.offset)
+  var start = 0
+  while start < hits.size {
+    var end = start + 1, is_mixed = false
+    while end < hits.size and hits[end].offset == hits[start].offset {
+      if hits[end].value != hits[start].value { is_mixed = true }
+      end += 1
+    }
+
+    if is_mixed { hits[start..end].sort_by_int(hit => hit.value.rank()) }
+    start = end
+  }
 }
 
 test "a tally agrees with plain counting" (accesses: List<(u8, u8)>, rounds: u8) {
