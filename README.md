@@ -58,13 +58,13 @@ Numbers have 64 bits, and are decimal, or hex after `0x`. An instruction is any 
 - **Types.** Objects that one instruction loads from or stores to share a type. Copies and fills only show in its comment.
 - **Names** end in the member's offset from the start of the object, in hex. In an array, that's its offset in the first element.
 - **Arrays** are where an instruction's offsets go in regular steps. A dense array gets rows, as in `[3][4]`, if an instruction goes down its columns.
-- **Links** are fields whose instructions moved a pointer into another live object, and never a plain number. A link is `void *` if it points into the middle of objects, or to several types. A value that points into its own object, just past an object or into freed memory is *inconclusive*, unless another live object is there. The `values` line counts all that the field's instructions moved, even at other offsets.
+- **Links** are fields through which a pointer into another live object was moved, and never a plain number. A value counts only for the field that it went through, and a field of an array's element is one field across all the elements. A link is `void *` if it points into the middle of objects, or to several types. A value that points into its own object, just past an object or into freed memory is *inconclusive*, unless another live object is there. The `values` line counts what was moved through its own field, and is left out if none of that pointed into another object.
 - **Unions** hold uses of the same bytes that differ in width, in position, or in what they point to. Inside an array, those uses may have been in different elements, and each alternative's comment names the elements that didn't have it.
 - **Unknown bytes** are `unknown_` members. If a field was accessed in only some of an array's elements, its comment names the others.
 
 A trace can't tell a table of tagged values from a record that's read word by word, so both come back as an array of unions.
 
-Ten million lines take 2 to 6 seconds, or about 20 if they're all allocations at random addresses. Memory goes with the number of objects, and with the distinct offsets and targets of each instruction. Time is quadratic in the number of uses that overlap, so tens of thousands of conflicting loops over one object, or of link types in one union, can take minutes. It's also quadratic if one instruction moves pointers to thousands of types through thousands of fields.
+Ten million lines take 2 to 6 seconds, or about 20 if they're all allocations at random addresses. Memory goes with the number of objects, and with each instruction's distinct pairs of an offset and a target, where an object that hasn't yet been accessed is a target of its own. A table of a million links, filled once and read at random two million times, takes about 3 seconds and 250 MB. Time is quadratic in the number of uses that overlap, so tens of thousands of conflicting loops over one object, or of link types in one union, can take minutes.
 
 ## How far it's checked
 The numbers are those of the rules in NOTES.md. Each stage is proved for any input, but that one stage's result is what the next one gets is mostly just tested. `stet prove --list-claims` has the exact claims.
@@ -73,12 +73,13 @@ The numbers are those of the rules in NOTES.md. Each stage is proved for any inp
 - **Refusals (7).** No line can crash the parser. A well-formed event is refused exactly when it's impossible, given the pointer size and the allocations and frees before it. After any refusal nothing is declared, the exit code is 1, and the line number is the count of lines parsed. Nothing is declared after a failed read either, and a run that reads a trace exits with 0 only if writing its output succeeded. Which lines are malformed, and the message for each mistake, are only tested.
 - **Recording (1, 2, 5).** Each load and store is recorded at its offset, with its width, in the type of the live object that it touched, and no other access is. Objects that one instruction touched have one type, which is exactly as large as its largest object. That unrelated objects stay apart is only tested.
 - **Copies (4).** A copy or a fill changes only a log of its own, which no later event or inference reads. That log reaches the output only as whole lines of comment. That no such comment has a line break in it is checked as it's made.
-- **Links (6).** An instruction's loads, or its stores, are taken for a link exactly when they moved a pointer into another live object, and never a plain number. If they're taken for a typed link, all those pointers were to the starts of that type's objects. A field is a link, and gets a pointer type, exactly when one of its instructions is taken for one. Telling a plain number from a pointer that's dangling or just past an object is only tested.
-- **Sharing (2).** An instruction that's taken for a number never shares a field with one that's taken for a link, and links to different types share only a `void *`. Members are united only if they overlap, directly or through one another.
+- **Links (6).** Each load and store is recorded with what it moved at its own offset. A field is a link, and gets a pointer type, exactly when a pointer into another live object was moved through it, and never a plain number. It's a typed link exactly when all those pointers were to the starts of that type's objects. An access goes through each field of its instruction that has just its bytes, in any element. Telling a plain number from a pointer that's dangling or just past an object is only tested.
+- **Sharing (2).** At each offset of a record, an instruction is judged by just the values that it moved there, and in an array's element, by those at that offset of all the elements. One that's taken for a number there never shares a field with one that's taken for a link, and links to different types share only a `void *`. Members are united only if they overlap, directly or through one another.
 
 ### Checked on every run
 If one of these checks failed, the program would stop and print no declarations. What each guarantees when it passes is proved. That they always pass is only tested.
 - **Each access fits a field (1),** at its offset and with its width. The field belongs to its instruction, and isn't marked unknown there.
+- **A field's instructions agree (2, 6),** going by the accesses that fit it in the finished layout. So one instruction's link is never lost to a number that only others moved.
 - **Each field is declared once (3).** It follows that a field is marked unknown in every array element where no access had just its bytes, and that a field outside an array was accessed. The marks are proved as a list of elements, and not as the comment's text.
 - **A record's members don't overlap or run past its end (2, 3).** It follows that the layout adds up as a packed C struct does, at every depth, to exactly its type's size. So each byte is in a field or in an `unknown_` member.
 - **Each union has two uses that conflict (2),** in position, in width or in what they point to. Inside an array, uses are compared by their offsets in an element, and working those out is only tested. So this check passes a union that only a wrongly guessed array made. A union may also hold uses that conflict with nothing, such as an array's other elements.
@@ -87,4 +88,5 @@ If one of these checks failed, the program would stop and print no declarations.
 - **The printed text.** On generated traces, which free objects, reuse addresses and have either size of pointer, a separate reader checks that every access fits, that just the untouched bytes are marked, that counts, values and links are right, that each union has a conflict, and that copies change only their comments. A C compiler confirms sizes and offsets at every depth, and for 32 bits too if it has that target.
 - **The parser,** against a plain reading of the format, on words at each side of its limits.
 - **Which arrays are found.** Made-up types, with arrays up to four deep, come back exactly when every field is looped over. One array of records among fields and plain arrays comes back with its count and stride, with no union and with no loop split, even if only one of its fields is looped over. Where its elements begin is then a guess. Partly looped arrays of records that are nested or side by side can still come back wrong. Rarely, an instruction that skips elements makes a false union even when every field is looped over.
-- **Where an object that's never accessed goes,** and all the counts in the comments.
+- **Where an array is placed.** Values that are moved through a distant field don't move it. What the uses around it mean is taken from a draft of the layout, whose fields may differ from the final ones.
+- **Where an object that's never accessed goes,** and all the counts in the comments, including those of a `values` line (8).

@@ -1,10 +1,12 @@
 // Looks up each access in a finished layout. That gives each field its evidence and its type, and
 // it also checks the inference, since an access that fits no field stops the program.
+part link_rules
+
 import ./access_log { Accessor }
 import ./frame { Span }
-import ./instances { Instance, Location, is_among }
-import ./layout { Layout, all_add_up }
-import ./links { Meaning, Values }
+import ./instances { Instance, Location, fits, is_among }
+import ./layout { Layout }
+import ./links { Meaning, Target, Values }
 import ./tally { Hit, has_offset }
 
 // How often an accessor used a field, and what the values that it moved through that field mean.
@@ -40,7 +42,7 @@ pub spec fn is_accessed(accessors: [Accessor], offset: Int, width: Int) -> Bool 
 
 // Returns the evidence for each of the layout's fields.
 pub fn gather(found: Layout, accessors: [Accessor]) -> List<Evidence> {
-  proved require all_add_up(found.members)
+  proved require found.is_packed()
 
   // Each access fits an instance of one of its accessor's fields, which isn't marked unknown.
   claim every id, accessor in accessors {
@@ -63,6 +65,11 @@ pub fn gather(found: Layout, accessors: [Accessor]) -> List<Evidence> {
       }
     }
   }
+
+  // Each field goes by the values that were moved through it, and by no others.
+  claim result.size == found.fields.size
+  claim every field, own in result { is_judged_right(found, accessors, field, own.meaning) }
+  claim every field, own in result { keeps_links(found, accessors, field, own.meaning) }
 
   totals = instances.count_all(found)
   usages = look_up(found, accessors)
@@ -87,9 +94,15 @@ pub fn gather(found: Layout, accessors: [Accessor]) -> List<Evidence> {
         and are_gaps(own.unseen, seen[done].seen, own.instance_count)
     }
 
+    invariant every done, own in evidence {
+      is_judged_right(found, accessors, done, own.meaning)
+        and keeps_links(found, accessors, done, own.meaning)
+    }
+
     instance_count = totals[field] else panic("a field isn't declared")
-    unseen = gaps(take usage.seen, instance_count)
     meaning = agreed_meaning(usage.credits)
+    proof follows_from_credits(found, accessors, field, usage.credits, meaning)
+    unseen = gaps(take usage.seen, instance_count)
     evidence.push(Evidence {
       credits: take usage.credits,
       values: take usage.values,
@@ -105,18 +118,13 @@ pub fn gather(found: Layout, accessors: [Accessor]) -> List<Evidence> {
 // Returns what all the values of a field mean together. It stops the program if the layout gave the
 // field to accessors that are in conflict.
 fn agreed_meaning(credits: [Credit]) -> Meaning {
+  claim is_agreed(result, credits)
+
   var meaning = Meaning.unclear
   for each in credits { meaning = meaning.join(each.meaning) }
   shared = links.reconcile(credits.map(each => each.meaning))
   if shared.any(other => other != meaning) { panic("a field has uses that conflict") }
   meaning
-}
-
-// Says whether these bytes are an instance of one of this accessor's fields.
-spec fn fits(found: Layout, accessor: Size, instance: Instance, offset: Int, width: Int) -> Bool {
-  is_among(found.members, 0, instance, offset, width)
-    and found.fields.get(instance.field) is some(field)
-    and field.accessors.has(accessor)
 }
 
 spec fn is_seen(usages: [Usage], instance: Instance) -> Bool {
@@ -174,7 +182,7 @@ proof fn was_seen_here(
 
 // Returns how each field was used.
 fn look_up(found: Layout, accessors: [Accessor]) -> List<Usage> {
-  proved require all_add_up(found.members)
+  proved require found.is_packed()
   claim result.size == found.fields.size
   claim every id, accessor in accessors {
     are_all_seen(found, result, id, accessor.hits, accessor.width)
@@ -184,9 +192,27 @@ fn look_up(found: Layout, accessors: [Accessor]) -> List<Usage> {
     if is_seen(result, instance) { has_witness(found, accessors, instance) }
   }
 
+  claim every field, usage in result { are_credits_of(found, accessors, field, usage.credits) }
+
   var usages = List.filled(found.fields.size, Usage {}), fitting = List<Instance>()
   for id, accessor in accessors {
+    invariant every field, usage in usages {
+      are_credits_of(found, accessors[..id], field, usage.credits)
+    }
+
+    spec before = usages
     for at, hit in accessor.hits {
+      invariant usages.size == before.size and every field, usage in usages {
+        every other: Size {
+          every it: Meaning {
+            covers_credits(it, usage.credits, other)
+              == (covers_credits(it, before[field].credits, other)
+                and (other != id
+                  or covers_hits(it, accessor.hits[..at], found, id, accessor.width, field)))
+          }
+        }
+      }
+
       invariant are_all_seen(found, usages, id, accessor.hits[..at], accessor.width)
 
       instances.find_fitting(found, id, hit.offset, accessor.width, edit fitting)
@@ -203,12 +229,26 @@ fn credit(edit usages: List<Usage>, used: [Instance], accessor: Size, hit: Hit) 
     is_seen(usages, instance) == (is_seen(old usages, instance) or used.has(instance))
   }
 
-  for each in used { usages[each.field].add(accessor, hit, each.number) }
+  claim has_credited(usages, old usages, used, accessor, hit)
+
+  for at, each in used {
+    invariant has_credited(usages, old usages, used[..at], accessor, hit)
+
+    usages[each.field].add(accessor, hit, each.number)
+  }
 }
 
 fn Usage.add(edit self, accessor: Size, hit: Hit, number: Int) {
   claim every other: Int {
     has_number(@seen, other) == (other == number or has_number(old @seen, other))
+  }
+
+  claim every id: Size {
+    every it: Meaning {
+      covers_credits(it, @credits, id)
+        == (covers_credits(it, old @credits, id)
+          and (id != accessor or it.covers(hit.value.meaning())))
+    }
   }
 
   @values.add(hit.value, hit.reach())

@@ -58,6 +58,14 @@ pub fn AccessLog.finish(take self) -> Grouping {
   }
 
   add_accessors(edit grouping.groups, summaries, grouping.group_of)
+  prove every touch in history {
+    any accessor in grouping.groups[grouping.group_of[touch.place.object]].accessors {
+      accessor.key() == touch.key and any hit in accessor.hits {
+        hit.offset == touch.place.offset and touch.value.becomes(hit.value, grouping.group_of)
+      }
+    }
+  }
+
   prove every group in grouping.groups {
     every accessor in group.accessors {
       every hit in accessor.hits { has_hit(accessor.hits, hit.offset, hit.value) }

@@ -156,3 +156,13 @@ proof fn is_declared(member: Member, outer: Int, instance: Instance, offset: Int
     else => {}
   }
 }
+
+// A record's members are in order, so a binary search misses none.
+proof fn are_in_order(members: [Member], count: Int) {
+  require 0 <= count <= members.size, is_gapless(members, end_of(members, members.size))
+  claim every j in 0..count {
+    every i in 0..j { members[i].offset + members[i].size <= members[j].offset }
+  }
+
+  if count > 0 { are_in_order(members, count - 1) }
+}

@@ -2,7 +2,7 @@
 // numbered in the order of their addresses.
 part instance_lemmas
 
-import ./layout { Layout, Member, adds_up, all_add_up }
+import ./layout { Layout, Member, adds_up, all_add_up, end_of, is_gapless }
 import ./trace { Width }
 
 pub data Instance { field: Size, number: Int }
@@ -40,6 +40,19 @@ pub spec fn is_among(
   }
 }
 
+// Says whether these bytes are an instance of one of this accessor's fields.
+pub spec fn fits(
+  found: Layout,
+  accessor: Size,
+  instance: Instance,
+  offset: Int,
+  width: Int,
+) -> Bool {
+  is_among(found.members, 0, instance, offset, width)
+    and found.fields.get(instance.field) is some(field)
+    and field.accessors.has(accessor)
+}
+
 // Sets `fitting` to the instances of this accessor's fields that are exactly these bytes. There may
 // be several in a union. It stops the program if there are none.
 pub fn find_fitting(
@@ -49,7 +62,11 @@ pub fn find_fitting(
   width: Width,
   edit fitting: List<Instance>,
 ) {
-  proved require all_add_up(found.members)
+  proved require found.is_packed()
+  claim fitting.size > 0
+  claim every instance: Instance {
+    fitting.has(instance) == fits(found, accessor, instance, offset, width)
+  }
 
   fitting.clear()
   find_in_record(found.members, 0, offset, width, edit fitting)
@@ -65,19 +82,22 @@ fn find_in_record(
   width: Width,
   edit found: List<Instance>,
 ) {
-  proved require all_add_up(members)
-  claim every instance in found {
-    (old found).has(instance) or is_among(members, outer, instance, offset, width)
+  proved require is_gapless(members, end_of(members, members.size)) and all_add_up(members)
+  claim every instance: Instance {
+    found.has(instance)
+      == ((old found).has(instance) or is_among(members, outer, instance, offset, width))
   }
 
+  proof are_in_order(members, members.size)
   member = members.get(members.partition_point(member => member.end() <= offset)) else return
   find(member, outer, offset - member.offset, width, edit found)
 }
 
 fn find(member: Member, outer: Int, offset: Int, width: Width, edit found: List<Instance>) {
   proved require adds_up(member)
-  claim every instance in found {
-    (old found).has(instance) or is_at(member, outer, instance, offset, width)
+  claim every instance: Instance {
+    found.has(instance)
+      == ((old found).has(instance) or is_at(member, outer, instance, offset, width))
   }
 
   if offset < 0 or offset > member.size - width { return }

@@ -20,7 +20,7 @@ pub type Shape =
   | array(count: Size, element: Member)
 
 // A field's accessors are positions in its group, in order.
-pub data Field { accessors: List<Size> }
+pub data Field { accessors: List<Size> } where accessors.is_sorted()
 
 pub data Layout { members: List<Member>, fields: List<Field> }
 
@@ -55,7 +55,13 @@ pub spec fn end_of(members: [Member], count: Int) -> Int {
   if members.get(count - 1) is some(last) { last.offset + last.size } else { 0 }
 }
 
+pub spec fn Layout.is_packed(self) -> Bool {
+  is_gapless(@members, end_of(@members, @members.size)) and all_add_up(@members)
+}
+
 pub fn Field.has_accessor(self, accessor: Size) -> Bool {
+  claim result == @accessors.has(accessor)
+
   @accessors.get(@accessors.partition_point(other => other < accessor)) == accessor
 }
 
@@ -109,7 +115,7 @@ fn Layout.shared_accessors(self) -> List<Size> {
 
 // Gives each of a track's offsets the meaning of all that it moved through the field there.
 fn Layout.meanings_by_field(self, track: Track) -> Profile {
-  proved require all_add_up(@members)
+  proved require @is_packed()
 
   var joined = Map<Size, Meaning>(), field_of = List<Size>(), fitting = List<Instance>()
   for offset in track.offsets {
@@ -166,6 +172,13 @@ type Spot { offset: Size, width: Width, accessor: Size, meaning: Meaning }
 fn Builder.make_fields(edit self, tracks: [Track]) -> List<Member> {
   claim all_add_up(result)
 
+  // Accessors share a field only if they agree on what's at its offset.
+  claim every member in result {
+    member.shape is :field(id)
+      and @fields.get(id) is some(field)
+      and is_agreed(field, tracks, member.offset)
+  }
+
   var spots = List<Spot>()
   for track in tracks {
     for offset in track.offsets {
@@ -180,10 +193,13 @@ fn Builder.make_fields(edit self, tracks: [Track]) -> List<Member> {
 
   spots.sort_by(spot => (spot.offset, spot.width, spot.accessor))
   spots.dedup()
+  prove every spot in spots { is_on(spot, tracks) }
 
   var members = List<Member>()
   for same in spots.chunks_by(spot => (spot.offset, spot.width)) {
     for field in share_fields(same) {
+      prove every spot in same { spot.offset == same[0].offset and is_on(spot, tracks) }
+      prove is_agreed(field, tracks, same[0].offset)
       members.push(Member {
         offset: same[0].offset,
         size: same[0].width,
@@ -197,10 +213,21 @@ fn Builder.make_fields(edit self, tracks: [Track]) -> List<Member> {
   members
 }
 
-// Says whether one of a field's accessors has a meaning that suits them all.
-spec fn is_agreed(field: Field, spots: [Spot]) -> Bool {
-  any lead in spots {
-    field.accessors.has(lead.accessor) and suits_all(lead.meaning, field.accessors, spots)
+// Says whether one of a field's accessors has a meaning that suits them all. So a number never
+// shares a field with a link, and links to different types share only a `void *`.
+spec fn is_agreed(field: Field, tracks: [Track], offset: Size) -> Bool {
+  any lead in tracks {
+    field.accessors.has(lead.accessor) and every id in field.accessors {
+      any track in tracks {
+        track.accessor == id and lead.meanings.at(offset).admits(track.meanings.at(offset))
+      }
+    }
+  }
+}
+
+spec fn is_on(spot: Spot, tracks: [Track]) -> Bool {
+  any track in tracks {
+    track.accessor == spot.accessor and track.meanings.at(spot.offset) == spot.meaning
   }
 }
 
@@ -212,8 +239,11 @@ spec fn suits_all(meaning: Meaning, accessors: [Size], spots: [Spot]) -> Bool {
 
 // Returns the fields for accessors that all use the same bytes.
 fn share_fields(spots: [Spot]) -> List<Field> {
-  // A number never shares a field with a link, and links to different types share only a `void *`.
-  claim every field in result { is_agreed(field, spots) }
+  claim every field in result {
+    any lead in spots {
+      field.accessors.has(lead.accessor) and suits_all(lead.meaning, field.accessors, spots)
+    }
+  }
 
   agreed = links.reconcile(spots.map(spot => spot.meaning))
   var users = Map<Meaning, List<Size>>()

@@ -31,7 +31,18 @@ pub fn Profile.new(take marks: List<Mark>) -> Profile {
 
   marks.sort_by_int(mark => mark.offset)
   var joined = List<Mark>()
-  for mark in marks {
+  for at, mark in marks {
+    invariant is_in_order(joined)
+    invariant every done in joined {
+      every later in marks[at..] { done.offset <= later.offset }
+    }
+
+    invariant every offset: Size {
+      every it: Meaning {
+        covers_at(it, joined, offset) == covers_at(it, marks[..at], offset)
+      }
+    }
+
     if edit joined.last() is some(last) and last.offset == mark.offset {
       last.meaning = last.meaning.join(mark.meaning)
     } else if mark.meaning != :unclear {
@@ -56,6 +67,8 @@ pub fn of_hits(hits: [Hit]) -> Profile {
 }
 
 pub fn Profile.at(self, offset: Size) -> Meaning {
+  claim every it: Meaning { it.covers(result) == covers_at(it, @marks.value, offset) }
+
   if @marks.value.get(@first_from(offset)) is some(mark) and mark.offset == offset {
     mark.meaning
   } else {

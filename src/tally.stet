@@ -68,14 +68,20 @@ pub fn Tally.finish(take self, group_of: [Size]) -> List<Hit> {
   take @hits
 }
 
+// Says whether the hits have just the tally's offsets and values, with groups for their targets.
 pub spec fn is_tally_of(hits: [Hit], tally: Tally, group_of: [Size]) -> Bool {
-  every offset: Size {
+  (every offset: Size {
     every value: Value {
-      has_hit(hits, offset, value) == any before: Value {
-        tally.has(offset, before) and before.becomes(value, group_of)
+      if tally.has(offset, value) {
+        any hit in hits { hit.offset == offset and value.becomes(hit.value, group_of) }
       }
     }
-  }
+  })
+    and every hit in hits {
+      any value: Value {
+        tally.has(hit.offset, value) and value.becomes(hit.value, group_of)
+      }
+    }
 }
 
 fn Tally.merge(edit self) {
