@@ -33,3 +33,12 @@ test "a field that's declared twice is caught" {
   found.members[1].shape = :field(0)
   expect tasks.isolated(() => gather(found, accessors).size) fails tasks.StopReport { .. }
 }
+
+test "a field that a number shares with a link is caught" {
+  sim.allow_panics(1)
+  var accessors = accessors_of("8@0 8@0")
+  found = layout.infer(8, accessors)
+  accessors[0].hits[0].value = :number
+  accessors[1].hits[0].value = :start_of(0)
+  expect tasks.isolated(() => gather(found, accessors).size) fails tasks.StopReport { .. }
+}

@@ -251,3 +251,13 @@ test "the pointer size is asserted for a link whose instruction moved a number e
   trace = "alloc 1 100 48\nalloc 2 1000 8\nstore 3 100 8 1000\nstore 3 140 8 7"
   expect output_of(trace).contains("_Static_assert(sizeof(void *) == 8")
 }
+
+test "a null in a nested array of links keeps the outer array off the number after it" {
+  outer_loop: List<(Int, Int, Int)> = List.filled_by(4, i => (3, 16 + 24 * i, 7))
+  var stores = outer_loop + [(4, 24, 0), (4, 32, 1000), (5, 96, 7)]
+  has_distant_field = each(false, true)
+  if has_distant_field { stores.push((4, 400, 7)) }
+  expect code_for(408, stores).starts_with(
+    "struct \{ struct type_2 *array_0[2]; uint64_t field_10; } array_0[4]; uint64_t field_60;"
+  )
+}
