@@ -94,11 +94,6 @@ pub fn gather(found: Layout, accessors: [Accessor]) -> List<Evidence> {
         and are_gaps(own.unseen, seen[done].seen, own.instance_count)
     }
 
-    invariant every done, own in evidence {
-      is_judged_right(found, accessors, done, own.meaning)
-        and keeps_links(found, accessors, done, own.meaning)
-    }
-
     instance_count = totals[field] else panic("a field isn't declared")
     meaning = agreed_meaning(usage.credits)
     proof follows_from_credits(found, accessors, field, usage.credits, meaning)
@@ -231,11 +226,7 @@ fn credit(edit usages: List<Usage>, used: [Instance], accessor: Size, hit: Hit) 
 
   claim has_credited(usages, old usages, used, accessor, hit)
 
-  for at, each in used {
-    invariant has_credited(usages, old usages, used[..at], accessor, hit)
-
-    usages[each.field].add(accessor, hit, each.number)
-  }
+  for each in used { usages[each.field].add(accessor, hit, each.number) }
 }
 
 fn Usage.add(edit self, accessor: Size, hit: Hit, number: Int) {

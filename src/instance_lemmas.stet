@@ -1,4 +1,4 @@
-// What follows when each field is declared once, and its instances have been counted.
+// What follows when a layout adds up, declares each field once, and has had its instances counted.
 part of instances
 
 proof fn stays_counted(member: Member, total: Int, before: [Int?], after: [Int?]) {
@@ -157,7 +157,6 @@ proof fn is_declared(member: Member, outer: Int, instance: Instance, offset: Int
   }
 }
 
-// A record's members are in order, so a binary search misses none.
 proof fn are_in_order(members: [Member], count: Int) {
   require 0 <= count <= members.size, is_gapless(members, end_of(members, members.size))
   claim every j in 0..count {

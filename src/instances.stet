@@ -88,6 +88,7 @@ fn find_in_record(
       == ((old found).has(instance) or is_among(members, outer, instance, offset, width))
   }
 
+  // A record's members are in order, so a binary search misses none.
   proof are_in_order(members, members.size)
   member = members.get(members.partition_point(member => member.end() <= offset)) else return
   find(member, outer, offset - member.offset, width, edit found)

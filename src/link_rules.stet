@@ -119,15 +119,7 @@ proof fn follows_from_credits(
     }
   }
 
-  prove every id: Size { covers_credits(meaning, credits, id) }
-  prove every held: Meaning {
-    if has_held(found, accessors, field, held) { meaning.covers(held) }
-  }
-
-  prove every it: Meaning {
-    it.covers(meaning) or any each in credits { not covers_credits(it, credits, each.accessor) }
-  }
-
+  // No narrower meaning would cover all that the field held.
   prove every it: Meaning {
     it.covers(meaning) or any held: Meaning {
       has_held(found, accessors, field, held) and not it.covers(held)
@@ -136,13 +128,6 @@ proof fn follows_from_credits(
 
   prove meaning.is_link()
     == (Meaning.untyped_link.covers(meaning) and not Meaning.unclear.covers(meaning))
-  prove every group: Target {
-    (meaning == :link(group)) == (meaning.is_link() and Meaning.link(group).covers(meaning))
-  }
-
-  prove meaning.is_link() or every id: Size {
-    covers_credits(:unclear, credits, id) == covers_credits(:untyped_link, credits, id)
-  }
 }
 
 // Says whether just the fields of these instances have gained this hit's meaning.

@@ -32,7 +32,6 @@ pub fn Profile.new(take marks: List<Mark>) -> Profile {
   marks.sort_by_int(mark => mark.offset)
   var joined = List<Mark>()
   for at, mark in marks {
-    invariant is_in_order(joined)
     invariant every done in joined {
       every later in marks[at..] { done.offset <= later.offset }
     }
