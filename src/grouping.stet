@@ -77,12 +77,23 @@ pub fn AccessLog.finish(take self) -> Grouping {
 
 // Says whether a hit has the offset of this load or store, and tells what it moved.
 spec fn is_hit_of(hit: Hit, touch: Touch, group_of: [Size]) -> Bool {
-  hit.offset == touch.place.offset and match hit.value {
-    :absent | :null | :inconclusive => touch.moved is :neither
-    :number => touch.moved is :plain_number
-    :start_of(group) | :middle_of(group) => touch.moved is :pointer(place)
-      and group_of.get(place.object) == Int(group)
-      and (place.offset == 0) == (hit.value is :start_of(_))
+  hit.offset == touch.place.offset
+    and means(touch.moved, hit.value.meaning(), group_of)
+    and match hit.value {
+      :absent | :null | :inconclusive => touch.moved is :neither
+      :number => touch.moved is :plain_number
+      :start_of(group) | :middle_of(group) => touch.moved is :pointer(place)
+        and group_of.get(place.object) == Int(group)
+        and (place.offset == 0) == (hit.value is :start_of(_))
+    }
+}
+
+spec fn means(moved: Moved, meaning: Meaning, group_of: [Size]) -> Bool {
+  match moved {
+    :neither => meaning is :unclear
+    :plain_number => meaning is :number
+    :pointer(place) if place.offset > 0 => meaning is :untyped_link
+    :pointer(place) => meaning is :link(group) and group_of.get(place.object) == Int(group)
   }
 }
 
