@@ -1,22 +1,25 @@
 # Notes
 
 ## Rules that must always hold
-1. Every load and store in my trace fits a field of its object's type, at the same offset and with the same width.
+1. Every load and store in my trace that isn't bulk, a helper's too, fits a field of its own object's type, at the same offset and with the same width.
 2. Conflicting uses of the same bytes are alternatives of a union. Nothing else overlaps, and a type is exactly as large as its largest object.
-3. Bytes that nothing loaded or stored are marked as unknown.
-4. A bulk copy never changes a declaration. If I delete the copies from my trace, only comments change.
-5. Objects that one instruction loads from or stores to have one type.
+3. Bytes that nothing loaded or stored, or only bulk routines did, are marked as unknown.
+4. A copy, a fill or a bulk routine never changes a declaration. If I delete the copies and fills from my trace, or the bulk routines' loads and stores, only comments change.
+5. Objects that one ordinary instruction loads from or stores to have one type.
 6. A field is a link only if a pointer into another object was moved through that field, and never a plain number. If only such pointers and nulls were, with at least one pointer, it is a link.
-7. A trace that's malformed or impossible is refused with its line number, and no declarations are printed.
+7. A trace that's malformed or impossible is refused with its line number, and neither declarations nor a report are printed.
 8. Each count on a `values` line is of accesses to that field.
+9. If I delete the helpers' loads and stores from my trace, the same objects share types.
 
 ## Other rules
-- A helper that serves several types, such as `strlen`, joins them, and their differences become unions.
+- A routine that serves several types, such as `strlen`, joins them, and their differences become unions, unless it's named by `--helper` or `--bulk`.
+- In each type, a helper's instruction acts as an ordinary one would that made just the accesses to that type, at the same points in the trace. So a visit to another type's object doesn't interrupt its steps, and being a helper's doesn't move an alternative in a union.
+- An allocation site, a copy or a fill in a named range is treated as any other.
 - An access outside every live allocation is refused. A tracer has to leave out stack and global accesses, or give those objects an `alloc` line.
 - An array may span elements that nothing touched. Each of its fields then marks the indexes at which it's unknown.
 - Uses of different elements of an array conflict if they would in one element. A link in `a[0]` and another instruction's number in `a[3]` make a union.
 - An instruction's loads and its stores are two uses, and so are its accesses of different widths. One that loads a pointer from a field and stores a number there makes a union.
-- An object that's never accessed joins the accessed ones of its allocation site and size, if those all have one type. The rest get one type for each site.
+- An object that no ordinary instruction touched joins those of its allocation site and size that one did, if there are some and they all have one type. The rest get one type for each site.
 - Types are numbered in the order of their first allocations. One of no bytes is only named, since C has no empty struct.
 - `free 0` does nothing unless a live allocation starts at 0, and a copy or fill of no bytes does nothing. An allocation of no bytes still takes up its address.
 - Neighboring fields of one width aren't an array unless one instruction steps through them.
