@@ -54,7 +54,7 @@ pub fn Plan.of_pointers(self) -> Plan {
 }
 
 // Returns the plan of pointers with just two instructions, so that each serves many fields.
-pub fn Plan.of_helpers(self) -> Plan {
+pub fn Plan.of_setters(self) -> Plan {
   loops = @of_pointers().loops
     .map(each => Loop { ..each, instruction: each.instruction % 2, slot: 0, is_store: true })
   Plan { ..self, loops }

@@ -82,13 +82,13 @@ pub fn infer(size: Size, accessors: [Accessor]) -> Layout {
   // Where an array goes can depend on what the uses around it mean, and that depends on which
   // accesses share a field. So first suppose that each accessor keeps to one field.
   first = lay_out(size, tracks)
-  helpers = first.shared_accessors().filter(id => accessors[id].has_mixed_values())
-  if helpers.is_empty() { return first }
+  mixed = first.shared_accessors().filter(id => accessors[id].has_mixed_values())
+  if mixed.is_empty() { return first }
 
   // Those that don't are judged offset by offset to draft their fields, and then field by field.
-  for id in helpers { tracks[id].guess = :by_offset(tracks[id].meanings) }
+  for id in mixed { tracks[id].guess = :by_offset(tracks[id].meanings) }
   draft = lay_out(size, tracks)
-  for id in helpers {
+  for id in mixed {
     tracks[id].guess = :by_offset(draft.meanings_by_field(tracks[id]))
   }
 

@@ -55,7 +55,7 @@ test "a field's counts are those of the accesses that fit it" (plan: Plan) {
 }
 
 test "a field is a link exactly when pointers were moved through it, and no numbers" (plan: Plan) {
-  run = each(plan.of_helpers(), plan.of_pointers(), plan).run()
+  run = each(plan.of_setters(), plan.of_pointers(), plan).run()
   types = run.printed_types()
   all_uses = run.uses()
   for printed in types {
@@ -76,7 +76,7 @@ test "a field is a link exactly when pointers were moved through it, and no numb
 }
 
 test "the pointer size is asserted exactly when a link is declared" (plan: Plan) {
-  run = each(plan.of_helpers(), plan.of_pointers()).run()
+  run = each(plan.of_setters(), plan.of_pointers()).run()
   output = output_for(run.lines(), run.pointer_size)
   expect output.contains("_Static_assert")
     == read_types(output).any(printed => printed.lines.any(line => line.code.has('*')))
@@ -102,7 +102,7 @@ fn expected_values(uses: [Use], types: [PrintedType]) -> List<Text> {
 }
 
 test "a field's values are those that were moved through it" (plan: Plan) {
-  run = each(plan.of_helpers(), plan.of_pointers()).run()
+  run = each(plan.of_setters(), plan.of_pointers()).run()
   types = run.printed_types()
   all_uses = run.uses()
   for printed in types {
@@ -129,7 +129,7 @@ fn are_in_conflict(printed: PrintedType, a: Leaf, b: Leaf) -> Bool {
 }
 
 test "each union has alternatives that are in conflict" (plan: Plan) {
-  run = each(plan.of_helpers(), plan.of_pointers(), plan).run()
+  run = each(plan.of_setters(), plan.of_pointers(), plan).run()
   for printed in run.printed_types() {
     for alternatives in printed.unions(run.pointer_size) {
       var has_conflict = false
