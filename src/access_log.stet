@@ -1,6 +1,6 @@
 // Follows a trace's allocations, loads and stores, and sorts its objects into groups that share a
 // type. It keeps a summary of each instruction, and not the trace itself. The declarations are
-// made from this alone, and it never hears of a copy or a fill.
+// made from this alone, and it never hears of a copy, a fill or a bulk routine.
 part grouping
 
 import ./heap { Allocation, Heap, MemoryError, ObjectId, Place }

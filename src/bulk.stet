@@ -1,6 +1,7 @@
-// Summarizes copies and fills. They're reported beside a type, but the inference never sees them.
+// Summarizes copies, fills and the loads and stores of bulk routines. They're reported beside a
+// type, but the inference never sees them.
 
-pub type Role = fill | copy_in | copy_out
+pub type Role = fill | copy_in | copy_out | store | load
 
 // What one instruction did in one role. It stayed within the offsets `start..end`.
 pub data BulkUse { instruction: u64, role: Role, count: Int, start: Size, end: Size }

@@ -7,7 +7,7 @@ import ./access_log { PointerSize }
 
 pub type Slot = Int where 0 <= it < 3
 pub type Offset = Int where 0 <= it < 96
-type Instruction = Int where 0 <= it < 8
+pub type Instruction = Int where 0 <= it < 8
 type Stride = Int where 1 <= it <= 6
 type Count = Int where 1 <= it <= 6
 type Slack = Int where 0 <= it <= 9

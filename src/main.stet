@@ -8,6 +8,7 @@ import ./heap { MemoryError }
 import ./access_log { PointerSize }
 import ./recorder { Recorder }
 import ./report
+import ./routines { InstructionRange, Routines }
 import ./trace { SyntaxError }
 
 // Recovers C declarations from a trace of a program's memory accesses. Its lines are:
@@ -17,13 +18,15 @@ import ./trace { SyntaxError }
 //   store INSTRUCTION ADDRESS WIDTH [VALUE]
 //   copy INSTRUCTION TO FROM SIZE
 //   fill INSTRUCTION TO SIZE
+// A RANGE names a routine. It's one instruction, or FIRST-LAST with both ends included.
 data Options {
   file: cli.FileOrDash?,          // the trace, which is standard input by default
   pointer_size: PointerSize = 8,  // the bytes in one of the traced program's pointers
   full: Bool,                     // don't shorten long lists of evidence
+  bulk: List<InstructionRange>,   // a copy, fill or checksum routine, which makes no fields
 }
 
-Options is cli.Cli { file as "TRACE" }
+Options is cli.Cli { file as "TRACE", bulk as "--bulk RANGE" }
 
 fn for_each_line<E>(file: cli.FileOrDash?, handle: fn([u8]) fails E) {
   io.reader_or_stdin(file?.path()).each_line(handle)
@@ -56,7 +59,8 @@ fn main() -> u8 {
   claim after trace.parse(_) returned some(event) { Recorder.add(event: event) called }
 
   options = cli.read<Options>("restruct") catch e { return cli.report(e) }
-  var recording = Recorder(options.pointer_size), line_number = 0
+  named = Routines(options.bulk)
+  var recording = Recorder(options.pointer_size, named), line_number = 0
   for_each_line(options.file, line => {
     line_number += 1
     if trace.parse(line) is some(event) { recording.add(event) }

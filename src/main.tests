@@ -276,3 +276,69 @@ test "a reader that goes away ends the tool with 141" with scenarios {
     expect process.wait_for_exit(1m) == 141
   })
 }
+
+fn expect_result(arguments: Str, input: Str, expected: CommandResult) {
+  with_tool(() => { expect run_command(arguments, input: input) == expected })
+}
+
+test "a bulk routine's lines come after the fills and copies, stores first" with scenarios {
+  input = """
+    alloc 0x90 0x100 16
+    load 0x90 0x104 3
+    store 0x91 0x108 8 7
+    load 0x92 0x100 2
+    copy 0x90 0x100 0x108 8
+    fill 0x91 0x100 16
+    """
+  stdout = """
+    #include <stdint.h>
+    #pragma pack(push, 1)
+
+    // 1 object of 16 bytes, allocated by 0x90
+    // 1 fill within 0x0-0xf by 0x91
+    // 1 copy in within 0x0-0x7 by 0x90
+    // 1 copy out within 0x8-0xf by 0x90
+    // 1 bulk store within 0x8-0xf by 0x91
+    // 2 bulk loads within 0x0-0x6 by 0x90, 0x92
+    struct type_1 \{
+      uint8_t unknown_0[16];
+    };
+
+    #pragma pack(pop)
+
+    """
+  arguments = each("--bulk 0x90-0x92", "--bulk 146 --bulk 144-0X91", "--bulk 0-0xffffffffffffffff")
+  expect_result(arguments, input, CommandResult { stdout })
+}
+
+test "a named routine's mistakes are refused like any other" with scenarios {
+  arguments = "--bulk 0-0x90"
+  with_tool(() => {
+    overrun = "alloc 1 0x1000 12\nload 0x90 0x1000 8\nload 0x90 0x1008 8\n"
+    expect run_command(arguments, input: overrun) == CommandResult {
+      exit_code: 1,
+      stderr: "restruct: line 3: the bytes run past the end of their allocation\n",
+    }
+
+    for (line, message) in mistakes
+        + [("store 1 100 1 256", "the value doesn't fit in the width")] {
+      expect run_command(arguments, input: "alloc 1 100 8\n{line}\n")
+        == CommandResult { exit_code: 1, stderr: "restruct: line 2: {message}\n" }
+    }
+  })
+}
+
+const bad_ranges: List<Text> = [
+  "", "-", "x", "0x", "1-", "-1", "1--2", "1-2-3", "1,2", "+1", "0x24-0x20", "0x10000000000000000",
+]
+
+test "a malformed or backward range is refused, with its option's name" with scenarios {
+  option = "--bulk"
+  with_tool(() => {
+    for range in bad_ranges {
+      refusal = run_command("{option} 1 {option}={range}", input: "alloc 1 0x1000 8\n")
+      expect refusal.exit_code == 2 and refusal.stdout == ""
+      expect refusal.stderr.lines()[0].contains(option)
+    }
+  })
+}

@@ -3,6 +3,7 @@
 import ./access_log { PointerSize }
 import ./recorder { Recorder }
 import ./report
+import ./routines { Routines }
 import ./trace
 
 // One line of code, and the comments that go with it.
@@ -14,8 +15,8 @@ pub data Leaf { line: Size, offset: Int, size: Int, subscripts: List<Int> }
 pub data PrintedType { name: Text, header: Text, lines: List<Line>, size: Int, leaves: List<Leaf> }
 
 // Returns what the program prints for a trace, with --full.
-pub fn output_for(lines: [Text], pointer_size: PointerSize) -> Text {
-  var recorder = Recorder(pointer_size)
+pub fn output_for(lines: [Text], pointer_size: PointerSize, named: Routines = Routines()) -> Text {
+  var recorder = Recorder(pointer_size, named)
   for line in lines {
     if trace.parse(line) is some(event) { recorder.add(event) }
   }

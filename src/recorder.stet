@@ -1,16 +1,18 @@
-// Replays a trace. It keeps the copies and fills apart from all that the inference reads.
+// Replays a trace. It keeps the copies, fills and bulk routines apart from all that the inference
+// reads.
 import ./access_log { AccessLog, Group, PointerSize }
 import ./bulk { BulkLog, BulkUse, Role }
 import ./heap { Allocation, Heap, Place }
-import ./trace { Event }
+import ./routines { Routines }
+import ./trace { Access, Event }
 
-pub type Recorder { pub readonly accesses: AccessLog, bulk_log: BulkLog }
+pub type Recorder { routines: Routines, pub readonly accesses: AccessLog, bulk_log: BulkLog }
 
 // There's a list of bulk uses for each group.
 pub data Recording { groups: List<Group>, bulk_uses: List<List<BulkUse>> }
 
-pub fn Recorder.new(pointer_size: PointerSize) -> Recorder {
-  Recorder { accesses: AccessLog(pointer_size), bulk_log: BulkLog() }
+pub fn Recorder.new(pointer_size: PointerSize, take named: Routines = Routines()) -> Recorder {
+  Recorder { routines: named, accesses: AccessLog(pointer_size), bulk_log: BulkLog() }
 }
 
 // Says whether a program could do this next.
@@ -35,10 +37,19 @@ spec fn is_live_after(event: Event, before: AccessLog, it: Allocation) -> Bool {
   }
 }
 
+spec fn is_bulk(event: Event, named: Routines) -> Bool {
+  match event {
+    :alloc(_, _, _) | :free(_) => false
+    :access(access) => named.kind_of(access.instruction) is :bulk
+    :bulk_copy(_, _, _, _) | :bulk_fill(_, _, _) => true
+  }
+}
+
 pub fn Recorder.add(edit self, event: Event) {
   // An event is refused exactly when it's impossible.
   claim succeeds == is_possible(event, (old @accesses).heap, @accesses.pointer_size)
   claim @accesses.pointer_size == (old @accesses).pointer_size
+  claim identical(@routines, old @routines)
 
   // An allocation makes a new object, which lives until it's freed.
   claim if succeeds {
@@ -48,29 +59,37 @@ pub fn Recorder.add(edit self, event: Event) {
       }
   }
 
-  // The history is the trace's loads and stores.
+  // The history is the trace's loads and stores, apart from those of bulk routines.
   claim if succeeds {
-    if event is :access(access) {
+    if event is :access(access) and not is_bulk(event, @routines) {
       @accesses.has_added(old @accesses, access)
     } else {
       @accesses.history == (old @accesses).history
     }
   }
 
-  // A copy or a fill changes nothing that the inference reads.
-  claim if event is :bulk_copy(_, _, _, _) | :bulk_fill(_, _, _) {
+  // A copy, a fill or a bulk routine changes nothing that the inference reads.
+  claim if is_bulk(event, @routines) {
     identical(self, Recorder { ..old self, bulk_log: @bulk_log })
   }
 
   match event {
     :alloc(site, address, size) => @accesses.allocate(site, address, size)
     :free(address) => @accesses.free(address)
-    :access(access) => @accesses.add_access(access)
+    :access(access) => @add_access(access)
     :bulk_copy(instruction, to, from, size) => {
       @add_bulk(instruction, :copy_out, from, size)
       @add_bulk(instruction, :copy_in, to, size)
     }
     :bulk_fill(instruction, to, size) => @add_bulk(instruction, :fill, to, size)
+  }
+}
+
+fn Recorder.add_access(edit self, access: Access) {
+  Access { instruction, is_store, address, width, .. } = access
+  match @routines.kind_of(instruction) {
+    :ordinary => @accesses.add_access(access)
+    :bulk => @add_bulk(instruction, if is_store { :store } else { :load }, address, width)
   }
 }
 
@@ -83,7 +102,7 @@ fn Recorder.add_bulk(edit self, instruction: u64, role: Role, address: u64, size
 }
 
 pub fn Recorder.finish(take self) -> Recording {
-  // The groups don't depend on the copies and fills.
+  // The groups don't depend on the bulk uses.
   claim identical(result.groups, (old @accesses).finish().groups)
 
   grouping = (take @accesses).finish()
@@ -92,9 +111,9 @@ pub fn Recorder.finish(take self) -> Recording {
   Recording { groups: take grouping.groups, bulk_uses }
 }
 
-// No later event looks at the copies and fills either, so they can be left out of a whole trace.
+// No later event looks at the bulk uses either, so they can be left out of a whole trace.
 pub fn ignores_earlier_copies(take a: Recorder, take b: Recorder, event: Event) -> ProofOnly<Bool> {
-  proved require identical(a.accesses, b.accesses)
+  proved require identical(a.accesses, b.accesses) and identical(a.routines, b.routines)
   claim result
 
   var has_a_failed = false, has_b_failed = false

@@ -19,7 +19,7 @@ type Declaration { text: Text, link_width: Int? = none }
 pub fn write(recording: Recording, is_full: Bool) -> Text {
   spec declared = declare_all(recording.groups, is_full)
 
-  // Copies and fills reach only their own comments. The rest is made from the groups alone.
+  // Bulk uses reach only their own comments. The rest is made from the groups alone.
   claim result.bytes
     == preamble(recording.groups, declared).bytes
       + range_list(0, recording.groups.size)
@@ -174,6 +174,8 @@ fn describe_bulk(all_uses: [BulkUse], role: Role, is_full: Bool) -> OneLine? {
     :fill => count.with_noun("fill", "fills")
     :copy_in => count.with_noun("copy in", "copies in")
     :copy_out => count.with_noun("copy out", "copies out")
+    :store => count.with_noun("bulk store", "bulk stores")
+    :load => count.with_noun("bulk load", "bulk loads")
   }
 
   instructions = list_addresses(uses.map(use => use.instruction), is_full)

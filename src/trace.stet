@@ -7,7 +7,7 @@ pub const max_width = 64
 
 pub type Width = Int where 1 <= it <= max_width
 
-// An ordinary load or store.
+// A load or a store.
 pub data Access { instruction: u64, is_store: Bool, address: u64, width: Width, value: u64? }
 
 pub type Event =
@@ -69,7 +69,7 @@ fn Words.access(edit self, is_store: Bool) -> Access {
   Access { instruction, is_store, address, width, value }
 }
 
-fn parse_number(word: [u8]) -> u64 {
+pub fn parse_number(word: [u8]) -> u64 {
   number = match word {
     ['0', 'x' | 'X', ..] => word[2..].parse_digits_u64(16)
     else => word.parse_digits_u64(10)
