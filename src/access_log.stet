@@ -1,7 +1,7 @@
 // Follows a trace's allocations, loads and stores, and sorts its objects into groups that share a
-// type. It keeps a summary of each instruction, and not the trace itself. The declarations are
+// type. It keeps a summary of each ordinary instruction, and not its accesses. The declarations are
 // made from this alone, and it never hears of a copy, a fill or a bulk routine.
-part grouping
+part grouping, helpers
 
 import ./heap { Allocation, Heap, MemoryError, ObjectId, Place }
 import ./links { Meaning, Value }
@@ -48,12 +48,14 @@ pub data Group {
 // The groups are in the order of their first allocations. `group_of` has each object's.
 pub data Grouping { groups: List<Group>, group_of: List<Size> }
 
-// An object's anchor is the first object of the latest instruction to access it, so the two are
-// known to be in one group. It has none until it's accessed.
+// An object's anchor is the first object of the latest ordinary instruction to access it, so the
+// two are known to be in one group. It has none until one does.
 type Object { site: u64, size: Size, anchor: ObjectId? = none }
 
 pub data AccessorKey { instruction: u64, is_store: Bool, width: u8 }
-type Summary { anchor: ObjectId, tally: Tally, pace: Pace }
+
+// `rank` is how many ordinary accessors there were before its first access.
+type Summary { anchor: ObjectId, rank: u32, tally: Tally, pace: Pace }
 
 // One load or store of the trace. Only proofs keep these. `value` is how it was tallied.
 pub data Touch { key: AccessorKey, place: Place, moved: Moved, value: Value }
@@ -94,8 +96,9 @@ pub type AccessLog {
   pub readonly heap: Heap,
   objects: List<Object> = [],
   same_type: Partition,
-  first_objects: Map<u64, ObjectId> = Map(),  // by instruction
-  accessors: Map<AccessorKey, Summary> = Map(),
+  first_objects: Map<u64, ObjectId> = Map(),     // by instruction
+  accessors: Map<AccessorKey, Summary> = Map(),  // the ordinary ones
+  helper_accesses: List<HelperAccess> = [],
   pub readonly history: ProofOnly<List<Touch>> = proof_only([]),
 }
   claim @same_type.roots.size == @objects.size
@@ -182,9 +185,11 @@ pub fn AccessLog.add_access(edit self, access: Access) {
   spec moved = moved_by(access, place.object, @heap, @pointer_size)
   @history = proof_only(@history + [Touch { key, place, moved, value: hit.value }])
 
+  rank = u32(@accessors.size)
   edit summary = @accessors.get_or_insert_by(key, () => {
     Summary {
       anchor: @first_objects.get_or_insert(instruction, place.object),
+      rank,
       tally: Tally(),
       pace: Pace(place),
     }

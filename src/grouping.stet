@@ -41,7 +41,8 @@ pub fn AccessLog.finish(take self) -> Grouping {
   @group_unaccessed_objects()
   var grouping = number_groups(@objects, edit @same_type)
   spec history = @history
-  summaries = (take @accessors).into_list()
+  helpers = summarize_helpers(take @helper_accesses, grouping.group_of)
+  summaries = in_trace_order((take @accessors).into_list(), helpers)
   prove every entry in summaries {
     every offset: Size {
       every value: Value {
@@ -95,6 +96,18 @@ spec fn means(moved: Moved, meaning: Meaning, group_of: [Size]) -> Bool {
     :pointer(place) if place.offset > 0 => meaning is :untyped_link
     :pointer(place) => meaning is :link(group) and group_of.get(place.object) == Int(group)
   }
+}
+
+// Puts the summaries in the order of their first accesses, which a union's alternatives follow.
+fn in_trace_order(
+  take ordinary: List<(AccessorKey, Summary)>,
+  take helpers: List<(AccessorKey, Summary)>,
+) -> List<(AccessorKey, Summary)> {
+  // A helper came before the ordinary accessor that has its rank, and the sort is stable.
+  var summaries = helpers
+  summaries.append(ordinary)
+  summaries.sort_by_int(((_, summary)) => summary.rank)
+  summaries
 }
 
 fn add_accessors(
@@ -194,9 +207,9 @@ fn number_groups(objects: [Object], edit same_type: Partition) -> Grouping {
   Grouping { groups, group_of }
 }
 
-// An object that was never accessed joins the accessed ones of its site and size, if those are all
-// in one group. A site alone says little, since it may be in a wrapper around malloc. The objects
-// that are left make one group for each site.
+// An object that no ordinary instruction accessed joins the accessed ones of its site and size, if
+// those are all in one group. A site alone says little, since it may be in a wrapper around malloc.
+// The objects that are left make one group for each site.
 fn AccessLog.group_unaccessed_objects(edit self) {
   claim identical(self, AccessLog { ..old self, same_type: @same_type })
 

@@ -20,13 +20,16 @@ import ./trace { SyntaxError }
 //   fill INSTRUCTION TO SIZE
 // A RANGE names a routine. It's one instruction, or FIRST-LAST with both ends included.
 data Options {
-  file: cli.FileOrDash?,          // the trace, which is standard input by default
-  pointer_size: PointerSize = 8,  // the bytes in one of the traced program's pointers
-  full: Bool,                     // don't shorten long lists of evidence
-  bulk: List<InstructionRange>,   // a copy, fill or checksum routine, which makes no fields
+  file: cli.FileOrDash?,           // the trace, which is standard input by default
+  pointer_size: PointerSize = 8,   // the bytes in one of the traced program's pointers
+  full: Bool,                      // don't shorten long lists of evidence
+  helper: List<InstructionRange>,  // a routine that serves several types, and joins none
+  bulk: List<InstructionRange>,    // a copy, fill or checksum routine, which makes no fields
 }
 
-Options is cli.Cli { file as "TRACE", bulk as "--bulk RANGE" }
+Options is cli.Cli {
+  file as "TRACE", helper as "--helper RANGE", bulk as "--bulk RANGE"
+}
 
 fn for_each_line<E>(file: cli.FileOrDash?, handle: fn([u8]) fails E) {
   io.reader_or_stdin(file?.path()).each_line(handle)
@@ -59,7 +62,7 @@ fn main() -> u8 {
   claim after trace.parse(_) returned some(event) { Recorder.add(event: event) called }
 
   options = cli.read<Options>("restruct") catch e { return cli.report(e) }
-  named = Routines(options.bulk)
+  named = Routines(options.helper, options.bulk)
   var recording = Recorder(options.pointer_size, named), line_number = 0
   for_each_line(options.file, line => {
     line_number += 1

@@ -312,7 +312,7 @@ test "a bulk routine's lines come after the fills and copies, stores first" with
 }
 
 test "a named routine's mistakes are refused like any other" with scenarios {
-  arguments = "--bulk 0-0x90"
+  arguments = each("--bulk 0-0x90", "--helper 0-0x90")
   with_tool(() => {
     overrun = "alloc 1 0x1000 12\nload 0x90 0x1000 8\nload 0x90 0x1008 8\n"
     expect run_command(arguments, input: overrun) == CommandResult {
@@ -333,12 +333,203 @@ const bad_ranges: List<Text> = [
 ]
 
 test "a malformed or backward range is refused, with its option's name" with scenarios {
-  option = "--bulk"
+  option = each("--bulk", "--helper")
   with_tool(() => {
     for range in bad_ranges {
       refusal = run_command("{option} 1 {option}={range}", input: "alloc 1 0x1000 8\n")
       expect refusal.exit_code == 2 and refusal.stdout == ""
       expect refusal.stderr.lines()[0].contains(option)
+    }
+  })
+}
+
+test "a helper joins nothing, and is judged apart in each type" with scenarios {
+  input = """
+    alloc 1 0x1000 16
+    alloc 2 0x2000 24
+    store 0x10 0x1000 4 7
+    store 0x14 0x2000 8 77
+    store 0x20 0x1004 1 97
+    store 0x20 0x1005 1 98
+    store 0x20 0x1006 1 0
+    store 0x20 0x2010 1 97
+    store 0x20 0x2011 1 98
+    store 0x20 0x2012 1 99
+    store 0x20 0x2013 1 0
+    store 0x24 0x1008 8 5
+    store 0x24 0x2008 8 0x1000
+    """
+  stdout = """
+    #include <stdint.h>
+    #pragma pack(push, 1)
+    _Static_assert(sizeof(void *) == 8, "the trace's pointers have 8 bytes");
+
+    // 1 object of 16 bytes, allocated by 0x1
+    struct type_1 \{
+      uint32_t field_0;                 // 1 store by 0x10
+      uint8_t array_4[3];               // 3 stores by 0x20
+      uint8_t unknown_7[1];
+      uint64_t field_8;                 // 1 store by 0x24
+    };
+
+    // 1 object of 24 bytes, allocated by 0x2
+    struct type_2 \{
+      uint64_t field_0;                 // 1 store by 0x14
+      struct type_1 *link_8;            // 1 store by 0x24
+                                        // values: 1 to type_1
+      uint8_t array_10[4];              // 4 stores by 0x20
+      uint8_t unknown_14[4];
+    };
+
+    #pragma pack(pop)
+
+    """
+  expect_result("--helper 0x20-0x24", input, CommandResult { stdout })
+}
+
+test "a helper's access goes to a type that's settled later" with scenarios {
+  input = """
+    alloc 1 0x1000 12
+    alloc 2 0x2000 12
+    alloc 3 0x3000 12
+    alloc 4 0x4000 12
+    load 0x20 0x1000 4
+    load 0x20 0x2004 4
+    load 0x20 0x3008 4
+    load 0x20 0x4000 4
+    free 0x2000
+    store 0x21 0x1008 2 1
+    store 0x21 0x4008 2 1
+    """
+  stdout = """
+    #include <stdint.h>
+    #pragma pack(push, 1)
+
+    // 2 objects of 12 bytes, allocated by 0x1, 0x4
+    struct type_1 \{
+      uint32_t field_0;                 // 2 loads by 0x20
+      uint8_t unknown_4[4];
+      uint16_t field_8;                 // 2 stores by 0x21
+      uint8_t unknown_a[2];
+    };
+
+    // 1 object of 12 bytes, allocated by 0x2
+    struct type_2 \{
+      uint8_t unknown_0[4];
+      uint32_t field_4;                 // 1 load by 0x20
+      uint8_t unknown_8[4];
+    };
+
+    // 1 object of 12 bytes, allocated by 0x3
+    struct type_3 \{
+      uint8_t unknown_0[8];
+      uint32_t field_8;                 // 1 load by 0x20
+    };
+
+    #pragma pack(pop)
+
+    """
+  expect_result("--helper 32 --helper 0x500-0x600", input, CommandResult { stdout })
+}
+
+test "an object that only helpers touched goes where a never-accessed one does" with scenarios {
+  input = """
+    alloc 0x28 0x1000 8
+    alloc 0x28 0x2000 8
+    alloc 0x28 0x3000 3
+    alloc 0x28 0x4000 5
+    store 0x10 0x1000 4 1
+    load 0x20 0x2000 2
+    load 0x24 0x3000 1
+    load 0x24 0x3001 1
+    load 0x24 0x3002 1
+    """
+  stdout = """
+    #include <stdint.h>
+    #pragma pack(push, 1)
+
+    // 2 objects of 8 bytes, allocated by 0x28
+    struct type_1 \{
+      union \{
+        uint32_t field_0_alt1;          // 1 store by 0x10
+        uint16_t field_0_alt2;          // 1 load by 0x20
+      } union_0;                        // 4 bytes
+      uint8_t unknown_4[4];
+    };
+
+    // 2 objects of 3 to 5 bytes, allocated by 0x28
+    struct type_2 \{
+      uint8_t array_0[3];               // 3 loads by 0x24
+      uint8_t unknown_3[2];
+    };
+
+    #pragma pack(pop)
+
+    """
+  expect_result("--helper 0x20-0x2f", input, CommandResult { stdout })
+}
+
+test "an instruction that's named both ways is bulk" with scenarios {
+  input = """
+    alloc 1 0x1000 24
+    alloc 2 0x2000 16
+    fill 0x92 0x1000 24
+    store 0x10 0x1000 4 1
+    store 0x80 0x1004 2 2
+    load 0x90 0x1000 8 0x200000001
+    load 0x90 0x1008 8 0
+    load 0x90 0x1010 8 0
+    store 0x94 0x1008 8 0x2000
+    load 0x90 0x2008 8 0
+    """
+  stdout = """
+    #include <stdint.h>
+    #pragma pack(push, 1)
+
+    // 1 object of 24 bytes, allocated by 0x1
+    // 1 fill within 0x0-0x17 by 0x92
+    // 1 bulk store within 0x8-0xf by 0x94
+    // 3 bulk loads within 0x0-0x17 by 0x90
+    struct type_1 \{
+      uint32_t field_0;                 // 1 store by 0x10
+      uint16_t field_4;                 // 1 store by 0x80
+      uint8_t unknown_6[18];
+    };
+
+    // 1 object of 16 bytes, allocated by 0x2
+    // 1 bulk load within 0x8-0xf by 0x90
+    struct type_2 \{
+      uint8_t unknown_0[16];
+    };
+
+    #pragma pack(pop)
+
+    """
+  expect_result("--bulk 0x90-0x94 --helper 0x80-0xff", input, CommandResult { stdout })
+}
+
+test "a helper's steps in one type aren't interrupted by its visits to another" with scenarios {
+  var input = "alloc 1 0 48\nalloc 2 100 48\n"
+  for i in 0..12 {
+    input.add("load 3 {16 * (i % 3) + 4 * (i / 3)} 4\nload 3 {100 + 4 * i} 4\n")
+  }
+
+  with_tool(() => {
+    apart = run_command("--helper 3", input: input).stdout
+    expect apart.contains("type_1 \{\n  uint32_t array_0[3][4];")
+    expect apart.contains("type_2 \{\n  uint32_t array_0[12];")
+
+    // Once the two are joined, no access follows another to the same object.
+    joined = input + "load 4 0 4\nload 4 100 4\n"
+    expect run_command("--helper 3", input: joined) == run_command("", input: joined)
+  })
+}
+
+test "naming a helper doesn't reorder a union" with scenarios {
+  with_tool(() => {
+    for range in ["12", "13", "12-13", "9-15"] {
+      expect run_command("--helper {range}", input: linked_trace)
+        == run_command("", input: linked_trace)
     }
   })
 }

@@ -124,6 +124,8 @@ pub fn listed_in(text: Str) -> List<Text> {
   list.split(',').map(item => copy item.trim())
 }
 
+pub fn PrintedType.has_object(self, object: Int) -> Bool { listed_in(@header).has("0x{object}") }
+
 // Returns a field's evidence for one verb, such as "2 loads by 0x1, 0x2".
 pub fn Line.uses(self, verb: Str) -> Str? {
   (try @comments.first()).split(';').first_where(part => part.contains(verb))?.trim()

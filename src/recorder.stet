@@ -89,6 +89,7 @@ fn Recorder.add_access(edit self, access: Access) {
   Access { instruction, is_store, address, width, .. } = access
   match @routines.kind_of(instruction) {
     :ordinary => @accesses.add_access(access)
+    :helper => @accesses.add_helper_access(access)
     :bulk => @add_bulk(instruction, if is_store { :store } else { :load }, address, width)
   }
 }

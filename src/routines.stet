@@ -38,16 +38,22 @@ fn InstructionSet.has(self, instruction: u64) -> Bool {
   @ranges.get(at) is some(range) and range.first <= instruction
 }
 
-pub type Kind = ordinary | bulk
+pub type Kind = ordinary | helper | bulk
 
-pub type Routines { bulk: InstructionSet }
+pub type Routines { helpers: InstructionSet, bulk: InstructionSet }
 
-pub fn Routines.new(bulk: [InstructionRange] = []) -> Routines {
-  Routines { bulk: InstructionSet(bulk) }
+pub fn Routines.new(helpers: [InstructionRange] = [], bulk: [InstructionRange] = []) -> Routines {
+  Routines { helpers: InstructionSet(helpers), bulk: InstructionSet(bulk) }
 }
 
 pub fn Routines.kind_of(self, instruction: u64) -> Kind {
-  if @bulk.has(instruction) { :bulk } else { :ordinary }
+  if @bulk.has(instruction) {
+    :bulk
+  } else if @helpers.has(instruction) {
+    :helper
+  } else {
+    :ordinary
+  }
 }
 
 test "a set has the instructions of its ranges, however they overlap" (ends: [(u8, u8)]) {

@@ -2,8 +2,6 @@
 import ./generated { Loop, Offset, Plan, Slot, Use }
 import ./printed { Leaf, PrintedType, listed_in, output_for, read_types }
 
-fn PrintedType.has_object(self, object: Int) -> Bool { listed_in(@header).has("0x{object}") }
-
 fn is_credited(printed: PrintedType, line: Size, use: Use) -> Bool {
   listed_in(printed.lines[line].uses(use.verb) else "").has(use.instruction)
 }
