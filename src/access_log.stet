@@ -174,7 +174,8 @@ pub spec fn AccessLog.has_added(self, before: AccessLog, access: Access) -> Bool
     }
 }
 
-pub fn AccessLog.add_access(edit self, access: Access) {
+// Returns the object that it touched.
+pub fn AccessLog.add_access(edit self, access: Access) -> ObjectId {
   claim succeeds == (old @heap).is_allocated(access.address, access.width)
   claim if succeeds { @has_added(old self, access) }
 
@@ -202,6 +203,8 @@ pub fn AccessLog.add_access(edit self, access: Access) {
     @same_type.join(place.object, summary.anchor)
     object.anchor = summary.anchor
   }
+
+  place.object
 }
 
 fn AccessLog.hit_of(self, access: Access, place: Place) -> Hit {
@@ -225,4 +228,8 @@ fn AccessLog.hit_of(self, access: Access, place: Place) -> Hit {
 // Returns an object that's known to be in the same group, and that many others may share.
 pub fn AccessLog.anchor_of(self, object: ObjectId) -> ObjectId {
   @objects[object].anchor else object
+}
+
+pub fn AccessLog.site_and_size(self, object: ObjectId) -> (u64, Size) {
+  (@objects[object].site, @objects[object].size)
 }

@@ -6,7 +6,7 @@ import cli
 import io
 import ./heap { MemoryError }
 import ./access_log { PointerSize }
-import ./recorder { Recorder }
+import ./recorder { Recorder, Recording }
 import ./report
 import ./routines { InstructionRange, Routines }
 import ./trace { SyntaxError }
@@ -25,6 +25,7 @@ data Options {
   full: Bool,                      // don't shorten long lists of evidence
   helper: List<InstructionRange>,  // a routine that serves several types, and joins none
   bulk: List<InstructionRange>,    // a copy, fill or checksum routine, which makes no fields
+  joins: Bool,                     // list the instructions that join unlike objects, in place of C
 }
 
 Options is cli.Cli {
@@ -41,16 +42,24 @@ fn refuse(line_number: Int, message: LogLine) -> u8 {
   io.report(1, "restruct: line {line_number}: {message}")
 }
 
+fn render(recording: Recording, options: Options) -> Text {
+  if options.joins {
+    report.write_joins(recording.joins, options.full)
+  } else {
+    report.write(recording, options.full)
+  }
+}
+
 fn main() -> u8 {
-  // Nothing is declared once a line has been refused, and the exit code is then 1.
-  claim before report.write(_, _) { trace.parse never failed and Recorder.add never failed }
-  claim before io.with_stdout(_) { report.write returned _ }
+  // Nothing is declared or reported once a line has been refused, and the exit code is then 1.
+  claim before render(_, _) { trace.parse never failed and Recorder.add never failed }
+  claim before io.with_stdout(_) { render returned _ }
   claim never uses Stdout except [cli.read, cli.report, io.with_stdout]
   claim (trace.parse never failed and Recorder.add never failed) or refuse called
   claim if refuse called { result == 1 }
 
-  // Nor is anything declared from a trace that couldn't be read to its end.
-  claim before report.write(_, _) { for_each_line returned _ }
+  // Nor is anything printed for a trace that couldn't be read to its end.
+  claim before render(_, _) { for_each_line returned _ }
 
   // Apart from --help, the exit code is 0 only if all the output was written.
   claim if result == 0 { cli.report called or io.with_stdout returned _ }
@@ -63,7 +72,7 @@ fn main() -> u8 {
 
   options = cli.read<Options>("restruct") catch e { return cli.report(e) }
   named = Routines(options.helper, options.bulk)
-  var recording = Recorder(options.pointer_size, named), line_number = 0
+  var recording = Recorder(options.pointer_size, named, finds_joins: options.joins), line_number = 0
   for_each_line(options.file, line => {
     line_number += 1
     if trace.parse(line) is some(event) { recording.add(event) }
@@ -75,8 +84,8 @@ fn main() -> u8 {
     }
   }
 
-  declarations = report.write(recording.finish(), options.full)
-  io.with_stdout(add => add(declarations)) catch e {
+  output = render(recording.finish(), options)
+  io.with_stdout(add => add(output)) catch e {
     return io.report(3, "restruct: the output is incomplete: {e}")
   }
 

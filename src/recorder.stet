@@ -3,16 +3,27 @@
 import ./access_log { AccessLog, Group, PointerSize }
 import ./bulk { BulkLog, BulkUse, Role }
 import ./heap { Allocation, Heap, Place }
+import ./joins { Join, JoinLog }
 import ./routines { Routines }
 import ./trace { Access, Event }
 
-pub type Recorder { routines: Routines, pub readonly accesses: AccessLog, bulk_log: BulkLog }
+pub type Recorder {
+  routines: Routines,
+  pub readonly accesses: AccessLog,
+  bulk_log: BulkLog,
+  join_log: JoinLog?,  // only if it's asked for, since it slows each access
+}
 
-// There's a list of bulk uses for each group.
-pub data Recording { groups: List<Group>, bulk_uses: List<List<BulkUse>> }
+// There's a list of bulk uses for each group. There are no joins unless they were asked for.
+pub data Recording { groups: List<Group>, bulk_uses: List<List<BulkUse>>, joins: List<Join> }
 
-pub fn Recorder.new(pointer_size: PointerSize, take named: Routines = Routines()) -> Recorder {
-  Recorder { routines: named, accesses: AccessLog(pointer_size), bulk_log: BulkLog() }
+pub fn Recorder.new(
+  pointer_size: PointerSize,
+  take named: Routines = Routines(),
+  finds_joins: Bool = false,
+) -> Recorder {
+  join_log: JoinLog? = if finds_joins { JoinLog() } else { none }
+  Recorder { routines: named, accesses: AccessLog(pointer_size), bulk_log: BulkLog(), join_log }
 }
 
 // Says whether a program could do this next.
@@ -88,7 +99,13 @@ pub fn Recorder.add(edit self, event: Event) {
 fn Recorder.add_access(edit self, access: Access) {
   Access { instruction, is_store, address, width, .. } = access
   match @routines.kind_of(instruction) {
-    :ordinary => @accesses.add_access(access)
+    :ordinary => {
+      object = @accesses.add_access(access)
+      if edit @join_log is some(log) {
+        (site, size) = @accesses.site_and_size(object)
+        log.add(instruction, object, site, size)
+      }
+    }
     :helper => @accesses.add_helper_access(access)
     :bulk => @add_bulk(instruction, if is_store { :store } else { :load }, address, width)
   }
@@ -109,7 +126,8 @@ pub fn Recorder.finish(take self) -> Recording {
   grouping = (take @accesses).finish()
   var bulk_uses = List.filled(grouping.groups.size, List<BulkUse>())
   for (group, use) in @bulk_log.by_group(grouping.group_of) { bulk_uses[group].push(use) }
-  Recording { groups: take grouping.groups, bulk_uses }
+  found: List<Join> = if @join_log is some(log) { log.joins(grouping.group_of) } else { [] }
+  Recording { groups: take grouping.groups, bulk_uses, joins: found }
 }
 
 // No later event looks at the bulk uses either, so they can be left out of a whole trace.

@@ -1,7 +1,9 @@
-// Writes the inferred types as C declarations, with their evidence in comments.
+// Writes the inferred types as C declarations, with their evidence in comments, or else the report
+// of joins.
 import ./access_log { Group }
 import ./bulk { BulkUse, Role }
 import ./evidence { Evidence }
+import ./joins { Join }
 import ./layout { Member }
 import ./links { Meaning, Reach }
 import ./recorder { Recording }
@@ -38,6 +40,19 @@ pub fn write(recording: Recording, is_full: Bool) -> Text {
   }
 
   out.add(ending)
+  out
+}
+
+pub fn write_joins(found: [Join], is_full: Bool) -> Text {
+  var out = ""
+  for join in found {
+    sites = list(join.sites, is_full, each => {
+      "{describe_sizes(each.min_size, each.max_size)} from 0x{each.site.hex(1)}"
+    })
+
+    out.add("0x{join.instruction.hex(1)} in {type_name(join.group)}: {sites}\n")
+  }
+
   out
 }
 
@@ -113,14 +128,17 @@ fn heading(group: Group, is_full: Bool) -> Text {
   claim result.ends_with("\n")
 
   Group { object_count, min_size, size, .. } = group
-  sizes = if min_size == size {
-    size.with_noun("byte", "bytes")
-  } else {
-    "{min_size.with_commas()} to {size.with_commas()} bytes"
-  }
-
+  sizes = describe_sizes(min_size, size)
   sites = list_addresses(group.sites.keys(), is_full)
   "\n// {object_count.with_noun("object", "objects")} of {sizes}, allocated by {sites}\n"
+}
+
+fn describe_sizes(smallest: Size, largest: Size) -> Text {
+  if smallest == largest {
+    largest.with_noun("byte", "bytes")
+  } else {
+    "{smallest.with_commas()} to {largest.with_commas()} bytes"
+  }
 }
 
 fn bulk_comments(uses: [BulkUse], is_full: Bool) -> Text {
