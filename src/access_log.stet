@@ -58,7 +58,7 @@ pub data AccessorKey { instruction: u64, is_store: Bool, width: u8 }
 type Summary { anchor: ObjectId, rank: u32, tally: Tally, pace: Pace }
 
 // One load or store of the trace. Only proofs keep these. `value` is how it was tallied.
-pub data Touch { key: AccessorKey, place: Place, moved: Moved, value: Value }
+pub data Touch { key: AccessorKey, is_helper: Bool, place: Place, moved: Moved, value: Value }
 
 // A pointer is to a place in another live object.
 pub type Moved = pointer(Place) | plain_number | neither
@@ -120,22 +120,36 @@ pub type AccessLog {
   }
   claim every _, first in @first_objects { first < @objects.size }
   claim every key, summary in @accessors { @first_objects.get(key.instruction) == summary.anchor }
-  // The summaries have each load and store, and nothing else.
+  // The summaries have each ordinary load and store, and nothing else.
   claim every touch in @history {
-    @accessors.get(touch.key) is some(summary)
-      and summary.tally.has(touch.place.offset, touch.value)
-      and @same_type.are_joined(touch.place.object, summary.anchor)
+    if not touch.is_helper {
+      @accessors.get(touch.key) is some(summary)
+        and summary.tally.has(touch.place.offset, touch.value)
+        and @same_type.are_joined(touch.place.object, summary.anchor)
+    }
   }
   claim every key, summary in @accessors {
     every offset: Size {
       every value: Value {
         if summary.tally.has(offset, value) {
           any touch in @history {
-            touch.key == key and touch.place.offset == offset and touch.value == value
+            not touch.is_helper
+              and touch.key == key
+              and touch.place.offset == offset
+              and touch.value == value
           }
         }
       }
     }
+  }
+  // The helpers' are all kept, and nothing else is.
+  claim every touch in @history {
+    if touch.is_helper {
+      any kept in @helper_accesses { kept.stands_for(touch) }
+    }
+  }
+  claim every kept in @helper_accesses {
+    any touch in @history { kept.stands_for(touch) }
   }
   // They have the numbers and the pointers that were moved.
   claim every touch in @history { is_told_by(touch.moved, touch.value, @same_type) }
@@ -158,10 +172,11 @@ pub fn AccessLog.allocate(edit self, site: u64, address: u64, size: Size) {
 pub fn AccessLog.free(edit self, address: u64) { @heap.free(address) }
 
 // Says whether the history has gained just this access, at its offset in the object that held it.
-pub spec fn AccessLog.has_added(self, before: AccessLog, access: Access) -> Bool {
+pub spec fn AccessLog.has_added(self, before: AccessLog, access: Access, is_helper: Bool) -> Bool {
   @history.size == before.history.size + 1
     and before.history.is_prefix_of(@history)
     and @history.last() is some(touch)
+    and touch.is_helper == is_helper
     and touch.key.instruction == access.instruction
     and touch.key.is_store == access.is_store
     and touch.key.width == access.width
@@ -177,14 +192,15 @@ pub spec fn AccessLog.has_added(self, before: AccessLog, access: Access) -> Bool
 // Returns the object that it touched.
 pub fn AccessLog.add_access(edit self, access: Access) -> ObjectId {
   claim succeeds == (old @heap).is_allocated(access.address, access.width)
-  claim if succeeds { @has_added(old self, access) }
+  claim if succeeds { @has_added(old self, access, is_helper: false) }
 
   Access { instruction, is_store, address, width, .. } = access
   place = @heap.locate(address, width)
   key = AccessorKey { instruction, is_store, width: u8(width) }
   hit = @hit_of(access, place)
   spec moved = moved_by(access, place.object, @heap, @pointer_size)
-  @history = proof_only(@history + [Touch { key, place, moved, value: hit.value }])
+  @history =
+    proof_only(@history + [Touch { key, is_helper: false, place, moved, value: hit.value }])
 
   rank = u32(@accessors.size)
   edit summary = @accessors.get_or_insert_by(key, () => {

@@ -26,10 +26,10 @@ pub fn AccessLog.finish(take self) -> Grouping {
     }
   }
 
-  // Objects that one instruction touched are in one group.
+  // Objects that one ordinary instruction touched are in one group.
   claim every a in old @history {
     every b in old @history {
-      if a.key.instruction == b.key.instruction {
+      if a.key.instruction == b.key.instruction and not a.is_helper and not b.is_helper {
         result.group_of[a.place.object] == result.group_of[b.place.object]
       }
     }
@@ -103,6 +103,19 @@ fn in_trace_order(
   take ordinary: List<(AccessorKey, Summary)>,
   take helpers: List<(AccessorKey, Summary)>,
 ) -> List<(AccessorKey, Summary)> {
+  claim every entry in old ordinary {
+    any other in result { identical(other, entry) }
+  }
+
+  claim every entry in old helpers {
+    any other in result { identical(other, entry) }
+  }
+
+  claim every entry in result {
+    (any other in old ordinary { identical(other, entry) })
+      or any other in old helpers { identical(other, entry) }
+  }
+
   // A helper came before the ordinary accessor that has its rank, and the sort is stable.
   var summaries = helpers
   summaries.append(ordinary)

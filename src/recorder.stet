@@ -73,7 +73,7 @@ pub fn Recorder.add(edit self, event: Event) {
   // The history is the trace's loads and stores, apart from those of bulk routines.
   claim if succeeds {
     if event is :access(access) and not is_bulk(event, @routines) {
-      @accesses.has_added(old @accesses, access)
+      @accesses.has_added(old @accesses, access, @routines.kind_of(access.instruction) is :helper)
     } else {
       @accesses.history == (old @accesses).history
     }

@@ -22,10 +22,32 @@ pub InstructionRange is FromText {
 // Each load and store is looked up here, and a script may name thousands of ranges. So they're in
 // order of both their ends, for a binary search.
 type InstructionSet { ranges: List<InstructionRange> }
+  claim are_in_order(@ranges)
+
+spec fn are_in_order(ranges: [InstructionRange]) -> Bool {
+  every j in 0..ranges.size {
+    every i in 0..j {
+      ranges[i].first <= ranges[j].first and ranges[i].last < ranges[j].last
+    }
+  }
+}
+
+spec fn is_named(instruction: u64, ranges: [InstructionRange]) -> Bool {
+  any range in ranges { range.first <= instruction <= range.last }
+}
 
 fn InstructionSet.new(named: [InstructionRange]) -> InstructionSet {
+  claim every it: u64 { is_named(it, result.ranges) == is_named(it, named) }
+
+  sorted = named.sorted_by(each => each.first)
   var ranges = List<InstructionRange>()
-  for range in named.sorted_by(each => each.first) {
+  for at, range in sorted {
+    invariant are_in_order(ranges)
+    invariant every it: u64 { is_named(it, ranges) == is_named(it, sorted[..at]) }
+    invariant every kept in ranges {
+      every later in sorted[at..] { kept.first <= later.first }
+    }
+
     if ranges.last() is some(previous) and range.last <= previous.last { continue }
     ranges.push(range)
   }
@@ -34,6 +56,8 @@ fn InstructionSet.new(named: [InstructionRange]) -> InstructionSet {
 }
 
 fn InstructionSet.has(self, instruction: u64) -> Bool {
+  claim result == is_named(instruction, @ranges)
+
   at = @ranges.partition_point(range => range.last < instruction)
   @ranges.get(at) is some(range) and range.first <= instruction
 }
@@ -43,6 +67,12 @@ pub type Kind = ordinary | helper | bulk
 pub type Routines { helpers: InstructionSet, bulk: InstructionSet }
 
 pub fn Routines.new(helpers: [InstructionRange] = [], bulk: [InstructionRange] = []) -> Routines {
+  // An instruction that's named both ways is bulk.
+  claim every it: u64 {
+    (result.kind_of(it) is :bulk) == is_named(it, bulk)
+      and (result.kind_of(it) is :ordinary) == not (is_named(it, helpers) or is_named(it, bulk))
+  }
+
   Routines { helpers: InstructionSet(helpers), bulk: InstructionSet(bulk) }
 }
 
