@@ -38,9 +38,11 @@ pub fn AccessLog.finish(take self) -> Grouping {
   // A group is exactly as large as its largest object.
   claim has_largest_sizes(result.groups, result.group_of, old @objects)
 
-  @group_unaccessed_objects()
-  var grouping = number_groups(@objects, edit @same_type)
+  // The helpers have no say in which objects share a group.
+  claim result.group_of == group_objects(old @objects, old @same_type).group_of
+
   spec history = @history
+  var grouping = group_objects(@objects, take @same_type)
   helpers = summarize_helpers(take @helper_accesses, grouping.group_of)
   summaries = in_trace_order((take @accessors).into_list(), helpers)
   prove every entry in summaries {
@@ -55,6 +57,14 @@ pub fn AccessLog.finish(take self) -> Grouping {
           }
         }
       }
+    }
+  }
+
+  prove every touch in history {
+    any entry in summaries {
+      entry.0 == touch.key
+        and entry.1.tally.has(touch.place.offset, touch.value)
+        and grouping.group_of.get(entry.1.anchor) == grouping.group_of[touch.place.object]
     }
   }
 
@@ -190,7 +200,19 @@ fn Summary.finish(take self, key: AccessorKey, group_of: [Size]) -> Accessor {
   }
 }
 
-// Makes a group for each set, with no accessors yet.
+// Settles the groups, which have no accessors yet.
+fn group_objects(objects: [Object], take same_type: Partition) -> Grouping {
+  proved require same_type.roots.size == objects.size
+  claim result.group_of.size == objects.size
+  claim every id, root in old same_type.roots { result.group_of[id] == result.group_of[root] }
+  claim every group in result.groups { group.accessors.is_empty() }
+  claim has_largest_sizes(result.groups, result.group_of, objects)
+
+  group_unaccessed_objects(objects, edit same_type)
+  number_groups(objects, edit same_type)
+}
+
+// Makes a group for each set.
 fn number_groups(objects: [Object], edit same_type: Partition) -> Grouping {
   proved require same_type.roots.size == objects.size
   claim same_type.roots == old same_type.roots and result.group_of.size == objects.size
@@ -223,25 +245,26 @@ fn number_groups(objects: [Object], edit same_type: Partition) -> Grouping {
 // An object that no ordinary instruction accessed joins the accessed ones of its site and size, if
 // those are all in one group. A site alone says little, since it may be in a wrapper around malloc.
 // The objects that are left make one group for each site.
-fn AccessLog.group_unaccessed_objects(edit self) {
-  claim identical(self, AccessLog { ..old self, same_type: @same_type })
+fn group_unaccessed_objects(objects: [Object], edit same_type: Partition) {
+  claim same_type.roots.size == old same_type.roots.size
+  claim every id, root in old same_type.roots { same_type.are_joined(id, root) }
 
   var only_root = Map<(u64, Size), ObjectId?>()
-  for id, object in @objects {
+  for id, object in objects {
     if object.anchor is none { continue }
-    root = @same_type.find(id)
+    root = same_type.find(id)
     edit only = only_root.get_or_insert((object.site, object.size), root)
     if only != root { only = none }
   }
 
   var first_left = Map<u64, ObjectId>()
-  for id, object in @objects {
+  for id, object in objects {
     if object.anchor is not none { continue }
     like = match only_root.get((object.site, object.size)) {
       some(some(root)) => root
       else => first_left.get_or_insert(object.site, id)
     }
 
-    @same_type.join(id, like)
+    same_type.join(id, like)
   }
 }

@@ -21,9 +21,19 @@ spec fn HelperAccess.stands_for(self, touch: Touch) -> Bool {
     and @value == touch.value
 }
 
+pub spec fn AccessLog.differs_only_in_helpers(self, other: AccessLog) -> Bool {
+  @pointer_size == other.pointer_size
+    and identical(@heap, other.heap)
+    and identical(@objects, other.objects)
+    and identical(@same_type, other.same_type)
+    and identical(@first_objects, other.first_objects)
+    and identical(@accessors, other.accessors)
+}
+
 pub fn AccessLog.add_helper_access(edit self, access: Access) {
   claim succeeds == (old @heap).is_allocated(access.address, access.width)
   claim if succeeds { @has_added(old self, access, is_helper: true) }
+  claim @differs_only_in_helpers(old self)
 
   Access { instruction, is_store, address, width, .. } = access
   place = @heap.locate(address, width)

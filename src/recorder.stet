@@ -84,6 +84,11 @@ pub fn Recorder.add(edit self, event: Event) {
     identical(self, Recorder { ..old self, bulk_log: @bulk_log })
   }
 
+  // A helper changes nothing that the grouping reads.
+  claim if event is :access(access) and @routines.kind_of(access.instruction) is :helper {
+    @accesses.differs_only_in_helpers(old @accesses)
+  }
+
   match event {
     :alloc(site, address, size) => @accesses.allocate(site, address, size)
     :free(address) => @accesses.free(address)
@@ -139,4 +144,31 @@ pub fn ignores_earlier_copies(take a: Recorder, take b: Recorder, event: Event) 
   a.add(event) catch _ { has_a_failed = true }
   b.add(event) catch _ { has_b_failed = true }
   proof_only(has_a_failed == has_b_failed and identical(a.accesses, b.accesses))
+}
+
+// Nor does any later event look at the helpers' loads and stores.
+pub fn ignores_earlier_helpers(
+  take a: Recorder,
+  take b: Recorder,
+  event: Event,
+) -> ProofOnly<Bool> {
+  proved require a.accesses.differs_only_in_helpers(b.accesses)
+  proved require identical(a.routines, b.routines)
+  claim result
+
+  var has_a_failed = false, has_b_failed = false
+  a.add(event) catch _ { has_a_failed = true }
+  b.add(event) catch _ { has_b_failed = true }
+  prove has_a_failed == has_b_failed
+  prove a.accesses.differs_only_in_helpers(b.accesses) by { cases event }
+  proof_only(has_a_failed == has_b_failed and a.accesses.differs_only_in_helpers(b.accesses))
+}
+
+// So the same objects share types if they're left out of a whole trace.
+pub fn groups_ignore_helpers(take a: AccessLog, take b: AccessLog) -> ProofOnly<Bool> {
+  proved require a.differs_only_in_helpers(b)
+  claim result
+
+  (first, second) = (a.finish(), b.finish())
+  proof_only(first.group_of == second.group_of)
 }
