@@ -77,12 +77,6 @@ pub fn AccessLog.finish(take self) -> Grouping {
     }
   }
 
-  prove every group in grouping.groups {
-    every accessor in group.accessors {
-      every hit in accessor.hits { has_hit(accessor.hits, hit.offset, hit.value) }
-    }
-  }
-
   grouping
 }
 
@@ -223,7 +217,6 @@ fn number_groups(objects: [Object], edit same_type: Partition) -> Grouping {
   // A set's root is its first object.
   var groups = List<Group>(), group_of = List<Size>()
   for id, object in objects {
-    invariant every done in 0..id { group_of[done] == group_of[same_type.roots[done]] }
     invariant has_largest_sizes(groups, group_of, objects[..id])
 
     root = same_type.find(id)

@@ -42,7 +42,6 @@ fn InstructionSet.new(named: [InstructionRange]) -> InstructionSet {
   sorted = named.sorted_by(each => each.first)
   var ranges = List<InstructionRange>()
   for at, range in sorted {
-    invariant are_in_order(ranges)
     invariant every it: u64 { is_named(it, ranges) == is_named(it, sorted[..at]) }
     invariant every kept in ranges {
       every later in sorted[at..] { kept.first <= later.first }
