@@ -40,7 +40,7 @@ struct type_2 {
 #pragma pack(pop)
 ```
 
-With no file, or `-`, it reads standard input. `--pointer-size 4` is for a 32-bit program, and `--full` lists all the evidence, where a list would otherwise stop at six items. It exits with 1 for a mistake in the trace, 2 for a wrong option or a file that can't be read, and 3 if output was lost.
+With no file, or `-`, it reads standard input. `--pointer-size 4` is for a 32-bit program, and `--full` lists all the evidence, where a list would otherwise stop at six items. `--joins`, `--helper` and `--bulk` are for [shared routines](#shared-routines). It exits with 1 for a mistake in the trace, 2 for a wrong option or a file that can't be read, and 3 if output was lost.
 
 ## The trace
 There's one event on each line, and `#` begins a comment.
@@ -55,24 +55,94 @@ There's one event on each line, and `#` begins a comment.
 Numbers have 64 bits, and are decimal, or hex after `0x`. An instruction is any number that identifies it, such as its address. A width is 1 to 64 bytes, and a size is at most 2^56. A value has to fit its width, and may be negative. Each access, copy and fill has to lie inside one live allocation, and with `--pointer-size 4`, each allocation has to lie in the first 4 GiB.
 
 ## Reading the output
-- **Types.** Objects that one instruction loads from or stores to share a type. Copies and fills only show in its comment.
+- **Types.** Objects that one ordinary instruction loads from or stores to share a type. Copies, fills and bulk routines only show in its comment.
 - **Names** end in the member's offset from the start of the object, in hex. In an array, that's its offset in the first element.
 - **Arrays** are where an instruction's offsets go in regular steps. A dense array gets rows, as in `[3][4]`, if an instruction goes down its columns.
 - **Links** are fields through which a pointer into another live object was moved, and never a plain number. A value counts only for the field that it went through, and a field of an array's element is one field across all the elements. A link is `void *` if it points into the middle of objects, or to several types. A value that points into its own object, just past an object or into freed memory is *inconclusive*, unless another live object is there. The `values` line counts what was moved through its own field, and is left out if none of that pointed into another object.
 - **Unions** hold uses of the same bytes that differ in width, in position, or in what they point to. Inside an array, those uses may have been in different elements, and each alternative's comment names the elements that didn't have it.
 - **Unknown bytes** are `unknown_` members. If a field was accessed in only some of an array's elements, its comment names the others.
 
-A trace can't tell a table of tagged values from a record that's read word by word, so both come back as an array of unions.
+A trace can't tell a table of tagged values from a record that's read word by word, so both come back as an array of unions, unless you name the reader with `--bulk`.
 
+## Shared routines
+A routine that serves several types joins them into one. In examples/scheduler.trace, a list insert and a string copy tangle two tasks, a timer and a queue, and a checksum makes an array of the result:
+
+```c
+// 4 objects of 16 to 24 bytes, allocated by 0x100, 0x110, 0x120
+struct type_1 {
+  union {
+    void *link_0_alt1;              // 4 stores by 0x104, 0x124, 0x408
+                                    // values: 2 to type_1, 2 to type_2
+    uint64_t field_0_alt2;          // 3 loads by 0x604
+                                    // values: 1 to type_1, 1 null, 1 to no object
+    uint8_t array_0_alt3[3];        // 6 stores by 0x508; 6 loads by 0x504
+                                    // unknown in 3 of 9 elements: [2][0] to [2][2]
+  } array_0[3];                     // 8 bytes each
+};
+```
+
+**1. Find the routines.** In place of the C, `--joins` lists each ordinary instruction that touched objects of several allocation sites or sizes, with the sizes that it touched from each site.
+
+    $ ./restruct --joins examples/scheduler.trace
+    0x408 in type_1: 24 bytes from 0x100, 16 bytes from 0x110
+    0x504 in type_1: 24 bytes from 0x100, 16 bytes from 0x120
+
+These are only suspects, since one type may well have several sites or sizes. Look each up in a disassembly, and take the range of its whole routine. Here those are 0x400-0x41f and 0x500-0x51f. The checksum read just one object, so it isn't listed. It shows in the C above, where 0x604 loads every word, across the other uses.
+
+**2. Name them.** Each option may be repeated, and takes one instruction, or `FIRST-LAST` with both ends included, in the trace's notation. Ranges may overlap or match nothing, and affect only loads and stores. An instruction that's named both ways is bulk, and one that isn't named is *ordinary*.
+- `--helper` is for a routine that uses real fields. It joins no objects. In each type, it makes fields, arrays, links and unions from its accesses to that type's objects alone.
+- `--bulk` is for a hand-written copy, fill or checksum. It joins no objects and makes no fields, and shows only in a comment above the type.
+
+Add `--joins` again to see what's left. Here it prints nothing.
+
+**3. Read the result.**
+
+    $ ./restruct --helper 0x400-0x41f --helper 0x500-0x51f --bulk 0x604 examples/scheduler.trace
+
+```c
+// 2 objects of 24 bytes, allocated by 0x100
+// 3 bulk loads within 0x0-0x17 by 0x604
+struct type_1 {
+  struct type_1 *link_0;            // 1 store by 0x408
+                                    // values: 1 to type_1
+  uint8_t array_8[3];               // 6 stores by 0x508; 3 loads by 0x504
+  uint8_t unknown_b[5];
+  struct type_2 *link_10;           // 1 store by 0x104
+                                    // values: 1 to type_2
+};
+
+// 2 objects of 16 bytes, allocated by 0x110
+struct type_2 {
+  struct type_2 *link_0;            // 1 store by 0x408
+                                    // values: 1 to type_2
+  uint64_t field_8;                 // 1 store by 0x114
+};
+
+// 1 object of 16 bytes, allocated by 0x120
+struct type_3 {
+  uint8_t array_0[3];               // 3 loads by 0x504
+  uint8_t unknown_3[5];
+  struct type_1 *link_8;            // 1 store by 0x124
+                                    // values: 1 to type_1
+};
+```
+
+No ordinary instruction touched the second task or the second timer. Such an object joins the ones of its allocation site and size that ordinary instructions did touch, if there are some and they all have one type. The rest get one type for each site. **This can still mix objects from a wrapper around the allocator,** since they all have the wrapper's site.
+
+## Speed
 Ten million lines take 2 to 6 seconds, or about 20 if they're all allocations at random addresses. Memory goes with the number of objects, and with each instruction's distinct pairs of an offset and a target, where an object that hasn't yet been accessed is a target of its own. A table of a million links, filled once and read at random two million times, takes about 3 seconds and 250 MB. Time is quadratic in the number of uses that overlap, so tens of thousands of conflicting loops over one object, or of link types in one union, can take minutes.
+
+Each of a helper's loads and stores also takes about 50 bytes until the trace ends, since only then are the types settled. Five million lines, half of them by a helper over 200,000 short strings, take about 2 seconds and 150 MB, or up to 4 seconds and 420 MB if each string has a type of its own.
 
 ## How far it's checked
 The numbers are those of the rules in NOTES.md. Each stage is proved for any input, but that one stage's result is what the next one gets is mostly just tested. `stet prove --list-claims` has the exact claims.
 
 ### Proved
-- **Refusals (7).** No line can crash the parser. A well-formed event is refused exactly when it's impossible, given the pointer size and the allocations and frees before it. After any refusal nothing is declared, the exit code is 1, and the line number is the count of lines parsed. Nothing is declared after a failed read either, and a run that reads a trace exits with 0 only if writing its output succeeded. Which lines are malformed, and the message for each mistake, are only tested.
-- **Recording (1, 2, 5).** Each load and store is recorded at its offset, with its width, in the type of the live object that it touched, and no other access is. Objects that one instruction touched have one type, which is exactly as large as its largest object. That unrelated objects stay apart is only tested.
-- **Copies (4).** A copy or a fill changes only a log of its own, which no later event or inference reads. That log reaches the output only as whole lines of comment. That no such comment has a line break in it is checked as it's made.
+- **Refusals (7).** No line can crash the parser. A well-formed event is refused exactly when it's impossible, given the pointer size and the allocations and frees before it. After any refusal nothing is declared or reported, the exit code is 1, and the line number is the count of lines parsed. Nothing is declared after a failed read either, and a run that reads a trace exits with 0 only if writing its output succeeded. Which lines are malformed, and the message for each mistake, are only tested.
+- **Naming.** An instruction is bulk exactly when a `--bulk` range has it, and ordinary exactly when no range does. Reading a range's text is only tested. From here on, loads and stores include a helper's, and leave out a bulk routine's.
+- **Recording (1, 2, 5).** Each load and store is recorded at its offset, with its width, in the type of the live object that it touched, and no other access is. Objects that one ordinary instruction touched have one type, which is exactly as large as its largest object. That unrelated objects stay apart is only tested.
+- **Helpers (9).** A helper's access changes only a log of its own. That log has no effect on how later events are recorded, or on which objects share a type.
+- **Copies and bulk routines (4).** A copy, a fill or a bulk routine's access changes only a log of its own, which no later event or inference reads. That log reaches the output only as whole lines of comment. That no such comment has a line break in it is checked as it's made.
 - **Links (6).** Each load and store is recorded with what it moved at its own offset. A field is a link, and gets a pointer type, exactly when a pointer into another live object was moved through it, and never a plain number. It's a typed link exactly when all those pointers were to the starts of that type's objects. An access goes through each field of its instruction that has just its bytes, in any element. Telling a plain number from a pointer that's dangling or just past an object is only tested.
 - **Sharing (2).** At each offset of a record, an instruction is judged by just the values that it moved there, and in an array's element, by those at that offset of all the elements. One that's taken for a number there never shares a field with one that's taken for a link, and links to different types share only a `void *`. Working out an access's offset in an element is only tested, but a check below covers the result. Members are united only if they overlap, directly or through one another.
 
@@ -89,4 +159,6 @@ If one of these checks failed, the program would stop and print no declarations.
 - **The parser,** against a plain reading of the format, on words at each side of its limits.
 - **Which arrays are found.** Made-up types, with arrays up to four deep, come back exactly when every field is looped over. One array of records among fields and plain arrays comes back with its count and stride, with no union and with no loop split, even if only one of its fields is looped over. Where its elements begin is then a guess. Partly looped arrays of records that are nested or side by side can still come back wrong. Rarely, an instruction that skips elements makes a false union even when every field is looped over.
 - **Where an array is placed.** Values that are moved through a distant field don't move it. What the uses around it mean is taken from a draft of the layout, whose fields may differ from the final ones.
-- **Where an object that's never accessed goes,** and all the counts in the comments, including those of a `values` line (8).
+- **A helper's steps and counts.** On generated traces, the output is just what a separate ordinary instruction in each type would give.
+- **The `--joins` report,** against a plain search of generated traces, and against the type names in their declarations.
+- **Where an object that no ordinary instruction touched goes,** and all the counts in the comments, including those of a `values` line (8).

@@ -33,6 +33,18 @@ expect_exit 1 "$PROGRAM" < in
 expect_text err 'line 3'
 test ! -s out
 
+# The steps that README.md shows for shared routines.
+scheduler="$(dirname "$0")/../examples/scheduler.trace"
+expect_exit 0 "$PROGRAM" --joins "$scheduler"
+expect_text out '0x408 in type_1: 24 bytes from 0x100, 16 bytes from 0x110'
+expect_text out '0x504 in type_1: 24 bytes from 0x100, 16 bytes from 0x120'
+
+set -- --helper 0x400-0x41f --helper 0x500-0x51f --bulk 0x604 "$scheduler"
+expect_exit 0 "$PROGRAM" --joins "$@"
+test ! -s out
+expect_exit 0 "$PROGRAM" "$@"
+test "$(grep -c '^struct' out) $(grep -c union out)" = '3 0'
+
 expect_exit 2 "$PROGRAM" missing
 expect_text err 'no such file or folder'
 
