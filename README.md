@@ -141,7 +141,7 @@ The numbers are those of the rules in NOTES.md. Each stage is proved for any inp
 - **Refusals (7).** No line can crash the parser. A well-formed event is refused exactly when it's impossible, given the pointer size and the allocations and frees before it. After any refusal nothing is declared or reported, the exit code is 1, and the line number is the count of lines parsed. Nothing is declared after a failed read either, and a run that reads a trace exits with 0 only if writing its output succeeded. Which lines are malformed, and the message for each mistake, are only tested.
 - **Naming.** An instruction is bulk exactly when a `--bulk` range has it, and ordinary exactly when no range does. Reading a range's text is only tested. From here on, loads and stores include a helper's, and leave out a bulk routine's.
 - **Recording (1, 2, 5).** Each load and store is recorded at its offset, with its width, in the type of the live object that it touched, and no other access is. Objects that one ordinary instruction touched have one type, which is exactly as large as its largest object. That unrelated objects stay apart is only tested.
-- **Helpers (9).** A helper's access changes only a log of its own. That log has no effect on how later events are recorded, or on which objects share a type.
+- **Helpers (9).** Leaving out a helper's access changes neither which later events are refused nor which objects share a type.
 - **Copies and bulk routines (4).** A copy, a fill or a bulk routine's access changes only a log of its own, which no later event or inference reads. That log reaches the output only as whole lines of comment. That no such comment has a line break in it is checked as it's made.
 - **Links (6).** Each load and store is recorded with what it moved at its own offset. A field is a link, and gets a pointer type, exactly when a pointer into another live object was moved through it, and never a plain number. It's a typed link exactly when all those pointers were to the starts of that type's objects. An access goes through each field of its instruction that has just its bytes, in any element. Telling a plain number from a pointer that's dangling or just past an object is only tested.
 - **Sharing (2).** At each offset of a record, an instruction is judged by just the values that it moved there, and in an array's element, by those at that offset of all the elements. One that's taken for a number there never shares a field with one that's taken for a link, and links to different types share only a `void *`. Working out an access's offset in an element is only tested, but a check below covers the result. Members are united only if they overlap, directly or through one another.
