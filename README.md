@@ -132,7 +132,7 @@ No ordinary instruction touched the second task or the second timer. Such an obj
 ## Speed
 Ten million lines take 2 to 6 seconds, or about 20 if they're all allocations at random addresses. Memory goes with the number of objects, and with each instruction's distinct pairs of an offset and a target, where an object that hasn't yet been accessed is a target of its own. A table of a million links, filled once and read at random two million times, takes about 3 seconds and 250 MB. Time is quadratic in the number of uses that overlap, so tens of thousands of conflicting loops over one object, or of link types in one union, can take minutes.
 
-Each of a helper's loads and stores also takes about 50 bytes until the trace ends, since only then are the types settled. Five million lines, half of them by a helper over 200,000 short strings, take about 2 seconds and 150 MB, or up to 4 seconds and 420 MB if each string has a type of its own.
+Each of a helper's loads and stores also takes about 50 bytes until the trace ends, since only then are the types settled. Five million lines, half of them by a helper over 200,000 short strings, take about 2 seconds and 150 MB, or about 4 seconds and 420 MB if each string has a type of its own.
 
 ## How far it's checked
 The numbers are those of the rules in NOTES.md. Each stage is proved for any input, but that one stage's result is what the next one gets is mostly just tested. `stet prove --list-claims` has the exact claims.
