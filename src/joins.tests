@@ -1,7 +1,8 @@
 import ./printed { listed_in, read_types }
+import ./ranges { Range }
 import ./recorder { Recorder }
 import ./report
-import ./routines { InstructionRange, Routines }
+import ./routines { Routines }
 import ./trace
 
 type Few = Int where 0 <= it < 6
@@ -18,8 +19,7 @@ test "the report agrees with a plain search, and with the declarations' names" (
     lines.push("{if is_store { "store" } else { "load" }} {instruction} {8 * id} {1 + id % 2}")
   }
 
-  named =
-    Routines([InstructionRange { first: 4, last: 4 }], [InstructionRange { first: 5, last: 5 }])
+  named = Routines([Range { first: 4, last: 4 }], [Range { first: 5, last: 5 }])
   var replay = Recorder(8, named, finds_joins: true)
   for line in lines {
     replay.add(trace.parse(line) else panic("expected an event"))

@@ -6,9 +6,10 @@ import cli
 import io
 import ./heap { MemoryError }
 import ./access_log { PointerSize }
+import ./ranges { Range }
 import ./recorder { Recorder, Recording }
 import ./report
-import ./routines { InstructionRange, Routines }
+import ./routines { Routines }
 import ./trace { SyntaxError }
 
 // Recovers C declarations from a trace of a program's memory accesses. Its lines are:
@@ -30,6 +31,18 @@ data Options {
 
 Options is cli.Cli {
   file as "TRACE", helper as "--helper RANGE", bulk as "--bulk RANGE"
+}
+
+data InstructionRange { range: Range }
+
+InstructionRange is Shown {
+  fn text(self) -> Text { "{@range}" }
+}
+
+InstructionRange is FromText {
+  misfit = "has to be an instruction, or FIRST-LAST with the lower one first"
+
+  fn read(text: Str) -> InstructionRange? { InstructionRange { range: try Range.parse(text) } }
 }
 
 fn for_each_line<E>(file: cli.FileOrDash?, handle: fn([u8]) fails E) {
@@ -71,7 +84,7 @@ fn main() -> u8 {
   claim after trace.parse(_) returned some(event) { Recorder.add(event: event) called }
 
   options = cli.read<Options>("restruct") catch e { return cli.report(e) }
-  named = Routines(options.helper, options.bulk)
+  named = Routines(options.helper.map(each => each.range), options.bulk.map(each => each.range))
   var recording = Recorder(options.pointer_size, named, finds_joins: options.joins), line_number = 0
   for_each_line(options.file, line => {
     line_number += 1

@@ -2,12 +2,13 @@
 // been edited to need no names.
 import ./generated { Instruction, Plan, Run, Step, Use }
 import ./printed { listed_in, output_for, read_types }
-import ./routines { InstructionRange, Routines }
+import ./ranges { Range }
+import ./routines { Routines }
 
 type Few = List<Instruction> where it.size <= 5
 
-fn ranges_of(instructions: [Instruction]) -> List<InstructionRange> {
-  instructions.map(each => InstructionRange { first: u64(each), last: u64(each) })
+fn ranges_of(instructions: [Instruction]) -> List<Range> {
+  instructions.map(each => Range { first: u64(each), last: u64(each) })
 }
 
 fn is_among(instruction: Str, instructions: [Instruction]) -> Bool {
