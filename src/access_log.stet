@@ -7,6 +7,7 @@ import ./heap { Allocation, Heap, MemoryError, ObjectId, Place }
 import ./links { Meaning, Value }
 import ./pace { Pace }
 import ./partition { Partition }
+import ./ranges { RangeSet }
 import ./tally { Hit, Tally, has_hit, is_tally_of }
 import ./trace { Access, Width }
 
@@ -93,6 +94,7 @@ pub type PointerSize = Int where it == 4 or it == 8, "has to be 4 or 8"
 
 pub type AccessLog {
   pub readonly pointer_size: PointerSize,
+  pub readonly skipped: RangeSet,  // addresses
   pub readonly heap: Heap,
   objects: List<Object> = [],
   same_type: Partition,
@@ -154,10 +156,10 @@ pub type AccessLog {
   // They have the numbers and the pointers that were moved.
   claim every touch in @history { is_told_by(touch.moved, touch.value, @same_type) }
 
-pub fn AccessLog.new(pointer_size: PointerSize) -> AccessLog {
+pub fn AccessLog.new(pointer_size: PointerSize, take skipped: RangeSet) -> AccessLog {
   claim result.history.size == 0 and every any_one: Allocation { not result.heap.is_live(any_one) }
 
-  AccessLog { pointer_size, heap: Heap(), same_type: Partition() }
+  AccessLog { pointer_size, skipped, heap: Heap(), same_type: Partition() }
 }
 
 pub spec fn AccessLog.object_count(self) -> Size { @objects.size }

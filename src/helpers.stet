@@ -23,6 +23,7 @@ spec fn HelperAccess.stands_for(self, touch: Touch) -> Bool {
 
 pub spec fn AccessLog.differs_only_in_helpers(self, other: AccessLog) -> Bool {
   @pointer_size == other.pointer_size
+    and identical(@skipped, other.skipped)
     and identical(@heap, other.heap)
     and identical(@objects, other.objects)
     and identical(@same_type, other.same_type)

@@ -6,7 +6,7 @@ import cli
 import io
 import ./heap { MemoryError }
 import ./access_log { PointerSize }
-import ./ranges { Range }
+import ./ranges { Range, RangeSet }
 import ./recorder { Recorder, Recording }
 import ./report
 import ./routines { Routines }
@@ -19,21 +19,25 @@ import ./trace { SyntaxError }
 //   store INSTRUCTION ADDRESS WIDTH [VALUE]
 //   copy INSTRUCTION TO FROM SIZE
 //   fill INSTRUCTION TO SIZE
-// A RANGE names a routine. It's one instruction, or FIRST-LAST with both ends included.
+// A RANGE is one instruction or address, or FIRST-LAST with both ends included.
+// A load, store, fill or side of a copy is skipped if all its bytes are in one --skip range.
 data Options {
   file: cli.FileOrDash?,           // the trace, which is standard input by default
   pointer_size: PointerSize = 8,   // the bytes in one of the traced program's pointers
   full: Bool,                      // don't shorten long lists of evidence
   helper: List<InstructionRange>,  // a routine that serves several types, and joins none
   bulk: List<InstructionRange>,    // a copy, fill or checksum routine, which makes no fields
+  skip: List<AddressRange>,        // addresses to leave out, such as the stack or the globals
   joins: Bool,                     // list the instructions that join unlike objects, in place of C
 }
 
 Options is cli.Cli {
-  file as "TRACE", helper as "--helper RANGE", bulk as "--bulk RANGE"
+  file as "TRACE", helper as "--helper RANGE", bulk as "--bulk RANGE", skip as "--skip RANGE"
 }
 
+// These two differ only in how a mistake is worded.
 data InstructionRange { range: Range }
+data AddressRange { range: Range }
 
 InstructionRange is Shown {
   fn text(self) -> Text { "{@range}" }
@@ -43,6 +47,16 @@ InstructionRange is FromText {
   misfit = "has to be an instruction, or FIRST-LAST with the lower one first"
 
   fn read(text: Str) -> InstructionRange? { InstructionRange { range: try Range.parse(text) } }
+}
+
+AddressRange is Shown {
+  fn text(self) -> Text { "{@range}" }
+}
+
+AddressRange is FromText {
+  misfit = "has to be an address, or FIRST-LAST with the lower one first"
+
+  fn read(text: Str) -> AddressRange? { AddressRange { range: try Range.parse(text) } }
 }
 
 fn for_each_line<E>(file: cli.FileOrDash?, handle: fn([u8]) fails E) {
@@ -85,7 +99,9 @@ fn main() -> u8 {
 
   options = cli.read<Options>("restruct") catch e { return cli.report(e) }
   named = Routines(options.helper.map(each => each.range), options.bulk.map(each => each.range))
-  var recording = Recorder(options.pointer_size, named, finds_joins: options.joins), line_number = 0
+  skipped = RangeSet(options.skip.map(each => each.range))
+  var recording = Recorder(options.pointer_size, named, skipped, finds_joins: options.joins)
+  var line_number = 0
   for_each_line(options.file, line => {
     line_number += 1
     if trace.parse(line) is some(event) { recording.add(event) }

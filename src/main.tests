@@ -333,7 +333,7 @@ const bad_ranges: List<Text> = [
 ]
 
 test "a malformed or backward range is refused, with its option's name" with scenarios {
-  option = each("--bulk", "--helper")
+  option = each("--bulk", "--helper", "--skip")
   with_tool(() => {
     for range in bad_ranges {
       refusal = run_command("{option} 1 {option}={range}", input: "alloc 1 0x1000 8\n")
@@ -588,4 +588,136 @@ test "a bad trace gets no report" with scenarios {
         == CommandResult { exit_code: 1, stderr: "restruct: line 5: {message}\n" }
     }
   })
+}
+
+test "a skipped access isn't counted, and interrupts no steps" with scenarios {
+  input = """
+    store 0x10 0x7000 4 1
+    alloc 1 0x1000 16
+    store 0x10 0x1000 4 1
+    store 0x14 0x1008 2 5
+    store 0x14 0x7ffe 2 5
+    store 0x14 0x100a 2 6
+    load 0x18 0x7010 8 0x1000
+    store 0x14 0x100c 2 7
+    """
+  stdout = """
+    #include <stdint.h>
+    #pragma pack(push, 1)
+
+    // 1 object of 16 bytes, allocated by 0x1
+    struct type_1 \{
+      uint32_t field_0;                 // 1 store by 0x10
+      uint8_t unknown_4[4];
+      uint16_t array_8[3];              // 3 stores by 0x14
+      uint8_t unknown_e[2];
+    };
+
+    #pragma pack(pop)
+
+    """
+  expect_result("--skip 0x7000-0x7fff", input, CommandResult { stdout })
+}
+
+test "each side of a copy is skipped on its own" with scenarios {
+  input = """
+    alloc 1 0x1000 24
+    fill 0x30 0x7000 4096
+    copy 0x34 0x7100 0x400 16
+    copy 0x34 0x1008 0x7100 16
+    copy 0x38 0x7200 0x1000 4
+    store 0x10 0x1000 4 9
+    """
+  stdout = """
+    #include <stdint.h>
+    #pragma pack(push, 1)
+
+    // 1 object of 24 bytes, allocated by 0x1
+    // 1 copy in within 0x8-0x17 by 0x34
+    // 1 copy out within 0x0-0x3 by 0x38
+    struct type_1 \{
+      uint32_t field_0;                 // 1 store by 0x10
+      uint8_t unknown_4[20];
+    };
+
+    #pragma pack(pop)
+
+    """
+  expect_result("--skip 0x400-0x4ff --skip 0x7000-0x7fff", input, CommandResult { stdout })
+}
+
+test "a skipped access joins nothing, whichever instruction made it" with scenarios {
+  input = """
+    alloc 1 0x1000 16
+    alloc 2 0x2000 24
+    load 0x10 0x1000 4
+    load 0x10 0x7000 4
+    load 0x20 0x7004 1
+    store 0x24 0x7008 8 0
+    load 0x30 0x1008 4
+    load 0x30 0x7008 4
+    load 0x30 0x2008 4
+    """
+  stdout = """
+    0x30 in type_1: 16 bytes from 0x1, 24 bytes from 0x2
+
+    """
+  expect_result("--joins --helper 0x20 --bulk 0x24 --skip 0x7000-0x7fff", input, CommandResult {
+    stdout,
+  })
+}
+
+test "bytes that no one range has all of are refused as before" with scenarios {
+  arguments =
+    "--skip 0x7000-0x7fff --skip 0x8000-0x8fff --skip 0xfffffffffffffff8-0xffffffffffffffff"
+  (skipped, refused) = each(
+    ("load 0x10 0x7ff8 8", "load 0x10 0x7ff9 8"),
+    ("store 0x10 0x7000 2", "store 0x10 0x6fff 2"),
+    ("fill 0x10 0x7000 0x1000", "fill 0x10 0x7000 0x1001"),
+    ("copy 0x10 0x8ff8 0x1000 8", "copy 0x10 0x8ff9 0x1000 8"),
+    ("copy 0x10 0x1000 0x8ff8 8", "copy 0x10 0x1000 0x8ff9 8"),
+    ("copy 0x10 0x7000 0x8000 8", "copy 0x10 0x7000 0x2000 8"),
+    ("copy 0x10 0x8000 0x7000 8", "copy 0x10 0x2000 0x7000 8"),
+    ("load 0x10 0xfffffffffffffff8 8", "load 0x10 0xfffffffffffffff9 8"),
+  )
+  stderr = "restruct: line 3: the address isn't in a live allocation\n"
+  input = "alloc 1 0x1000 8\n{skipped}\n{refused}\n"
+  expect_result(arguments, input, CommandResult { exit_code: 1, stderr })
+}
+
+test "a malformed line is refused, even in a skipped range" with scenarios {
+  input = "store 0x10 0x7000 1 255\nstore 0x10 0x7000 1 256\n"
+  stderr = "restruct: line 2: the value doesn't fit in the width\n"
+  expect_result("--skip 0x7000-0x7fff", input, CommandResult { exit_code: 1, stderr })
+}
+
+test "an object in a skipped range is declared, without the accesses there" with scenarios {
+  input = """
+    alloc 1 0x1000 16
+    store 0x10 0x1006 4
+    store 0x14 0x100c 4
+    alloc 2 0x1010 4
+    store 0x14 0x1010 4
+    free 0x1010
+    """
+  stdout = """
+    #include <stdint.h>
+    #pragma pack(push, 1)
+
+    // 1 object of 16 bytes, allocated by 0x1
+    struct type_1 \{
+      uint8_t unknown_0[6];
+      uint32_t field_6;                 // 1 store by 0x10
+      uint8_t unknown_a[6];
+    };
+
+    // 1 object of 4 bytes, allocated by 0x2
+    struct type_2 \{
+      uint8_t unknown_0[4];
+    };
+
+    #pragma pack(pop)
+
+    """
+  expect_result("--skip 0x1008-0x1fff", input, CommandResult { stdout })
 }

@@ -1,6 +1,7 @@
 // Reads printed declarations back as a C compiler would, working out each offset from sizes alone.
 // It shares no code with the program.
 import ./access_log { PointerSize }
+import ./ranges { RangeSet }
 import ./recorder { Recorder }
 import ./report
 import ./routines { Routines }
@@ -15,8 +16,13 @@ pub data Leaf { line: Size, offset: Int, size: Int, subscripts: List<Int> }
 pub data PrintedType { name: Text, header: Text, lines: List<Line>, size: Int, leaves: List<Leaf> }
 
 // Returns what the program prints for a trace, with --full.
-pub fn output_for(lines: [Text], pointer_size: PointerSize, named: Routines = Routines()) -> Text {
-  var recorder = Recorder(pointer_size, named)
+pub fn output_for(
+  lines: [Text],
+  pointer_size: PointerSize,
+  named: Routines = Routines(),
+  skipped: RangeSet = RangeSet(),
+) -> Text {
+  var recorder = Recorder(pointer_size, named, skipped)
   for line in lines {
     if trace.parse(line) is some(event) { recorder.add(event) }
   }

@@ -29,17 +29,30 @@ spec fn are_in_order(ranges: [Range]) -> Bool {
   }
 }
 
-pub spec fn is_named(number: u64, ranges: [Range]) -> Bool {
-  any range in ranges { range.first <= number <= range.last }
+// Says whether a single range has all of `first..=last`.
+pub spec fn lies_in_one(first: Int, last: Int, ranges: [Range]) -> Bool {
+  any range in ranges { range.first <= first and last <= range.last }
 }
 
-pub fn RangeSet.new(named: [Range]) -> RangeSet {
-  claim every it: u64 { is_named(it, result.ranges) == is_named(it, named) }
+pub spec fn is_named(number: u64, ranges: [Range]) -> Bool { lies_in_one(number, number, ranges) }
+
+// Ranges that only touch or overlap are kept apart, since what lies across them is in neither.
+pub fn RangeSet.new(named: [Range] = []) -> RangeSet {
+  claim every first: Int {
+    every last: Int {
+      lies_in_one(first, last, result.ranges) == lies_in_one(first, last, named)
+    }
+  }
 
   sorted = named.sorted_by(each => each.first)
   var ranges = List<Range>()
   for at, range in sorted {
-    invariant every it: u64 { is_named(it, ranges) == is_named(it, sorted[..at]) }
+    invariant every first: Int {
+      every last: Int {
+        lies_in_one(first, last, ranges) == lies_in_one(first, last, sorted[..at])
+      }
+    }
+
     invariant every kept in ranges {
       every later in sorted[at..] { kept.first <= later.first }
     }
@@ -51,16 +64,23 @@ pub fn RangeSet.new(named: [Range]) -> RangeSet {
   RangeSet { ranges }
 }
 
-pub fn RangeSet.has(self, number: u64) -> Bool {
-  claim result == is_named(number, @ranges)
+// Says whether a single range has the `count` numbers that begin at `first`.
+pub fn RangeSet.has(self, first: u64, count: Size = 1) -> Bool {
+  proved require count > 0
+  claim result == lies_in_one(first, first + count - 1, @ranges)
 
-  at = @ranges.partition_point(range => range.last < number)
-  @ranges.get(at) is some(range) and range.first <= number
+  last = first.checked_add(u64(count - 1)) else return false
+  at = @ranges.partition_point(range => range.last < last)
+  @ranges.get(at) is some(range) and range.first <= first
 }
 
 test "a set has the numbers of its ranges, however they overlap" (ends: [(u8, u8)]) {
   set = RangeSet(ends.map(((a, b)) => Range { first: min(a, b), last: max(a, b) }))
   for number in 0..=256 {
     expect set.has(u64(number)) == ends.any(((a, b)) => min(a, b) <= number <= max(a, b))
+    for count in [2, 9, 100] {
+      expect set.has(u64(number), count)
+        == ends.any(((a, b)) => min(a, b) <= number and number + count - 1 <= max(a, b))
+    }
   }
 }

@@ -1,9 +1,10 @@
-// Replays a trace. It keeps the copies, fills and bulk routines apart from all that the inference
-// reads.
+// Replays a trace. It drops what's skipped, and keeps the copies, fills and bulk routines apart
+// from all that the inference reads.
 import ./access_log { AccessLog, Group, PointerSize }
 import ./bulk { BulkLog, BulkUse, Role }
 import ./heap { Allocation, Heap, Place }
 import ./joins { Join, JoinLog }
+import ./ranges { RangeSet }
 import ./routines { Routines }
 import ./trace { Access, Event }
 
@@ -20,22 +21,37 @@ pub data Recording { groups: List<Group>, bulk_uses: List<List<BulkUse>>, joins:
 pub fn Recorder.new(
   pointer_size: PointerSize,
   take named: Routines = Routines(),
+  take skipped: RangeSet = RangeSet(),
   finds_joins: Bool = false,
 ) -> Recorder {
   join_log: JoinLog? = if finds_joins { JoinLog() } else { none }
-  Recorder { routines: named, accesses: AccessLog(pointer_size), bulk_log: BulkLog(), join_log }
+  accesses = AccessLog(pointer_size, skipped)
+  Recorder { routines: named, accesses, bulk_log: BulkLog(), join_log }
 }
 
 // Says whether a program could do this next.
-spec fn is_possible(event: Event, memory: Heap, pointer_size: PointerSize) -> Bool {
+spec fn is_possible(event: Event, log: AccessLog) -> Bool {
   match event {
-    :alloc(_, base, size) => memory.has_room_for(Allocation { object: 0, base, size })
-      and base + max(size, 1) <= 1 << (8 * pointer_size)
-    :free(base) => base == 0 or memory.has_live_base(base)
-    :access(access) => memory.is_allocated(access.address, access.width)
+    :alloc(_, base, size) => log.heap.has_room_for(Allocation { object: 0, base, size })
+      and base + max(size, 1) <= 1 << (8 * log.pointer_size)
+    :free(base) => base == 0 or log.heap.has_live_base(base)
+    :access(access) => may_touch(access.address, access.width, log)
+    :bulk_copy(_, to, from, size) => may_touch(to, size, log) and may_touch(from, size, log)
+    :bulk_fill(_, to, size) => may_touch(to, size, log)
+  }
+}
+
+spec fn may_touch(address: u64, size: Size, log: AccessLog) -> Bool {
+  size == 0 or log.skipped.has(address, size) or log.heap.is_allocated(address, size)
+}
+
+spec fn is_skipped(event: Event, skipped: RangeSet) -> Bool {
+  match event {
+    :alloc(_, _, _) | :free(_) => false
+    :access(access) => skipped.has(access.address, access.width)
     :bulk_copy(_, to, from, size) =>
-      size == 0 or (memory.is_allocated(to, size) and memory.is_allocated(from, size))
-    :bulk_fill(_, to, size) => size == 0 or memory.is_allocated(to, size)
+      size == 0 or (skipped.has(to, size) and skipped.has(from, size))
+    :bulk_fill(_, to, size) => size == 0 or skipped.has(to, size)
   }
 }
 
@@ -58,9 +74,13 @@ spec fn is_bulk(event: Event, named: Routines) -> Bool {
 
 pub fn Recorder.add(edit self, event: Event) {
   // An event is refused exactly when it's impossible.
-  claim succeeds == is_possible(event, (old @accesses).heap, @accesses.pointer_size)
+  claim succeeds == is_possible(event, old @accesses)
   claim @accesses.pointer_size == (old @accesses).pointer_size
+  claim identical(@accesses.skipped, (old @accesses).skipped)
   claim identical(@routines, old @routines)
+
+  // A skipped event changes nothing at all, so it can be left out of a trace.
+  claim if is_skipped(event, @accesses.skipped) { succeeds and identical(self, old self) }
 
   // An allocation makes a new object, which lives until it's freed.
   claim if succeeds {
@@ -70,9 +90,12 @@ pub fn Recorder.add(edit self, event: Event) {
       }
   }
 
-  // The history is the trace's loads and stores, apart from those of bulk routines.
+  // The history is the trace's loads and stores, apart from skipped ones and those of bulk
+  // routines.
   claim if succeeds {
-    if event is :access(access) and not is_bulk(event, @routines) {
+    if event is :access(access)
+        and not is_bulk(event, @routines)
+        and not is_skipped(event, @accesses.skipped) {
       @accesses.has_added(old @accesses, access, @routines.kind_of(access.instruction) is :helper)
     } else {
       @accesses.history == (old @accesses).history
@@ -103,6 +126,7 @@ pub fn Recorder.add(edit self, event: Event) {
 
 fn Recorder.add_access(edit self, access: Access) {
   Access { instruction, is_store, address, width, .. } = access
+  if @accesses.skipped.has(address, width) { return }
   match @routines.kind_of(instruction) {
     :ordinary => {
       object = @accesses.add_access(access)
@@ -118,7 +142,7 @@ fn Recorder.add_access(edit self, access: Access) {
 
 // The same memcpy serves every type, so it groups nothing.
 fn Recorder.add_bulk(edit self, instruction: u64, role: Role, address: u64, size: Size) {
-  if size == 0 { return }
+  if size == 0 or @accesses.skipped.has(address, size) { return }
   Place { object, offset } = @accesses.heap.locate(address, size)
   use = BulkUse { instruction, role, count: 1, start: offset, end: offset + size }
   @bulk_log.add(@accesses.anchor_of(object), use)

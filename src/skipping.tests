@@ -1,0 +1,48 @@
+// Checks what skipping does to generated traces, by comparing each with an edited trace.
+import ./generated { Instruction, Offset, Plan, Run, Slot, Step, Use }
+import ./printed { output_for }
+import ./ranges { Range, RangeSet }
+import ./routines { Routines }
+
+// Some addresses in a slot, which may take in all of its object, a part or none.
+data Area { slot: Slot, start: Offset, extra: u8 }
+
+type Areas = List<Area> where it.size <= 4
+
+fn Area.range(self) -> Range {
+  first = u64(1000 * (@slot + 1) + @start - 16)
+  Range { first, last: first + @extra }
+}
+
+fn are_skipped(address: Int, size: Int, ranges: [Range]) -> Bool {
+  ranges.any(range => range.first <= address and address + size - 1 <= range.last)
+}
+
+fn Run.address_of(self, use: Use) -> Int { @objects[use.object].base + use.offset }
+
+// Instructions 5 and 6 are helpers, and 7 is bulk.
+fn Run.output(self, lines: [Text], skipped: [Range]) -> Text {
+  named = Routines([Range { first: 5, last: 6 }], [Range { first: 7, last: 7 }])
+  output_for(lines, @pointer_size, named, RangeSet(skipped))
+}
+
+test "deleting the skipped loads, stores and fills changes nothing" (plan: Plan, areas: Areas) {
+  run = each(plan.of_pointers(), plan).run()
+  ranges = areas.map(area => area.range()) + [Range { first: 9000, last: 9999 }]
+  var all = List<Text>(), kept = List<Text>()
+  for at, line in run.lines() {
+    :use(use) = run.steps[at] else {
+      all.push(line)
+      kept.push(line)
+      continue
+    }
+
+    address = run.address_of(use)
+    lines: List<Text> = [line, "fill {use.instruction} {address} {use.width}"]
+    all.extend(lines)
+    all.push("{use.verb} {use.instruction} {9000 + use.offset} {use.width}")
+    if not are_skipped(address, use.width, ranges) { kept.extend(lines) }
+  }
+
+  expect run.output(all, ranges) == run.output(kept, ranges)
+}
