@@ -61,14 +61,14 @@ type Summary { anchor: ObjectId, rank: u32, tally: Tally, pace: Pace }
 // One load or store of the trace. Only proofs keep these. `value` is how it was tallied.
 pub data Touch { key: AccessorKey, is_helper: Bool, place: Place, moved: Moved, value: Value }
 
-// A pointer is to a place in another live object.
+// A pointer is to a place in another live object, and outside the skipped ranges.
 pub type Moved = pointer(Place) | plain_number | neither
 
 // Says what an access to the object `holder` moves, if it's made now.
-pub spec fn moved_by(access: Access, holder: ObjectId, memory: Heap, pointer_size: Int) -> Moved {
+pub spec fn moved_by(access: Access, holder: ObjectId, log: AccessLog) -> Moved {
   value = access.value else return :neither
-  if access.width != pointer_size or value == 0 { return :neither }
-  match memory.pointee(value) {
+  if access.width != log.pointer_size or value == 0 or log.skipped.has(value) { return :neither }
+  match log.heap.pointee(value) {
     :inside(place) if place.object != holder => :pointer(place)
     :nothing => :plain_number
     else => :neither
@@ -186,7 +186,7 @@ pub spec fn AccessLog.has_added(self, before: AccessLog, access: Access, is_help
       if before.heap.is_live(holder) and holder.holds(access.address, access.width) {
         touch.place.object == holder.object
           and touch.place.offset == access.address - holder.base
-          and touch.moved == moved_by(access, holder.object, before.heap, before.pointer_size)
+          and touch.moved == moved_by(access, holder.object, before)
       }
     }
 }
@@ -200,7 +200,7 @@ pub fn AccessLog.add_access(edit self, access: Access) -> ObjectId {
   place = @heap.locate(address, width)
   key = AccessorKey { instruction, is_store, width: u8(width) }
   hit = @hit_of(access, place)
-  spec moved = moved_by(access, place.object, @heap, @pointer_size)
+  spec moved = moved_by(access, place.object, self)
   @history =
     proof_only(@history + [Touch { key, is_helper: false, place, moved, value: hit.value }])
 
@@ -230,6 +230,7 @@ fn AccessLog.hit_of(self, access: Access, place: Place) -> Hit {
   address = access.value else return hit
   if access.width != @pointer_size { return hit }
   if address == 0 { return Hit { ..hit, value: :null } }
+  if @skipped.has(address) { return Hit { ..hit, value: :inconclusive } }
 
   match @heap.pointee(address) {
     :inside(Place { object, offset }) if object != place.object => {

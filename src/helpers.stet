@@ -40,7 +40,7 @@ pub fn AccessLog.add_helper_access(edit self, access: Access) {
   place = @heap.locate(address, width)
   key = AccessorKey { instruction, is_store, width: u8(width) }
   hit = @hit_of(access, place)
-  spec moved = moved_by(access, place.object, @heap, @pointer_size)
+  spec moved = moved_by(access, place.object, self)
   @history = proof_only(@history + [Touch { key, is_helper: true, place, moved, value: hit.value }])
   @helper_accesses.push(HelperAccess {
     key,

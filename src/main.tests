@@ -721,3 +721,90 @@ test "an object in a skipped range is declared, without the accesses there" with
     """
   expect_result("--skip 0x1008-0x1fff", input, CommandResult { stdout })
 }
+
+test "a pointer to a skipped sentinel doesn't spoil a link" with scenarios {
+  input = """
+    alloc 1 0x1000 16
+    store 0x10 0x1000 8 0x440
+    store 0x14 0x1008 8 0x480
+    alloc 1 0x2000 16
+    store 0x10 0x2000 8 0x440
+    store 0x14 0x2008 8 0x490
+    store 0x18 0x1000 8 0x2000
+    load 0x20 0x1000 8 0x2000
+    load 0x20 0x2000 8 0x440
+    load 0x20 0x440 8 0x440
+    """
+  stdout = """
+    #include <stdint.h>
+    #pragma pack(push, 1)
+    _Static_assert(sizeof(void *) == 8, "the trace's pointers have 8 bytes");
+
+    // 2 objects of 16 bytes, allocated by 0x1
+    struct type_1 \{
+      struct type_1 *link_0;            // 3 stores by 0x10, 0x18; 2 loads by 0x20
+                                        // values: 2 to type_1, 3 inconclusive
+      uint64_t field_8;                 // 2 stores by 0x14
+    };
+
+    #pragma pack(pop)
+
+    """
+  expect_result("--skip 0x400-0x4ff", input, CommandResult { stdout })
+}
+
+test "a value in a skipped range is inconclusive, but zero is still null" with scenarios {
+  input = """
+    alloc 1 0x1000 16
+    alloc 2 0x2000 4
+    store 0x10 0x1000 4 0x2000
+    store 0x10 0x1000 4 0
+    store 0x10 0x1000 4 0xff
+    store 0x10 0x1000 4 0x500
+    store 0x14 0x1008 4 0x2000
+    store 0x14 0x1008 4 0x100
+    """
+  stdout = """
+    #include <stdint.h>
+    #pragma pack(push, 1)
+    _Static_assert(sizeof(void *) == 4, "the trace's pointers have 4 bytes");
+
+    // 1 object of 16 bytes, allocated by 0x1
+    struct type_1 \{
+      struct type_2 *link_0;            // 4 stores by 0x10
+                                        // values: 1 to type_2, 1 null, 2 inconclusive
+      uint8_t unknown_4[4];
+      uint32_t field_8;                 // 2 stores by 0x14
+                                        // values: 1 to type_2, 1 to no object
+      uint8_t unknown_c[4];
+    };
+
+    // 1 object of 4 bytes, allocated by 0x2
+    struct type_2 \{
+      uint8_t unknown_0[4];
+    };
+
+    #pragma pack(pop)
+
+    """
+  expect_result("--pointer-size 4 --skip 0-0xff --skip 0x500", input, CommandResult { stdout })
+}
+
+test "a pointer to a skipped object is inconclusive, for a helper too" with scenarios {
+  input = """
+    alloc 1 0x1000 8
+    alloc 2 0x2000 8
+    alloc 3 0x440 8
+    store 0x10 0x1000 8 0x2000
+    store 0x10 0x1000 8 0x440
+    """
+  expected = """
+    struct type_1 \{
+      struct type_2 *link_0;            // 2 stores by 0x10
+                                        // values: 1 to type_2, 1 inconclusive
+    """
+  arguments = each("--skip 0x400-0x4ff", "--skip 0x440 --helper 0x10")
+  with_tool(() => {
+    expect run_command(arguments, input: input).stdout.contains(expected)
+  })
+}

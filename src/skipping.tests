@@ -1,5 +1,5 @@
 // Checks what skipping does to generated traces, by comparing each with an edited trace.
-import ./generated { Instruction, Offset, Plan, Run, Slot, Step, Use }
+import ./generated { Offset, Plan, Run, Slot, Use }
 import ./printed { output_for }
 import ./ranges { Range, RangeSet }
 import ./routines { Routines }
@@ -45,4 +45,20 @@ test "deleting the skipped loads, stores and fills changes nothing" (plan: Plan,
   }
 
   expect run.output(all, ranges) == run.output(kept, ranges)
+}
+
+// The plain number in a generated trace is 42, which is below all its objects.
+test "a value that points into a range acts as a dangling pointer does" (plan: Plan) {
+  run = each(plan.of_setters(), plan.of_pointers(), plan).run()
+  (first, last) = each((42, 42), (0, 42), (42, 99))
+  freed_here: List<Text> = ["alloc 99 42 1", "free 42"]
+  freed_elsewhere: List<Text> = ["alloc 99 500 1", "free 500"]
+  expect run.output(freed_elsewhere + run.lines(), [Range { first: u64(first), last: u64(last) }])
+    == run.output(freed_here + run.lines(), [])
+}
+
+test "ranges that match nothing change nothing" (plan: Plan) {
+  run = each(plan.of_pointers(), plan).run()
+  ranges = [Range { first: 0, last: 41 }, Range { first: 43, last: 999 }]
+  expect run.output(run.lines(), ranges) == run.output(run.lines(), [])
 }
