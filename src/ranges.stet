@@ -29,27 +29,28 @@ spec fn are_in_order(ranges: [Range]) -> Bool {
   }
 }
 
-// Says whether a single range has all of `first..=last`.
-pub spec fn lies_in_one(first: Int, last: Int, ranges: [Range]) -> Bool {
-  any range in ranges { range.first <= first and last <= range.last }
+// Says whether a single range has the `count` numbers that begin at `first`.
+spec fn lies_in_one(first: u64, count: Size, ranges: [Range]) -> Bool {
+  any range in ranges { range.first <= first and first + count - 1 <= range.last }
 }
 
-pub spec fn is_named(number: u64, ranges: [Range]) -> Bool { lies_in_one(number, number, ranges) }
+pub spec fn is_named(number: u64, ranges: [Range]) -> Bool { lies_in_one(number, 1, ranges) }
 
 // Ranges that only touch or overlap are kept apart, since what lies across them is in neither.
 pub fn RangeSet.new(named: [Range] = []) -> RangeSet {
-  claim every first: Int {
-    every last: Int {
-      lies_in_one(first, last, result.ranges) == lies_in_one(first, last, named)
+  claim every it: u64 { is_named(it, result.ranges) == is_named(it, named) }
+  claim every first: u64 {
+    every count: Size {
+      lies_in_one(first, count, result.ranges) == lies_in_one(first, count, named)
     }
   }
 
   sorted = named.sorted_by(each => each.first)
   var ranges = List<Range>()
   for at, range in sorted {
-    invariant every first: Int {
-      every last: Int {
-        lies_in_one(first, last, ranges) == lies_in_one(first, last, sorted[..at])
+    invariant every first: u64 {
+      every count: Size {
+        lies_in_one(first, count, ranges) == lies_in_one(first, count, sorted[..at])
       }
     }
 
@@ -64,10 +65,9 @@ pub fn RangeSet.new(named: [Range] = []) -> RangeSet {
   RangeSet { ranges }
 }
 
-// Says whether a single range has the `count` numbers that begin at `first`.
 pub fn RangeSet.has(self, first: u64, count: Size = 1) -> Bool {
   proved require count > 0
-  claim result == lies_in_one(first, first + count - 1, @ranges)
+  claim result == lies_in_one(first, count, @ranges)
 
   last = first.checked_add(u64(count - 1)) else return false
   at = @ranges.partition_point(range => range.last < last)

@@ -24,6 +24,8 @@ pub fn Recorder.new(
   take skipped: RangeSet = RangeSet(),
   finds_joins: Bool = false,
 ) -> Recorder {
+  claim identical(result.accesses.skipped, old skipped)
+
   join_log: JoinLog? = if finds_joins { JoinLog() } else { none }
   accesses = AccessLog(pointer_size, skipped)
   Recorder { routines: named, accesses, bulk_log: BulkLog(), join_log }
