@@ -40,7 +40,7 @@ struct type_2 {
 #pragma pack(pop)
 ```
 
-With no file, or `-`, it reads standard input. `--pointer-size 4` is for a 32-bit program, and `--full` lists all the evidence, where a list would otherwise stop at six items. `--joins`, `--helper` and `--bulk` are for [shared routines](#shared-routines). It exits with 1 for a mistake in the trace, 2 for a wrong option or a file that can't be read, and 3 if output was lost.
+With no file, or `-`, it reads standard input. `--pointer-size 4` is for a 32-bit program, and `--full` lists all the evidence, where a list would otherwise stop at six items. `--skip` is for [the stack and the globals](#the-stack-and-the-globals), and `--joins`, `--helper` and `--bulk` are for [shared routines](#shared-routines). It exits with 1 for a mistake in the trace, 2 for a wrong option or a file that can't be read, and 3 if output was lost.
 
 ## The trace
 There's one event on each line, and `#` begins a comment.
@@ -52,17 +52,63 @@ There's one event on each line, and `#` begins a comment.
     copy  INSTRUCTION TO FROM SIZE
     fill  INSTRUCTION TO SIZE
 
-Numbers have 64 bits, and are decimal, or hex after `0x`. An instruction is any number that identifies it, such as its address. A width is 1 to 64 bytes, and a size is at most 2^56. A value has to fit its width, and may be negative. Each access, copy and fill has to lie inside one live allocation, and with `--pointer-size 4`, each allocation has to lie in the first 4 GiB.
+Numbers have 64 bits, and are decimal, or hex after `0x`. An instruction is any number that identifies it, such as its address. A width is 1 to 64 bytes, and a size is at most 2^56. A value has to fit its width, and may be negative. Each access, copy and fill has to lie inside one live allocation unless it's skipped, and with `--pointer-size 4`, each allocation has to lie in the first 4 GiB.
 
 ## Reading the output
 - **Types.** Objects that one ordinary instruction loads from or stores to share a type. Copies, fills and bulk routines only show in its comment.
 - **Names** end in the member's offset from the start of the object, in hex. In an array, that's its offset in the first element.
 - **Arrays** are where an instruction's offsets go in regular steps. A dense array gets rows, as in `[3][4]`, if an instruction goes down its columns.
-- **Links** are fields through which a pointer into another live object was moved, and never a plain number. A value counts only for the field that it went through, and a field of an array's element is one field across all the elements. A link is `void *` if it points into the middle of objects, or to several types. A value that points into its own object, just past an object or into freed memory is *inconclusive*, unless another live object is there. The `values` line counts what was moved through its own field, and is left out if none of that pointed into another object.
+- **Links** are fields through which a pointer into another live object was moved, and never a plain number. A value counts only for the field that it went through, and a field of an array's element is one field across all the elements. A link is `void *` if it points into the middle of objects, or to several types. A value that points into its own object, just past an object or into freed memory is *inconclusive*, unless another live object is there. One that points into a `--skip` range always is. The `values` line counts what was moved through its own field, and is left out if none of that pointed into another object.
 - **Unions** hold uses of the same bytes that differ in width, in position, or in what they point to. Inside an array, those uses may have been in different elements, and each alternative's comment names the elements that didn't have it.
 - **Unknown bytes** are `unknown_` members. If a field was accessed in only some of an array's elements, its comment names the others.
 
 A trace can't tell a table of tagged values from a record that's read word by word, so both come back as an array of unions, unless you name the reader with `--bulk`.
+
+## The stack and the globals
+examples/tree.trace has accesses to the stack and the globals, so it's refused. Deleting those lines isn't enough. The tree's leaves point to a static sentinel, whose address then looks like a plain number:
+
+```c
+// 3 objects of 24 bytes, allocated by 0x100
+struct type_1 {
+  union {
+    uint64_t field_0_alt1;          // 3 stores by 0x104; 2 loads by 0x304
+                                    // values: 1 to type_1, 4 to no object
+    struct type_1 *link_0_alt2;     // 1 store by 0x200
+                                    // values: 1 to type_1
+  } union_0;                        // 8 bytes
+  union {
+    uint64_t field_8_alt1;          // 3 stores by 0x108
+    struct type_1 *link_8_alt2;     // 1 store by 0x204
+                                    // values: 1 to type_1
+  } union_8;                        // 8 bytes
+  uint32_t field_10;                // 3 stores by 0x110; 2 loads by 0x300
+  uint8_t unknown_14[4];
+};
+```
+
+Say where the globals and the stack are, and the whole trace is read, with its links:
+
+    $ ./restruct --skip 0x400-0x4ff --skip 0x7000-0x7fff examples/tree.trace
+
+```c
+// 3 objects of 24 bytes, allocated by 0x100
+struct type_1 {
+  struct type_1 *link_0;            // 4 stores by 0x104, 0x200; 2 loads by 0x304
+                                    // values: 2 to type_1, 4 inconclusive
+  struct type_1 *link_8;            // 4 stores by 0x108, 0x204
+                                    // values: 1 to type_1, 3 inconclusive
+  uint32_t field_10;                // 3 stores by 0x110; 2 loads by 0x300
+  uint8_t unknown_14[4];
+};
+```
+
+`--skip` may be repeated, and takes one address, or `FIRST-LAST` with both ends included, in the trace's notation. Ranges may overlap or match nothing, and work with all the other options.
+- A load, store or fill is skipped if all its bytes lie in one range, whichever instruction made it. It joins nothing, interrupts no steps, and shows in no count or comment. One that's only partly in a range is treated as any other, even if a second range has the rest.
+- Each side of a copy is judged on its own. So a copy from the stack to a heap object shows just as a copy in, and the reverse just as a copy out.
+- A value that points into a range is inconclusive: a link may hold it, but it doesn't make a link. Zero is still null.
+- A malformed line is still refused, wherever it points, and line numbers count the skipped lines.
+
+Keep the heap out of the ranges. An object that's allocated in one is still declared, but its accesses there are skipped, and pointers to it there are inconclusive.
 
 ## Shared routines
 A routine that serves several types joins them into one. In examples/scheduler.trace, a list insert and a string copy tangle two tasks, a timer and a queue, and a checksum makes an array of the result:
@@ -134,12 +180,15 @@ Ten million lines take 2 to 6 seconds, or about 20 if they're all allocations at
 
 Each of a helper's loads and stores also takes about 50 bytes until the trace ends, since only then are the types settled. Five million lines, half of them by a helper over 200,000 short strings, take about 2 seconds and 150 MB, or about 4 seconds and 420 MB if each string has a type of its own.
 
+Skipped lines take no memory. Five million lines, half of them skipped by a thousand ranges, take about 2 seconds.
+
 ## How far it's checked
 The numbers are those of the rules in NOTES.md. Each stage is proved for any input, but that one stage's result is what the next one gets is mostly just tested. `stet prove --list-claims` has the exact claims.
 
 ### Proved
-- **Refusals (7).** No line can crash the parser. A well-formed event is refused exactly when it's impossible, given the pointer size and the allocations and frees before it. After any refusal nothing is declared or reported, the exit code is 1, and the line number is the count of lines parsed. Nothing is declared after a failed read either, and a run that reads a trace exits with 0 only if writing its output succeeded. Which lines are malformed, and the message for each mistake, are only tested.
-- **Naming.** An instruction is bulk exactly when a `--bulk` range has it, and ordinary exactly when no range does. Reading a range's text is only tested. From here on, loads and stores include a helper's, and leave out a bulk routine's.
+- **Refusals (7).** No line can crash the parser. A well-formed event is refused exactly when it's impossible, given the pointer size, the `--skip` ranges and the allocations and frees before it. After any refusal nothing is declared or reported, the exit code is 1, and the line number is the count of lines parsed. Nothing is declared after a failed read either, and a run that reads a trace exits with 0 only if writing its output succeeded. Which lines are malformed, and the message for each mistake, are only tested.
+- **Naming.** An instruction is bulk exactly when a `--bulk` range has it, and ordinary exactly when no range does. Reading a range's text is only tested. From here on, loads and stores include a helper's, and leave out a bulk routine's and those that are skipped.
+- **Skipping (10).** A load, store or fill whose bytes all lie in one `--skip` range is accepted and changes nothing that's recorded, and so is a copy whose sides each do. Any other load or store is recorded or refused as usual. A value that points into a range is never taken for a pointer or for a plain number. That it's counted as inconclusive, and that a copy with one skipped side shows just its other side, are only tested.
 - **Recording (1, 2, 5).** Each load and store is recorded at its offset, with its width, in the type of the live object that it touched, and no other access is. Objects that one ordinary instruction touched have one type, which is exactly as large as its largest object. That unrelated objects stay apart is only tested.
 - **Helpers (9).** Leaving out a helper's access changes neither which later events are refused nor which objects share a type.
 - **Copies and bulk routines (4).** A copy, a fill or a bulk routine's access changes only a log of its own, which no later event or inference reads. That log reaches the output only as whole lines of comment. That no such comment has a line break in it is checked as it's made.
@@ -160,5 +209,6 @@ If one of these checks failed, the program would stop and print no declarations.
 - **Which arrays are found.** Made-up types, with arrays up to four deep, come back exactly when every field is looped over. One array of records among fields and plain arrays comes back with its count and stride, with no union and with no loop split, even if only one of its fields is looped over. Where its elements begin is then a guess. Partly looped arrays of records that are nested or side by side can still come back wrong. Rarely, an instruction that skips elements makes a false union even when every field is looped over.
 - **Where an array is placed.** Values that are moved through a distant field don't move it. What the uses around it mean is taken from a draft of the layout, whose fields may differ from the final ones.
 - **A helper's steps and counts.** On generated traces, the output is just what a separate ordinary instruction in each type would give.
+- **The output with `--skip`.** On generated traces, deleting the skipped lines changes nothing, a value in a range prints as a dangling pointer does, and ranges that match nothing have no effect.
 - **The `--joins` report,** against a plain search of generated traces, and against the type names in their declarations.
 - **Where an object that no ordinary instruction touched goes,** and all the counts in the comments, including those of a `values` line (8).

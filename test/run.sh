@@ -45,8 +45,15 @@ test ! -s out
 expect_exit 0 "$PROGRAM" "$@"
 test "$(grep -c '^struct' out) $(grep -c union out)" = '3 0'
 
+# README.md's tree, whose leaves point to a static sentinel.
+tree="$(dirname "$0")/../examples/tree.trace"
+expect_exit 1 "$PROGRAM" "$tree"
+expect_exit 0 "$PROGRAM" --skip 0x400-0x4ff --skip 0x7000-0x7fff "$tree"
+test "$(grep -c 'struct type_1 \*link' out) $(grep -c union out)" = '2 0'
+
 expect_exit 2 "$PROGRAM" missing
 expect_text err 'no such file or folder'
 
 expect_exit 0 "$PROGRAM" --help
 expect_text out usage
+expect_text out '--skip RANGE'
