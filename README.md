@@ -183,25 +183,25 @@ Each of a helper's loads and stores also takes about 50 bytes until the trace en
 Skipped lines take no memory. Five million lines, half of them skipped by a thousand ranges, take about 2 seconds.
 
 ## How far it's checked
-The numbers are those of the rules in NOTES.md. Each stage is proved for any input, but that one stage's result is what the next one gets is mostly just tested. `stet prove --list-claims` has the exact claims.
+The numbers are those of the rules in NOTES.md. The program works in stages, and the proofs below hold for any input to their own stage. Reading the options and their ranges is only tested, and so is most of the handing on from one stage to the next. No proof says that the arrays are the ones that the traced program had. `stet prove --list-claims` has the exact claims.
 
 ### Proved
 - **Refusals (7).** No line can crash the parser. A well-formed event is refused exactly when it's impossible, given the pointer size, the `--skip` ranges and the allocations and frees before it. After any refusal nothing is declared or reported, the exit code is 1, and the line number is the count of lines parsed. Nothing is declared after a failed read either, and a run that reads a trace exits with 0 only if writing its output succeeded. Which lines are malformed, and the message for each mistake, are only tested.
-- **Naming.** An instruction is bulk exactly when a `--bulk` range has it, and ordinary exactly when no range does. Reading a range's text is only tested. From here on, loads and stores include a helper's, and leave out a bulk routine's and those that are skipped.
-- **Skipping (10).** A load, store or fill whose bytes all lie in one `--skip` range is accepted and changes nothing that's recorded, and so is a copy whose sides each do. Any other load or store is recorded or refused as usual. A value that points into a range is never taken for a pointer or for a plain number. That it's counted as inconclusive, and that a copy with one skipped side shows just its other side, are only tested.
-- **Recording (1, 2, 5).** Each load and store is recorded at its offset, with its width, in the type of the live object that it touched, and no other access is. Objects that one ordinary instruction touched have one type, which is exactly as large as its largest object. That unrelated objects stay apart is only tested.
+- **Naming.** An instruction is bulk exactly when a `--bulk` range has it, and ordinary exactly when no range does.
+- **Skipping (10).** A load, store or fill whose bytes all lie in one `--skip` range is accepted and changes nothing that's recorded, and so is a copy whose sides each do. Any other load or store is recorded or refused as usual. A value that points into a range is never taken for a pointer or for a plain number. That it's counted as inconclusive, that zero is still null, and that a copy with one skipped side shows just its other side, are only tested.
+- **Recording (1, 2, 5).** Each load and store that isn't bulk or skipped is recorded at its offset, with its width, in the type of the live object that it touched. No other access is, and the rules below on fields, links and unions are about just these. Objects that one ordinary instruction touched have one type, which is exactly as large as its largest object. That unrelated objects stay apart is only tested.
 - **Helpers (9).** Leaving out a helper's access changes neither which later events are refused nor which objects share a type.
 - **Copies and bulk routines (4).** A copy, a fill or a bulk routine's access changes only a log of its own, which no later event or inference reads. That log reaches the output only as whole lines of comment. That no such comment has a line break in it is checked as it's made.
-- **Links (6).** Each load and store is recorded with what it moved at its own offset. A field is a link, and gets a pointer type, exactly when a pointer into another live object was moved through it, and never a plain number. It's a typed link exactly when all those pointers were to the starts of that type's objects. An access goes through each field of its instruction that has just its bytes, in any element. Telling a plain number from a pointer that's dangling or just past an object is only tested.
-- **Sharing (2).** At each offset of a record, an instruction is judged by just the values that it moved there, and in an array's element, by those at that offset of all the elements. One that's taken for a number there never shares a field with one that's taken for a link, and links to different types share only a `void *`. Working out an access's offset in an element is only tested, but a check below covers the result. Members are united only if they overlap, directly or through one another.
+- **Links (6).** A field is a link, and gets a pointer type, exactly when a pointer into another live object was moved through it, and never a plain number. It's a typed link exactly when all those pointers were to the starts of that type's objects. A value counts only if its access is exactly as wide as a pointer. It counts for each of its instruction's fields that has just those bytes, so it may count for two alternatives of a union. Telling a plain number from a pointer that's dangling or just past an object is only tested.
+- **Sharing (2).** An instruction that uses some bytes as a number never shares a field with one that uses them as a link, and links to different types share only a `void *`. Each instruction goes by just the values that it moved at that offset, or in an array, at that offset of all the elements. Members go in one union only if they overlap, directly or through one another. Working out an access's offset in an element is only tested, but a check below covers the result.
 
 ### Checked on every run
 If one of these checks failed, the program would stop and print no declarations. What each guarantees when it passes is proved. That they always pass is only tested.
 - **Each access fits a field (1),** at its offset and with its width. The field belongs to its instruction, and isn't marked unknown there.
 - **A field's instructions agree (2, 6),** going by the accesses that fit it in the finished layout. So one instruction's link is never lost to a number that only others moved.
-- **Each field is declared once (3).** It follows that a field is marked unknown in every array element where no access had just its bytes, and that a field outside an array was accessed. The marks are proved as a list of elements, and not as the comment's text.
+- **Each field is declared once (3).** It follows that a field is marked unknown in every array element where no access had just its bytes. The comment that lists those elements is only tested, and so is the rule that untouched bytes outside an array get no field.
 - **A record's members don't overlap or run past its end (2, 3).** It follows that the layout adds up as a packed C struct does, at every depth, to exactly its type's size. So each byte is in a field or in an `unknown_` member.
-- **Each union has two uses that conflict (2),** in position, in width or in what they point to. Inside an array, uses are compared by their offsets in an element, and working those out is only tested. So this check passes a union that only a wrongly guessed array made. A union may also hold uses that conflict with nothing, such as an array's other elements.
+- **Each union has two uses that conflict (2),** in position, in width or in what they point to. Inside an array, uses are compared by their offsets in an element. So a wrongly guessed array can make a union that passes this check, though no byte had two uses. A union may also hold uses that conflict with nothing, such as an array's other elements.
 
 ### Only tested
 - **The printed text.** On generated traces, which free objects, reuse addresses and have either size of pointer, a separate reader checks that every access fits, that just the untouched bytes are marked, that counts, values and links are right, that each union has a conflict, and that copies change only their comments. A C compiler confirms sizes and offsets at every depth, and for 32 bits too if it has that target.
