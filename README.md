@@ -187,7 +187,7 @@ The numbers are those of the rules in NOTES.md. The program works in stages, and
 
 ### Proved
 - **Refusals (7).** No line can crash the parser. A well-formed event is refused exactly when it's impossible, given the pointer size, the `--skip` ranges and the allocations and frees before it. After any refusal nothing is declared or reported, the exit code is 1, and the line number is the count of lines parsed. Nothing is declared after a failed read either, and a run that reads a trace exits with 0 only if writing its output succeeded. Which lines are malformed, and the message for each mistake, are only tested.
-- **Naming.** An instruction is bulk exactly when a `--bulk` range has it, and ordinary exactly when no range does.
+- **Naming.** An instruction is bulk exactly when a `--bulk` range has it, and ordinary exactly when no `--bulk` or `--helper` range does.
 - **Skipping (10).** A load, store or fill whose bytes all lie in one `--skip` range is accepted and changes nothing that's recorded, and so is a copy whose sides each do. Any other load or store is recorded or refused as usual. A value that points into a range is never taken for a pointer or for a plain number. That it's counted as inconclusive, that zero is still null, and that a copy with one skipped side shows just its other side, are only tested.
 - **Recording (1, 2, 5).** Each load and store that isn't bulk or skipped is recorded at its offset, with its width, in the type of the live object that it touched. No other access is, and the rules below on fields, links and unions are about just these. Objects that one ordinary instruction touched have one type, which is exactly as large as its largest object. That unrelated objects stay apart is only tested.
 - **Helpers (9).** Leaving out a helper's access changes neither which later events are refused nor which objects share a type.
