@@ -808,3 +808,57 @@ test "a pointer to a skipped object is inconclusive, for a helper too" with scen
     expect run_command(arguments, input: input).stdout.contains(expected)
   })
 }
+
+test "an object in a skipped range is recorded while it's live" with scenarios {
+  input = """
+    alloc 1 0x440 16
+    alloc 2 0x1000 8
+    store 0x10 0x440 4 7
+    store 0x10 0x43c 4 7
+    store 0x10 0x450 4 7
+    store 0x14 0x1000 8 0x440
+    store 0x14 0x1000 8 0x480
+    fill 0x18 0x448 8
+    copy 0x1c 0x444 0x480 4
+    free 0x440
+    load 0x20 0x448 8 1
+    load 0x24 0x1000 8 0x440
+    """
+  stdout = """
+    #include <stdint.h>
+    #pragma pack(push, 1)
+    _Static_assert(sizeof(void *) == 8, "the trace's pointers have 8 bytes");
+
+    // 1 object of 16 bytes, allocated by 0x1
+    // 1 fill within 0x8-0xf by 0x18
+    // 1 copy in within 0x4-0x7 by 0x1c
+    struct type_1 \{
+      uint32_t field_0;                 // 1 store by 0x10
+      uint8_t unknown_4[12];
+    };
+
+    // 1 object of 8 bytes, allocated by 0x2
+    struct type_2 \{
+      struct type_1 *link_0;            // 2 stores by 0x14; 1 load by 0x24
+                                        // values: 1 to type_1, 2 inconclusive
+    };
+
+    #pragma pack(pop)
+
+    """
+  expect_result("--skip 0x400-0x4ff", input, CommandResult { stdout })
+}
+
+test "bytes that are partly in a live object are refused, even in a skipped range" with scenarios {
+  overrun = "the bytes run past the end of their allocation"
+  unallocated = "the address isn't in a live allocation"
+  (input, line, message) = each(
+    ("alloc 1 0x400 16\nstore 16 0x40c 8 7\n", 2, overrun),
+    ("alloc 1 0x440 16\nfill 0x18 0x430 16\nfill 0x18 0x430 17\n", 3, unallocated),
+    ("alloc 1 0x3f8 16\nload 2 0x408 8\nload 2 0x407 8\n", 3, overrun),
+    ("alloc 1 0x440 0\nload 2 0x441 1\nload 2 0x440 1\n", 3, overrun),
+    ("alloc 1 0x440 0\nalloc 1 0x448 8\nfree 0x448\ncopy 2 0x480 0x430 64\n", 4, unallocated),
+  )
+  stderr = "restruct: line {line}: {message}\n"
+  expect_result("--skip 0x400-0x4ff", input, CommandResult { exit_code: 1, stderr })
+}
