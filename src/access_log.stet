@@ -61,16 +61,16 @@ type Summary { anchor: ObjectId, rank: u32, tally: Tally, pace: Pace }
 // One load or store of the trace. Only proofs keep these. `value` is how it was tallied.
 pub data Touch { key: AccessorKey, is_helper: Bool, place: Place, moved: Moved, value: Value }
 
-// A pointer is to a place in another live object, and outside the skipped ranges.
+// A pointer is to a place in another live object.
 pub type Moved = pointer(Place) | plain_number | neither
 
 // Says what an access to the object `holder` moves, if it's made now.
 pub spec fn moved_by(access: Access, holder: ObjectId, log: AccessLog) -> Moved {
   value = access.value else return :neither
-  if access.width != log.pointer_size or value == 0 or log.skipped.has(value) { return :neither }
+  if access.width != log.pointer_size or value == 0 { return :neither }
   match log.heap.pointee(value) {
     :inside(place) if place.object != holder => :pointer(place)
-    :nothing => :plain_number
+    :nothing if not log.skipped.has(value) => :plain_number
     else => :neither
   }
 }

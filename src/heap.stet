@@ -75,6 +75,13 @@ pub spec fn Heap.is_allocated(self, address: u64, size: Int) -> Bool {
   any holder: Allocation { @is_live(holder) and holder.holds(address, size) }
 }
 
+// Says whether a live allocation takes up any of the `size` bytes at `address`.
+pub spec fn Heap.has_live_byte(self, address: u64, size: Int) -> Bool {
+  any live: Allocation {
+    @is_live(live) and live.base < address + size and address < live.end()
+  }
+}
+
 pub fn Heap.new() -> Heap {
   claim every other: Allocation { not result.is_live(other) }
 

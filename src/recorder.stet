@@ -44,16 +44,20 @@ spec fn is_possible(event: Event, log: AccessLog) -> Bool {
 }
 
 spec fn may_touch(address: u64, size: Size, log: AccessLog) -> Bool {
-  size == 0 or log.skipped.has(address, size) or log.heap.is_allocated(address, size)
+  are_left_out(address, size, log) or log.heap.is_allocated(address, size)
 }
 
-spec fn is_skipped(event: Event, skipped: RangeSet) -> Bool {
+// A live allocation wins over a skipped range.
+spec fn are_left_out(address: u64, size: Size, log: AccessLog) -> Bool {
+  size == 0 or (log.skipped.has(address, size) and not log.heap.has_live_byte(address, size))
+}
+
+spec fn is_skipped(event: Event, log: AccessLog) -> Bool {
   match event {
     :alloc(_, _, _) | :free(_) => false
-    :access(access) => skipped.has(access.address, access.width)
-    :bulk_copy(_, to, from, size) =>
-      size == 0 or (skipped.has(to, size) and skipped.has(from, size))
-    :bulk_fill(_, to, size) => size == 0 or skipped.has(to, size)
+    :access(access) => are_left_out(access.address, access.width, log)
+    :bulk_copy(_, to, from, size) => are_left_out(to, size, log) and are_left_out(from, size, log)
+    :bulk_fill(_, to, size) => are_left_out(to, size, log)
   }
 }
 
@@ -82,7 +86,17 @@ pub fn Recorder.add(edit self, event: Event) {
   claim identical(@routines, old @routines)
 
   // A skipped event changes nothing at all, so it can be left out of a trace.
-  claim if is_skipped(event, @accesses.skipped) { succeeds and identical(self, old self) }
+  claim if is_skipped(event, old @accesses) { succeeds and identical(self, old self) }
+
+  // Whatever is skipped, an access to a live object isn't lost, and one that overruns it is
+  // refused.
+  claim if event is :access(access)
+      and (old @accesses).heap.has_live_byte(access.address, access.width) {
+    succeeds == (old @accesses).heap.is_allocated(access.address, access.width)
+      and (fails
+        or is_bulk(event, @routines)
+        or @accesses.history.size > (old @accesses).history.size)
+  }
 
   // An allocation makes a new object, which lives until it's freed.
   claim if succeeds {
@@ -97,7 +111,7 @@ pub fn Recorder.add(edit self, event: Event) {
   claim if succeeds {
     if event is :access(access)
         and not is_bulk(event, @routines)
-        and not is_skipped(event, @accesses.skipped) {
+        and not is_skipped(event, old @accesses) {
       @accesses.has_added(old @accesses, access, @routines.kind_of(access.instruction) is :helper)
     } else {
       @accesses.history == (old @accesses).history

@@ -1,4 +1,5 @@
 import ./access_log { Accessor }
+import ./ranges { Range }
 import ./tally { Hit }
 
 // The lines are separated by semicolons.
@@ -97,6 +98,40 @@ test "groups are the objects that chains of instructions connect" (accesses: [(F
     for b in 0..6 {
       are_together = groups.any(group => group.sites.has(u64(a)) and group.sites.has(u64(b)))
       expect are_together == (labels[a] == labels[b])
+    }
+  }
+}
+
+type Address = Int where 1 <= it <= 24
+type Length = Int where 0 <= it <= 8
+
+// Each change frees the allocations in its way, or else makes one.
+test "just the bytes in a range and clear of live objects are skipped" (
+  changes: [(Address, Length)],
+) {
+  var recorder = Recorder(8, Routines(), RangeSet([Range { first: 6, last: 26 }]))
+  var live = List<(Address, Length)>()
+  for (base, length) in changes {
+    in_the_way =
+      live.filter(((at, size)) => at < base + max(length, 1) and base < at + max(size, 1))
+    for (at, _) in in_the_way { recorder.add(:free(u64(at))) }
+    live.retain(each => not in_the_way.has(each))
+    if in_the_way.is_empty() {
+      recorder.add(:alloc(1, u64(base), length))
+      live.push((base, length))
+    }
+  }
+
+  for start in 0..32 {
+    for end in start + 1..=32 {
+      is_held = live.any(((at, size)) => at <= start and end <= at + size)
+      is_clear = live.all(((at, size)) => end <= at or at + max(size, 1) <= start)
+      fill = Event.bulk_fill(2, u64(start), end - start)
+      if is_held or (is_clear and 6 <= start and end <= 27) {
+        expect recorder.add(fill) succeeds
+      } else {
+        expect recorder.add(fill) fails
+      }
     }
   }
 }

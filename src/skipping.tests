@@ -47,6 +47,20 @@ test "deleting the skipped loads, stores and fills changes nothing" (plan: Plan,
   expect run.output(all, ranges) == run.output(kept, ranges)
 }
 
+test "ranges over live objects change nothing" (plan: Plan, areas: Areas) {
+  run = each(plan.of_pointers(), plan).run()
+  ranges = each(areas.map(area => area.range()), [Range { first: 100, last: 9999 }])
+  var lines = List<Text>()
+  for at, line in run.lines() {
+    lines.push(line)
+    :use(use) = run.steps[at] else continue
+    (address, base) = (run.address_of(use), run.objects[use.object].base)
+    lines.extend(["fill 8 {address} {use.width}", "copy 9 {base} {address} {use.width}"])
+  }
+
+  expect run.output(lines, ranges) == run.output(lines, [])
+}
+
 // The plain number in a generated trace is 42, which is below all its objects.
 test "a value that points into a range acts as a dangling pointer does" (plan: Plan) {
   run = each(plan.of_setters(), plan.of_pointers(), plan).run()
