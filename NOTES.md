@@ -1,18 +1,15 @@
 # Notes
 
-## Open questions
-- Should `--skip` win over an `alloc` line for the same addresses? Today it does, since the ticket makes no exception: the object is still declared, but its bytes in the range get no fields, and a pointer to them is inconclusive and makes no link. That suits a sentinel that was given an `alloc` line, but a range that takes in some of the heap by mistake hides fields and links without a word.
-
 ## Rules that must always hold
-Rules 1 to 6 are about the loads and stores that aren't skipped.
+Rules 1 to 6 are about the loads and stores in live objects, whatever `--skip` names.
 
 1. Every load and store in my trace that isn't bulk, a helper's too, fits a field of its own object's type, at the same offset and with the same width.
 2. Conflicting uses of the same bytes are alternatives of a union. Nothing else overlaps, and a type is exactly as large as its largest object.
 3. Bytes that nothing loaded or stored, or only bulk routines did, are marked as unknown.
 4. A copy, a fill or a bulk routine never changes a declaration. If I delete the copies and fills from my trace, or the bulk routines' loads and stores, only comments change.
 5. Objects that one ordinary instruction loads from or stores to have one type.
-6. A field is a link only if a pointer into another object was moved through that field, and never a plain number. If only such pointers and nulls were, with at least one pointer, it is a link. A value that points into a `--skip` range is neither such a pointer nor a plain number.
-7. A trace that's malformed or impossible is refused with its line number, and neither declarations nor a report are printed. Skipped bytes needn't be allocated, but a skipped line still has to be well formed, and is counted.
+6. A field is a link only if a pointer into another object was moved through that field, and never a plain number. If only such pointers and nulls were, with at least one pointer, it is a link. A value that points into a `--skip` range, and into no live object, is neither such a pointer nor a plain number.
+7. A trace that's malformed or impossible is refused with its line number, and neither declarations nor a report are printed. An access that overruns a live object is refused, whatever `--skip` names. Skipped bytes aren't allocated, but a skipped line still has to be well formed, and is counted.
 8. Each count on a `values` line is of accesses to that field.
 9. If I delete the helpers' loads and stores from my trace, the same objects share types.
 10. If I delete the skipped loads, stores and fills from my trace, the same command prints the same declarations and comments.
@@ -23,7 +20,6 @@ Rules 1 to 6 are about the loads and stores that aren't skipped.
 - An allocation site, a copy or a fill in a `--helper` or `--bulk` range is treated as any other.
 - An access outside every live allocation is refused, unless it's skipped.
 - `--skip` ranges are never joined. Bytes that lie across two of them, and wholly in neither, aren't skipped, and nor are bytes that run past the last address.
-- An `alloc` or a `free` in a `--skip` range is treated as any other.
 - A value just past the end of a `--skip` range doesn't point into it.
 - An array may span elements that nothing touched. Each of its fields then marks the indexes at which it's unknown.
 - Uses of different elements of an array conflict if they would in one element. A link in `a[0]` and another instruction's number in `a[3]` make a union.

@@ -58,7 +58,7 @@ Numbers have 64 bits, and are decimal, or hex after `0x`. An instruction is any 
 - **Types.** Objects that one ordinary instruction loads from or stores to share a type. Copies, fills and bulk routines only show in its comment.
 - **Names** end in the member's offset from the start of the object, in hex. In an array, that's its offset in the first element.
 - **Arrays** are where an instruction's offsets go in regular steps. A dense array gets rows, as in `[3][4]`, if an instruction goes down its columns.
-- **Links** are fields through which a pointer into another live object was moved, and never a plain number. A value counts only for the field that it went through, and a field of an array's element is one field across all the elements. A link is `void *` if it points into the middle of objects, or to several types. A value that points into its own object, just past an object or into freed memory is *inconclusive*, unless another live object is there. One that points into a `--skip` range always is. The `values` line counts what was moved through its own field, and is left out if none of that pointed into another object.
+- **Links** are fields through which a pointer into another live object was moved, and never a plain number. A value counts only for the field that it went through, and a field of an array's element is one field across all the elements. A link is `void *` if it points into the middle of objects, or to several types. A value that points into its own object, just past an object, into freed memory or into a `--skip` range is *inconclusive*, unless another live object is there. The `values` line counts what was moved through its own field, and is left out if none of that pointed into another object.
 - **Unions** hold uses of the same bytes that differ in width, in position, or in what they point to. Inside an array, those uses may have been in different elements, and each alternative's comment names the elements that didn't have it.
 - **Unknown bytes** are `unknown_` members. If a field was accessed in only some of an array's elements, its comment names the others.
 
@@ -103,12 +103,12 @@ struct type_1 {
 ```
 
 `--skip` may be repeated, and takes one address, or `FIRST-LAST` with both ends included, in the trace's notation. Ranges may overlap or match nothing, and work with all the other options.
-- A load, store or fill is skipped if all its bytes lie in one range, whichever instruction made it. It joins nothing, interrupts no steps, and shows in no count or comment. One that's only partly in a range is treated as any other, even if a second range has the rest.
+- A load, store or fill is skipped if all its bytes lie in one range and none is in a live allocation, whichever instruction made it. It joins nothing, interrupts no steps, and shows in no count or comment. One that's only partly in a range is treated as any other, even if a second range has the rest.
 - Each side of a copy is judged on its own. So a copy from the stack to a heap object shows just as a copy in, and the reverse just as a copy out.
-- A value that points into a range is inconclusive: a link may hold it, but it doesn't make a link. Zero is still null.
+- A value that points into a range, and into no live allocation, is inconclusive: a link may hold it, but it doesn't make a link. Zero is still null.
 - A malformed line is still refused, wherever it points, and line numbers count the skipped lines.
 
-Keep the heap out of the ranges. An object that's allocated in one is still declared, but its accesses there are skipped, and pointers to it there are inconclusive.
+**A live allocation wins.** A load, store, fill or side of a copy that touches any byte of one is treated as without `--skip`, so it's refused unless it lies inside. A value that points into one counts as usual. An allocation of no bytes takes up its one address. Before its `alloc` and after its `free`, an object's addresses are skipped like the rest of the range.
 
 ## Shared routines
 A routine that serves several types joins them into one. In examples/scheduler.trace, a list insert and a string copy tangle two tasks, a timer and a queue, and a checksum makes an array of the result:
@@ -188,7 +188,7 @@ The numbers are those of the rules in NOTES.md. The program works in stages, and
 ### Proved
 - **Refusals (7).** No line can crash the parser. A well-formed event is refused exactly when it's impossible, given the pointer size, the `--skip` ranges and the allocations and frees before it. After any refusal nothing is declared or reported, the exit code is 1, and the line number is the count of lines parsed. Nothing is declared after a failed read either, and a run that reads a trace exits with 0 only if writing its output succeeded. Which lines are malformed, and the message for each mistake, are only tested.
 - **Naming.** An instruction is bulk exactly when a `--bulk` range has it, and ordinary exactly when no `--bulk` or `--helper` range does.
-- **Skipping (10).** A load, store or fill whose bytes all lie in one `--skip` range is accepted and changes nothing that's recorded, and so is a copy whose sides each do. Any other load or store is recorded or refused as usual. A value that points into a range is never taken for a pointer or for a plain number. That it's counted as inconclusive, that zero is still null, and that a copy with one skipped side shows just its other side, are only tested.
+- **Skipping (10).** A load, store or fill whose bytes all lie in one `--skip` range, and clear of every live allocation, is accepted and changes nothing that's recorded, and so is a copy whose sides each do. Any other load or store is recorded or refused as usual, and a pointer into a live object counts as usual. Any other value that points into a range is never taken for a pointer or for a plain number. That it's counted as inconclusive, that zero is still null, and that a live object's copies and fills show in its comment, are only tested.
 - **Recording (1, 2, 5).** Each load and store that isn't bulk or skipped is recorded at its offset, with its width, in the type of the live object that it touched. No other access is, and the rules below on fields, links and unions are about just these. Objects that one ordinary instruction touched have one type, which is exactly as large as its largest object. That unrelated objects stay apart is only tested.
 - **Helpers (9).** Leaving out a helper's access changes neither which later events are refused nor which objects share a type.
 - **Copies and bulk routines (4).** A copy, a fill or a bulk routine's access changes only a log of its own, which no later event or inference reads. That log reaches the output only as whole lines of comment. That no such comment has a line break in it is checked as it's made.
@@ -209,6 +209,6 @@ If one of these checks failed, the program would stop and print no declarations.
 - **Which arrays are found.** Made-up types, with arrays up to four deep, come back exactly when every field is looped over. One array of records among fields and plain arrays comes back with its count and stride, with no union and with no loop split, even if only one of its fields is looped over. Where its elements begin is then a guess. Partly looped arrays of records that are nested or side by side can still come back wrong. Rarely, an instruction that skips elements makes a false union even when every field is looped over.
 - **Where an array is placed.** Values that are moved through a distant field don't move it. What the uses around it mean is taken from a draft of the layout, whose fields may differ from the final ones.
 - **A helper's steps and counts.** On generated traces, the output is just what a separate ordinary instruction in each type would give.
-- **The output with `--skip`.** On generated traces, deleting the skipped lines changes nothing, a value in a range prints as a dangling pointer does, and ranges that match nothing have no effect.
+- **The output with `--skip`.** On generated traces, deleting the skipped lines changes nothing, a value in a range prints as a dangling pointer does, and ranges that match nothing, or only live objects, have no effect.
 - **The `--joins` report,** against a plain search of generated traces, and against the type names in their declarations.
 - **Where an object that no ordinary instruction touched goes,** and all the counts in the comments, including those of a `values` line (8).

@@ -3,6 +3,7 @@
 // made from this alone, and it never hears of a copy, a fill or a bulk routine.
 part grouping, helpers
 
+import ./address_map { AddressMap }
 import ./heap { Allocation, Heap, MemoryError, ObjectId, Place }
 import ./links { Meaning, Value }
 import ./pace { Pace }
@@ -96,6 +97,7 @@ pub type AccessLog {
   pub readonly pointer_size: PointerSize,
   pub readonly skipped: RangeSet,  // addresses
   pub readonly heap: Heap,
+  bases_in_ranges: AddressMap<()>,
   objects: List<Object> = [],
   same_type: Partition,
   first_objects: Map<u64, ObjectId> = Map(),     // by instruction
@@ -103,6 +105,10 @@ pub type AccessLog {
   helper_accesses: List<HelperAccess> = [],
   pub readonly history: ProofOnly<List<Touch>> = proof_only([]),
 }
+  // The live allocations that begin in a skipped range can be found without passing freed ones.
+  claim every base: u64 {
+    @bases_in_ranges.entries.has(base) == (@skipped.has(base) and @heap.has_live_base(base))
+  }
   claim @same_type.roots.size == @objects.size
   claim every live: Allocation {
     if @heap.is_live(live) {
@@ -159,7 +165,13 @@ pub type AccessLog {
 pub fn AccessLog.new(pointer_size: PointerSize, take skipped: RangeSet) -> AccessLog {
   claim result.history.size == 0 and every any_one: Allocation { not result.heap.is_live(any_one) }
 
-  AccessLog { pointer_size, skipped, heap: Heap(), same_type: Partition() }
+  AccessLog {
+    pointer_size,
+    skipped,
+    heap: Heap(),
+    bases_in_ranges: AddressMap(),
+    same_type: Partition(),
+  }
 }
 
 pub spec fn AccessLog.object_count(self) -> Size { @objects.size }
@@ -167,11 +179,25 @@ pub spec fn AccessLog.object_count(self) -> Size { @objects.size }
 pub fn AccessLog.allocate(edit self, site: u64, address: u64, size: Size) {
   if @pointer_size == 4 and i128(address) + max(size, 1) > 1 << 32 { fail MemoryError.wraps }
   @heap.allocate(@objects.size, address, size)
+  if @skipped.has(address) { @bases_in_ranges.insert(address, ()) }
   @objects.push(Object { site, size })
   @same_type.grow()
 }
 
-pub fn AccessLog.free(edit self, address: u64) { @heap.free(address) }
+pub fn AccessLog.free(edit self, address: u64) {
+  @heap.free(address)
+  if @bases_in_ranges.at_or_before(address)?.key == address { @bases_in_ranges.remove(address) }
+}
+
+// Says whether the `size` bytes at `address` are to be left out. A live allocation wins.
+pub fn AccessLog.skips(self, address: u64, size: Size) -> Bool {
+  proved require size > 0
+  claim result == (@skipped.has(address, size) and not @heap.has_live_byte(address, size))
+
+  if not @skipped.has(address, size) or @heap.pointee(address) is :inside(_) { return false }
+  nearest = @bases_in_ranges.at_or_before(address + u64(size - 1)) else return true
+  nearest.key < address
+}
 
 // Says whether the history has gained just this access, at its offset in the object that held it.
 pub spec fn AccessLog.has_added(self, before: AccessLog, access: Access, is_helper: Bool) -> Bool {
@@ -230,7 +256,6 @@ fn AccessLog.hit_of(self, access: Access, place: Place) -> Hit {
   address = access.value else return hit
   if access.width != @pointer_size { return hit }
   if address == 0 { return Hit { ..hit, value: :null } }
-  if @skipped.has(address) { return Hit { ..hit, value: :inconclusive } }
 
   match @heap.pointee(address) {
     :inside(Place { object, offset }) if object != place.object => {
@@ -240,6 +265,7 @@ fn AccessLog.hit_of(self, access: Access, place: Place) -> Hit {
       Hit { ..hit, value, lowest: offset, highest: offset }
     }
     :inside(_) | :just_past | :freed => Hit { ..hit, value: :inconclusive }
+    :nothing if @skipped.has(address) => Hit { ..hit, value: :inconclusive }
     :nothing => Hit { ..hit, value: :number }
   }
 }

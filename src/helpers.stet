@@ -25,6 +25,7 @@ pub spec fn AccessLog.differs_only_in_helpers(self, other: AccessLog) -> Bool {
   @pointer_size == other.pointer_size
     and identical(@skipped, other.skipped)
     and identical(@heap, other.heap)
+    and identical(@bases_in_ranges, other.bases_in_ranges)
     and identical(@objects, other.objects)
     and identical(@same_type, other.same_type)
     and identical(@first_objects, other.first_objects)

@@ -8,8 +8,8 @@ pub type Value =
   | absent  // The trace doesn't say, or it isn't as wide as a pointer.
   | null
   | number  // It points nowhere.
-  // It points into its own object, just past an object, into freed memory or into a skipped range.
-  // A link may hold that, but it doesn't show that it's a link.
+  // It points into no other object, but into its own, just past one, into freed memory or into a
+  // skipped range. A link may hold that, but it doesn't show that it's a link.
   | inconclusive
   | start_of(Target)
   | middle_of(Target)

@@ -20,8 +20,9 @@ import ./trace { SyntaxError }
 //   copy INSTRUCTION TO FROM SIZE
 //   fill INSTRUCTION TO SIZE
 // A RANGE is one instruction or address, or FIRST-LAST with both ends included.
-// A load, store, fill or side of a copy is skipped if all its bytes are in one --skip range.
-// A value that points into such a range is inconclusive, so a link may hold it.
+// A load, store, fill or side of a copy is skipped if all its bytes are in one --skip range,
+// and none is in a live allocation. A value that points into such a range, and into no live
+// allocation, is inconclusive, so a link may hold it.
 data Options {
   file: cli.FileOrDash?,           // the trace, which is standard input by default
   pointer_size: PointerSize = 8,   // the bytes in one of the traced program's pointers

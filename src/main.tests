@@ -691,7 +691,7 @@ test "a malformed line is refused, even in a skipped range" with scenarios {
   expect_result("--skip 0x7000-0x7fff", input, CommandResult { exit_code: 1, stderr })
 }
 
-test "an object in a skipped range is declared, without the accesses there" with scenarios {
+test "a range hides none of an object, whether it takes in all of it or a part" with scenarios {
   input = """
     alloc 1 0x1000 16
     store 0x10 0x1006 4
@@ -704,16 +704,13 @@ test "an object in a skipped range is declared, without the accesses there" with
     #include <stdint.h>
     #pragma pack(push, 1)
 
-    // 1 object of 16 bytes, allocated by 0x1
+    // 2 objects of 4 to 16 bytes, allocated by 0x1, 0x2
     struct type_1 \{
-      uint8_t unknown_0[6];
+      uint32_t field_0;                 // 1 store by 0x14
+      uint8_t unknown_4[2];
       uint32_t field_6;                 // 1 store by 0x10
-      uint8_t unknown_a[6];
-    };
-
-    // 1 object of 4 bytes, allocated by 0x2
-    struct type_2 \{
-      uint8_t unknown_0[4];
+      uint8_t unknown_a[2];
+      uint32_t field_c;                 // 1 store by 0x14
     };
 
     #pragma pack(pop)
@@ -790,7 +787,7 @@ test "a value in a skipped range is inconclusive, but zero is still null" with s
   expect_result("--pointer-size 4 --skip 0-0xff --skip 0x500", input, CommandResult { stdout })
 }
 
-test "a pointer to a skipped object is inconclusive, for a helper too" with scenarios {
+test "a pointer to an object in a skipped range counts, for a helper too" with scenarios {
   input = """
     alloc 1 0x1000 8
     alloc 2 0x2000 8
@@ -800,8 +797,8 @@ test "a pointer to a skipped object is inconclusive, for a helper too" with scen
     """
   expected = """
     struct type_1 \{
-      struct type_2 *link_0;            // 2 stores by 0x10
-                                        // values: 1 to type_2, 1 inconclusive
+      void *link_0;                     // 2 stores by 0x10
+                                        // values: 1 to type_2, 1 to type_3
     """
   arguments = each("--skip 0x400-0x4ff", "--skip 0x440 --helper 0x10")
   with_tool(() => {

@@ -142,7 +142,7 @@ pub fn Recorder.add(edit self, event: Event) {
 
 fn Recorder.add_access(edit self, access: Access) {
   Access { instruction, is_store, address, width, .. } = access
-  if @accesses.skipped.has(address, width) { return }
+  if @accesses.skips(address, width) { return }
   match @routines.kind_of(instruction) {
     :ordinary => {
       object = @accesses.add_access(access)
@@ -158,7 +158,7 @@ fn Recorder.add_access(edit self, access: Access) {
 
 // The same memcpy serves every type, so it groups nothing.
 fn Recorder.add_bulk(edit self, instruction: u64, role: Role, address: u64, size: Size) {
-  if size == 0 or @accesses.skipped.has(address, size) { return }
+  if size == 0 or @accesses.skips(address, size) { return }
   Place { object, offset } = @accesses.heap.locate(address, size)
   use = BulkUse { instruction, role, count: 1, start: offset, end: offset + size }
   @bulk_log.add(@accesses.anchor_of(object), use)

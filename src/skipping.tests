@@ -1,5 +1,5 @@
 // Checks what skipping does to generated traces, by comparing each with an edited trace.
-import ./generated { Offset, Plan, Run, Slot, Use }
+import ./generated { Object, Offset, Plan, Run, Slot, Use }
 import ./printed { output_for }
 import ./ranges { Range, RangeSet }
 import ./routines { Routines }
@@ -14,8 +14,9 @@ fn Area.range(self) -> Range {
   Range { first, last: first + @extra }
 }
 
-fn are_skipped(address: Int, size: Int, ranges: [Range]) -> Bool {
+fn are_skipped(address: Int, size: Int, ranges: [Range], live: [Object]) -> Bool {
   ranges.any(range => range.first <= address and address + size - 1 <= range.last)
+    and live.all(object => address + size <= object.base or object.base + object.size <= address)
 }
 
 fn Run.address_of(self, use: Use) -> Int { @objects[use.object].base + use.offset }
@@ -29,19 +30,26 @@ fn Run.output(self, lines: [Text], skipped: [Range]) -> Text {
 test "deleting the skipped loads, stores and fills changes nothing" (plan: Plan, areas: Areas) {
   run = each(plan.of_pointers(), plan).run()
   ranges = areas.map(area => area.range()) + [Range { first: 9000, last: 9999 }]
-  var all = List<Text>(), kept = List<Text>()
+  var all = List<Text>(), kept = List<Text>(), live = List<Object>()
   for at, line in run.lines() {
-    :use(use) = run.steps[at] else {
-      all.push(line)
-      kept.push(line)
-      continue
-    }
+    all.push(line)
+    kept.push(line)
+    match run.steps[at] {
+      :alloc(object) => live.push(run.objects[object])
+      :free(object) => live.retain(other => other != run.objects[object])
+      :use(use) => {
+        fill = "fill {use.instruction} {run.address_of(use)} {use.width}"
+        all.push(fill)
+        kept.push(fill)
 
-    address = run.address_of(use)
-    lines: List<Text> = [line, "fill {use.instruction} {address} {use.width}"]
-    all.extend(lines)
-    all.push("{use.verb} {use.instruction} {9000 + use.offset} {use.width}")
-    if not are_skipped(address, use.width, ranges) { kept.extend(lines) }
+        // In another slot, these bytes may have been freed, or may be allocated later.
+        for base in [1000, 2000, 3000, 9000] {
+          if not are_skipped(base + use.offset, use.width, ranges, live) { continue }
+          operands = "{use.instruction} {base + use.offset} {use.width}"
+          all.extend(["{use.verb} {operands}", "fill {operands}"])
+        }
+      }
+    }
   }
 
   expect run.output(all, ranges) == run.output(kept, ranges)
