@@ -13,6 +13,7 @@ Rules 1 to 6 are about the loads and stores in live objects, whatever `--skip` n
 8. Each count on a `values` line is of accesses to that field.
 9. If I delete the helpers' loads and stores from my trace, the same objects share types.
 10. If I delete the skipped loads, stores and fills from my trace, the same command prints the same declarations and comments.
+11. An array of three or more records whose every field is looped over keeps its records, and gains no union, if two members share their instructions, or another instruction reads some inner items at their own width and kind.
 
 ## Other rules
 - A routine that serves several types, such as `strlen`, joins them, and their differences become unions, unless it's named by `--helper` or `--bulk`.
@@ -29,6 +30,8 @@ Rules 1 to 6 are about the loads and stores in live objects, whatever `--skip` n
 - `free 0` does nothing unless a live allocation starts at 0, and a copy or fill of no bytes does nothing. An allocation of no bytes still takes up its address.
 - Neighboring fields of one width aren't an array unless one instruction steps through them.
 - A hole in an instruction's steps splits an array in two, unless there are eight or more scattered runs on one grid.
+- For records to win over an array, the instruction that shows them has to keep to regular steps in all of that array, or in most of it if no instruction went through all that array's elements. So a few evenly spaced uses of a variant don't break up a table of tagged values, unless they're its only uses.
+- Three or more fields that have a loop each, and that another instruction's array would make one field of, are taken for an unrolled loop. Two are taken for members of a larger record.
 - An array of just two elements needs its instructions to cover half of an element, counting alignment padding.
 - Where the steps leave an array's start open, it's placed, if it can be, so that it makes no union with a neighbor and splits no other instruction's steps. Arrays are placed one at a time, longest first. Each use around one goes by the values of its own field, in a draft of the layout.
 - An access at a constant index is a use of an element. In an array of three or more, it may add a field to the element.

@@ -2,10 +2,15 @@
 //
 // Walks that have one stride and overlap make a candidate. The longest candidate is tried first, so
 // that an outer array comes before those nested in it. One that's accepted takes in the other
-// accesses that agree with it. One that's refused is broken into smaller candidates.
+// accesses that agree with it. One that's refused is broken into smaller candidates. Before
+// it's accepted, shorter arrays of records may challenge it.
+part challenge
+
 import sorted { SortedSet }
 import ./conflicts { Use }
+import ./draft { Draft }
 import ./frame { Frame, Span }
+import ./lookups
 import ./neighbors { Surroundings }
 import ./proposal
 import ./rows { Sweep }
@@ -13,20 +18,26 @@ import ./steps
 import ./trace { max_width }
 import ./track { Track }
 
-// The tracks have been folded into one element. The lengths are innermost first.
-pub data FoundArray { frame: Frame, lengths: List<Size>, tracks: List<Track> }
+// The tracks have been folded into one element, and `is_strict` is for the search in it. The
+// lengths are innermost first.
+pub data FoundArray { frame: Frame, lengths: List<Size>, tracks: List<Track>, is_strict: Bool }
 
 // Each offset of each track ends up in one array, or in `loose`.
 pub data Found { arrays: List<FoundArray>, loose: List<Track> }
 
-pub fn find(size: Size, tracks: [Track]) -> Found {
+// A strict search is for a record whose fields are all known, and don't conflict. No array there
+// may make a union, or take another field for an element that it skipped.
+pub fn find(size: Size, tracks: [Track], is_strict: Bool = false) -> Found {
   if tracks.any(each => each.overlaps_itself()) {
-    return find(size, track.without_overlaps(tracks))
+    return find(size, track.without_overlaps(tracks), is_strict)
   }
 
-  var search = Search(size, tracks)
+  var search = Search(size, tracks, is_strict)
   var walks = List<TrackWalk>()
-  for id, each in search.tracks { search.add_walks(edit walks, id, 0, each.offsets.size) }
+  for id, each in search.tracks {
+    if not search.is_lookup[id] { search.add_walks(edit walks, id, 0, each.offsets.size) }
+  }
+
   search.propose(walks)
   while search.queue.pop(is_tried_before) is some(candidate) { search.settle(candidate) }
 
@@ -47,7 +58,9 @@ type Candidate { id: u32, stride: Size, span: Span, walks: List<TrackWalk> }
 type Search {
   size: Size,
   tracks: [Track],
+  is_strict: Bool,
   common_steps: List<Size>,     // by track
+  is_lookup: List<Bool>,        // by track
   holders: List<List<Holder>>,  // by track, and then by index
   cells: List<Cell>,            // in order of offset
   queue: Heap<Candidate> = Heap(),
@@ -55,9 +68,10 @@ type Search {
   arrays: List<FoundArray> = [],
   array_starts: SortedSet<Int>,
   array_ends: SortedSet<Int>,
+  winner_starts: SortedSet<Int>,  // of the arrays that were accepted ahead of their turn
 }
 
-fn Search.new(size: Size, tracks: [Track]) -> Search {
+fn Search.new(size: Size, tracks: [Track], is_strict: Bool) -> Search {
   var cells = List<Cell>()
   for id, each in tracks {
     for index, offset in each.offsets {
@@ -71,16 +85,21 @@ fn Search.new(size: Size, tracks: [Track]) -> Search {
   Search {
     size,
     tracks,
+    is_strict,
     common_steps,
+    is_lookup: lookups.among(tracks),
     holders,
     cells,
     array_starts: SortedSet(),
     array_ends: SortedSet(),
+    winner_starts: SortedSet(),
   }
 }
 
+fn Candidate.count(self) -> Int { (@span.end - @span.start).ceil_div(@stride) }
+
 // The distance from a candidate's first element to its last.
-fn Candidate.reach(self) -> Int { (@span.end - @span.start - 1) / @stride * @stride }
+fn Candidate.reach(self) -> Int { (@count() - 1) * @stride }
 
 // In a tie, the finer steps go first, since the others may only be skipping elements.
 fn is_tried_before(a: Candidate, b: Candidate) -> Bool {
@@ -100,20 +119,31 @@ fn Search.track_walk(self, track: Size, base: Size, walk: steps.Walk) -> TrackWa
   TrackWalk { track, from, to, stride: walk.stride, span }
 }
 
-fn Search.propose(edit self, take walks: List<TrackWalk>) {
+// Makes candidates of these walks. `id_of` is given each one's position.
+fn group(take walks: List<TrackWalk>, id_of: fn(Size) -> u32) -> List<Candidate> {
   walks.sort_by(walk => (walk.stride, walk.span.start))
 
-  var next = 0
-  while next < walks.size {
-    TrackWalk { stride, span, .. } = walks[next]
-    var candidate = Candidate { id: u32(@spans.size), stride, span, walks: [] }
-    while walks.get(next) is some(walk)
-        and walk.stride == stride
-        and walk.span.start < candidate.span.end {
-      candidate.span.end = max(candidate.span.end, walk.span.end)
-      candidate.walks.push(walk)
+  var candidates = List<Candidate>()
+  for walk in walks {
+    TrackWalk { stride, span, .. } = walk
+    if edit candidates.last() is some(last)
+        and stride == last.stride
+        and span.start < last.span.end {
+      last.span.end = max(last.span.end, span.end)
+      last.walks.push(walk)
+    } else {
+      candidates.push(Candidate { id: id_of(candidates.size), stride, span, walks: [walk] })
+    }
+  }
+
+  candidates
+}
+
+fn Search.propose(edit self, take walks: List<TrackWalk>) {
+  candidates = group(walks, at => u32(@spans.size + at))
+  for candidate in take candidates {
+    for walk in candidate.walks {
       @holders[walk.track][walk.from..walk.to].fill(:candidate(candidate.id))
-      next += 1
     }
 
     @spans.push(candidate.span)
@@ -121,9 +151,12 @@ fn Search.propose(edit self, take walks: List<TrackWalk>) {
   }
 }
 
+fn Search.has_lost_cells(self, candidate: Candidate) -> Bool {
+  candidate.walks.any(walk => @holders[walk.track][walk.from..walk.to].has(:array))
+}
+
 fn Search.settle(edit self, candidate: Candidate) {
-  has_lost_cells = candidate.walks.any(walk => @holders[walk.track][walk.from..walk.to].has(:array))
-  if has_lost_cells or @try_array(candidate) {
+  if @has_lost_cells(candidate) or @try_array(candidate) {
     @propose_remainder(candidate)
   } else {
     @break_up(candidate)
@@ -148,7 +181,7 @@ fn Search.propose_remainder(edit self, candidate: Candidate) {
   @propose(walks)
 }
 
-// Several walks go on one by one, a walk goes on as its plain runs, and a run is given up.
+// Several walks go on one by one, a walk goes on as its parts, and a run is given up.
 fn Search.break_up(edit self, candidate: Candidate) {
   if candidate.walks.size > 1 {
     for walk in candidate.walks { @propose([walk]) }
@@ -157,13 +190,26 @@ fn Search.break_up(edit self, candidate: Candidate) {
 
   TrackWalk { track, from, to, .. } = candidate.walks[0]
   @holders[track][from..to].fill(:nobody)
-  runs = steps.runs(@tracks[track].offsets[from..to], @tracks[track].width)
-  shorter = runs.filter(run => run.to - run.from < to - from)
-  @propose(shorter.map(run => @track_walk(track, from, run)))
+  parts = steps.parts(@tracks[track].offsets[from..to], @tracks[track].width)
+  shorter = parts.filter(walk => walk.to - walk.from < to - from)
+  @propose(shorter.map(walk => @track_walk(track, from, walk)))
 }
 
 fn Search.try_array(edit self, candidate: Candidate) -> Bool {
-  var fit = @best_fit(candidate, candidate.span) else return false
+  offer = @offer_for(candidate) else return false
+  if @is_strict and offer.draft.needs_union() { return false }
+  @accept_best(offer)
+  true
+}
+
+// An array that can be accepted, the cells that it would take, and the ids of its draft's tracks.
+type Offer { draft: Draft, cells: List<Cell>, tracks: List<u32> }
+
+fn Search.offer_for(self, candidate: Candidate) -> Offer? {
+  next_winner = @winner_starts.iter().at_least(candidate.span.start).first() else @size
+  if next_winner < candidate.span.end { return none }
+
+  var fit = try @best_fit(candidate, candidate.span)
   widened = @widened_span(candidate)
   if widened != candidate.span
       and @best_fit(candidate, widened) is some(wider)
@@ -171,8 +217,7 @@ fn Search.try_array(edit self, candidate: Candidate) -> Bool {
     fit = wider
   }
 
-  @accept(candidate, fit.proposed, fit.rivals)
-  true
+  @gather(candidate, fit.proposed, fit.rivals)
 }
 
 // Other instructions that keep to the candidate's stride may show more of its first and last
@@ -186,17 +231,12 @@ fn Search.widened_span(self, candidate: Candidate) -> Span {
 
   var widened = span
   for cell in before + after {
-    Track { offsets, width, .. } = @tracks[cell.track]
-
-    // The track's next offset in the direction of the span has to be inside it.
-    inward = offsets.get(Int(cell.index) + (span.start - cell.offset).sign()) else continue
-    is_in_step = span.start <= inward < span.end and @common_steps[cell.track] % stride == 0
     wider = Span {
       start: min(widened.start, cell.offset),
-      end: max(widened.end, cell.offset + width),
+      end: max(widened.end, cell.offset + @tracks[cell.track].width),
     }
 
-    if is_in_step
+    if @is_in_step(cell, candidate)
         and wider.end - wider.start <= size
         and room.start <= wider.start
         and wider.end <= room.end {
@@ -207,7 +247,28 @@ fn Search.widened_span(self, candidate: Candidate) -> Span {
   widened
 }
 
-// An array that can be accepted, and the candidates that will be its alternatives.
+// Says whether a cell's instruction keeps to a candidate's stride, from there into its span.
+fn Search.is_in_step(self, cell: Cell, candidate: Candidate) -> Bool {
+  Candidate { span, stride, .. } = candidate
+  offsets = @tracks[cell.track].offsets
+  inward = (span.start - cell.offset).sign()
+  if @common_steps[cell.track] % stride == 0 {
+    return offsets.get(Int(cell.index) + inward) is some(next) and span.start <= next < span.end
+  }
+
+  // One that serves two members comes to this place in every element, and to another in between.
+  var at = Int(cell.index)
+  for _ in 1..candidate.count() {
+    target = offsets[at] + inward * stride
+    next = offsets.partition_point(offset => offset < target)
+    if offsets.get(next) != target or next == at + inward { return false }
+    at = next
+  }
+
+  candidate.count() >= steps.min_records
+}
+
+// An array that fits, and the candidates that will be its alternatives.
 type Fit { proposed: proposal.Proposal, rivals: Set<u32> }
 
 // Looks for an array over this span, which has all of the candidate's.
@@ -320,8 +381,17 @@ fn Search.first_cell_from(self, offset: Int) -> Size {
   @cells.partition_point(cell => cell.offset < offset)
 }
 
+fn Search.cell_count(self, span: Span) -> Int {
+  @first_cell_from(span.end) - @first_cell_from(span.start)
+}
+
 fn Search.verdict(self, proposed: proposal.Proposal, cell: Cell) -> proposal.Verdict {
-  proposed.judge(cell.offset, @tracks[cell.track].width, @common_steps[cell.track])
+  verdict = proposed.judge(cell.offset, @tracks[cell.track].width, @common_steps[cell.track])
+  if verdict is :member and @is_strict and proposed.skips(cell.offset) {
+    :obstacle
+  } else {
+    verdict
+  }
 }
 
 // Returns the other candidates that conflict with this array, which will be left whole to become
@@ -344,9 +414,14 @@ fn Search.rivals(self, candidate: Candidate, proposed: proposal.Proposal) -> Set
   if rivals.has_all(in_the_way) { rivals } else { none }
 }
 
-fn Search.accept(edit self, candidate: Candidate, proposed: proposal.Proposal, rivals: Set<u32>) {
+fn Search.gather(
+  self,
+  candidate: Candidate,
+  proposed: proposal.Proposal,
+  rivals: Set<u32>,
+) -> Offer {
   chosen = proposed.frame
-  var taken = Map<u32, List<Size>>()
+  var taken = Map<u32, List<Size>>(), cells = List<Cell>()
   for position in @first_cell_from(chosen.start)..@first_cell_from(chosen.end()) {
     cell = @cells[position]
     is_member = match @holders[cell.track][cell.index] {
@@ -358,36 +433,36 @@ fn Search.accept(edit self, candidate: Candidate, proposed: proposal.Proposal, r
 
     if not is_member { continue }
     taken.get_or_insert(cell.track, []).push(cell.offset)
-    @holders[cell.track][cell.index] = :array
+    cells.push(cell)
   }
 
-  sweeps = taken.filter_map((id, offsets) => {
+  tracks =
+    taken.map((id, offsets) => Track { ..@tracks[id].at(offsets), is_lookup: @is_lookup[id] })
+  Offer { draft: Draft(chosen, tracks), cells, tracks: taken.keys() }
+}
+
+fn Search.accept(edit self, offer: Offer) {
+  for cell in offer.cells { @holders[cell.track][cell.index] = :array }
+
+  chosen = offer.draft.frame
+  sweeps = offer.draft.taken.filter_map(each => {
     Sweep {
-      step: try @tracks[id].usual_step,
-      first: offsets[0],
-      last: offsets[offsets.size - 1],
-      count: offsets.size,
+      step: try each.usual_step,
+      first: each.offsets[0],
+      last: each.offsets[each.offsets.size - 1],
+      count: each.offsets.size,
     }
   })
 
-  tracks = taken.map((id, offsets) => fold_track(chosen, @tracks[id], offsets))
-  @arrays.push(FoundArray { frame: chosen, lengths: rows.lengths(chosen, sweeps), tracks })
+  @arrays.push(FoundArray {
+    frame: chosen,
+    lengths: rows.lengths(chosen, sweeps),
+    tracks: offer.draft.folded,
+    is_strict: @is_strict or offer.draft.is_certain(),
+  })
+
   _ = @array_starts.add(chosen.start)
   _ = @array_ends.add(chosen.end())
-}
-
-fn fold_track(chosen: Frame, source: Track, offsets: [Size]) -> Track {
-  var folded = List<Size>()
-  for offset in offsets {
-    inner = chosen.fold(offset, source.width) else panic("a member is inside one element")
-    if folded.last() != inner { folded.push(inner) }
-  }
-
-  Track {
-    ..source.at(folded),
-    meanings: source.meanings.folded(chosen, source.width),
-    guess: source.guess.folded(chosen, source.width),
-  }
 }
 
 fn Search.loose_tracks(self) -> List<Track> {

@@ -7,6 +7,15 @@ pub data Frame { start: Size, stride: Size, count: Size } where stride > 0
 
 pub fn Frame.end(self) -> Int { @start + @stride * @count }
 
+pub fn Frame.span(self) -> Span { Span { start: @start, end: @end() } }
+
+// Returns just the elements that overlap a span.
+pub fn Frame.part_over(self, span: Span) -> Frame {
+  first = (span.start - @start).floor_div(@stride).clamp(0, @count)
+  end = (span.end - @start).ceil_div(@stride).clamp(first, @count)
+  Frame { start: @start + first * @stride, stride: @stride, count: end - first }
+}
+
 pub fn Frame.is_inside(self, span: Span) -> Bool { span.start <= @start and @end() <= span.end }
 
 // Returns the offset within its element of an access that lies inside a single element.

@@ -25,3 +25,10 @@ test "an access folds only if it's inside one element" {
   expect frame.fold(8, 8) == 0 and frame.fold(20, 4) == 4
   expect frame.fold(each(4, 7, 13, 21, 24), 4) is none
 }
+
+test "a part of an array has the elements that a span overlaps" {
+  frame = Frame { start: 8, stride: 8, count: 4 }
+  expect frame.part_over(Span { start: 23, end: 25 }) == Frame { start: 16, stride: 8, count: 2 }
+  expect frame.part_over(Span { start: 0, end: 99 }) == frame
+  expect frame.part_over(each(Span { start: 0, end: 8 }, Span { start: 40, end: 99 })).count == 0
+}

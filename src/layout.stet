@@ -136,7 +136,12 @@ fn Layout.meanings_by_field(self, track: Track) -> Profile {
 type Builder { fields: List<Field> = [] }
 
 // Returns the members of a record of this size.
-fn Builder.arrange(edit self, size: Size, tracks: [Track]) -> List<Member> {
+fn Builder.arrange(
+  edit self,
+  size: Size,
+  tracks: [Track],
+  is_strict: Bool = false,
+) -> List<Member> {
   claim is_gapless(result, size) and all_add_up(result)
 
   // Each union has two uses that are in conflict.
@@ -144,11 +149,11 @@ fn Builder.arrange(edit self, size: Size, tracks: [Track]) -> List<Member> {
     if member.shape is :union(_) { has_conflict(tracks, member.offset, member.end()) }
   }
 
-  array_search.Found { arrays, loose } = array_search.find(size, tracks)
+  array_search.Found { arrays, loose } = array_search.find(size, tracks, is_strict)
   var members = @make_fields(loose)
   for array in take arrays {
     stride = array.frame.stride
-    var member = as_one(@arrange(stride, array.tracks), stride)
+    var member = as_one(@arrange(stride, array.tracks, array.is_strict), stride)
     for length in array.lengths {
       member = Member { offset: 0, size: member.size * length, shape: :array(length, member) }
     }

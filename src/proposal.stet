@@ -77,8 +77,13 @@ pub fn Proposal.judge(self, offset: Size, width: Size, common_step: Size) -> Ver
   if is_in_step { return :member }
 
   // This would be a field that was only seen in one element, as in `items[3].flag`.
-  element = offset - start
-  if not @is_pair and @touches(element, element + @frame.stride) { :member } else { :obstacle }
+  if @is_pair or @skips(offset) { :obstacle } else { :member }
+}
+
+// Says whether its own steps left out the element that has this offset.
+pub fn Proposal.skips(self, offset: Size) -> Bool {
+  element = offset - (offset - @frame.start) % @frame.stride
+  not @touches(element, element + @frame.stride)
 }
 
 fn Proposal.touches(self, start: Int, end: Int) -> Bool {

@@ -7,6 +7,9 @@ pub data Walk { from: Size, to: Size, stride: Size }
 // So many separate runs on one grid aren't there by chance.
 const min_scattered_runs = 8
 
+// Regular steps through so many records aren't there by chance either.
+pub const min_records = 3
+
 // Returns one walk for all the offsets if there is one, and otherwise their plain runs.
 pub fn walks(offsets: [Size], width: Size) -> List<Walk> {
   stride = stride_of_all(offsets, width) else return runs(offsets, width)
@@ -29,6 +32,61 @@ pub fn runs(offsets: [Size], width: Size) -> List<Walk> {
   }
 
   found
+}
+
+// Returns the walks that go through enough records in a row, and skip none. Two are enough if there
+// are more inside them, and then the walks inside follow.
+pub fn record_walks(offsets: [Size], width: Size) -> List<Walk> {
+  stride = gapless_stride(offsets, width)
+    else return runs(offsets, width).filter(run => run.stride > width)
+
+  if stride == width { return [] }
+  whole = Walk { from: 0, to: offsets.size, stride }
+  if not is_pair(offsets, stride) { return [whole] }
+  inner = in_each_half(offsets, stride, half => record_walks(half, width))
+  if inner.is_empty() { inner } else { [whole] + inner }
+}
+
+// Says whether the offsets go through the same several items in each of enough records.
+pub fn is_nested_loop(offsets: [Size], width: Size) -> Bool {
+  walk = record_walks(offsets, width).first() else return false
+  items = offsets.partition_point(at => at < offsets[0] + walk.stride)
+  for i in items..offsets.size {
+    if offsets[i] - offsets[i - items] != walk.stride { return false }
+  }
+
+  items > 1 and offsets.size % items == 0
+}
+
+// Returns what's left of a walk that makes no array: its plain runs, or a pair's arrays of records.
+pub fn parts(offsets: [Size], width: Size) -> List<Walk> {
+  if gapless_stride(offsets, width) is some(stride)
+      and is_pair(offsets, stride)
+      and not record_walks(offsets, width).is_empty() {
+    in_each_half(offsets, stride, half => walks(half, width))
+  } else {
+    runs(offsets, width)
+  }
+}
+
+fn gapless_stride(offsets: [Size], width: Size) -> Size? {
+  stride = try stride_of_all(offsets, width)
+  for i in 1..offsets.size {
+    if offsets[i] - offsets[i - 1] > stride { return none }
+  }
+
+  stride
+}
+
+fn is_pair(offsets: [Size], stride: Size) -> Bool {
+  offsets[offsets.size - 1] - offsets[0] < 2 * stride
+}
+
+fn in_each_half(offsets: [Size], stride: Size, find: fn([Size]) -> List<Walk>) -> List<Walk> {
+  half = offsets.partition_point(at => at < offsets[0] + stride)
+  second =
+    find(offsets[half..]).map(walk => Walk { ..walk, from: half + walk.from, to: half + walk.to })
+  find(offsets[..half]) + second
 }
 
 // Returns the largest number that divides every step, or 0 if there are no steps.

@@ -13,6 +13,7 @@ pub data Track {
   usual_step: Size? = none,
   meanings: Profile = Profile([]),
   guess: Guess = :everywhere(:unclear),
+  is_lookup: Bool = false,  // whether it only picks items out of arrays that others loop over
 }
 
 // Returns the same accessor at other offsets, which may be in any order and may repeat.
@@ -26,6 +27,7 @@ pub fn Track.at(self, take offsets: List<Size>) -> Track {
     usual_step: @usual_step,
     meanings: @meanings,
     guess: @guess,
+    is_lookup: @is_lookup,
   }
 }
 

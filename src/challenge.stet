@@ -1,0 +1,93 @@
+// Lets arrays of records challenge a longer array before it's accepted. An instruction that wanders
+// over the records reaches further than one that steps through them, so its array is tried first.
+part of array_search
+
+// A challenger is never queued, so it holds no cells.
+const challenger_id = u32.max_value()
+
+// Each challenger reads all the cells in its span. Those that lose may read them this many times.
+const max_wasted_passes = 4
+
+// Accepts this array, or else the records that win over it. Their stride has to be above
+// `min_stride`.
+fn Search.accept_best(edit self, offer: Offer, min_stride: Size = 0) {
+  disputed = offer.draft.frame
+  var allowance = max_wasted_passes * @cell_count(@window_around(disputed.span()))
+  var has_lost = false
+  for challenger in @challengers(offer, min_stride) {
+    if allowance < 0 { break }
+    if @has_lost_cells(challenger) { continue }
+    if @offer_for(challenger) is some(records)
+        and records.draft.frame.count >= min(challenger.count(), steps.min_records)
+        and @takes_every_cell(records)
+        and records.draft.beats(disputed) {
+      first = @arrays.size
+      @accept_best(records, challenger.stride)
+      for array in @arrays[first..] { _ = @winner_starts.add(array.frame.start) }
+      has_lost = true
+    } else {
+      allowance -= @cell_count(challenger.span)
+    }
+  }
+
+  if not has_lost { @accept(offer) }
+}
+
+// Records may stick out of the array that they challenge, but longer ones have had their turn.
+fn Search.window_around(self, span: Span) -> Span {
+  (room, size) = (@room_around(span), span.end - span.start)
+  Span { start: max(room.start, span.start - size), end: min(room.end, span.end + size) }
+}
+
+// Returns them in the order to try them.
+fn Search.challengers(self, offer: Offer, min_stride: Size) -> List<Candidate> {
+  disputed = offer.draft.frame
+  window = @window_around(disputed.span())
+  is_regular = offer.draft.has_loop()
+
+  var walks = List<TrackWalk>()
+  for at in offer.draft.doubters() {
+    track = Int(offer.tracks[at])
+    Track { offsets, width, .. } = @tracks[track]
+    (from, to) = positions_in(window, offsets)
+    found = steps.record_walks(offsets[from..to], width)
+      .map(walk => @track_walk(track, from, walk))
+      .filter(walk => {
+        walk.stride > min_stride
+          and walk.stride != disputed.stride
+          and disputed.part_over(walk.span).count > 1
+      })
+
+    // A few of a scattered instruction's steps are regular by chance.
+    taken = offer.draft.taken[at].offsets
+    strays = count_outside(found.map(walk => walk.span), taken)
+    if strays == 0 or (2 * strays < taken.size and not is_regular) { walks.extend(found) }
+  }
+
+  var candidates = group(walks, _ => challenger_id)
+  candidates.sort_with(is_tried_before)
+  candidates
+}
+
+// The spans are in order of their starts.
+fn count_outside(spans: [Span], offsets: [Size]) -> Int {
+  var rest = offsets, count = 0
+  for span in spans {
+    (from, to) = positions_in(span, rest)
+    count += from
+    rest = rest[to..]
+  }
+
+  count + rest.size
+}
+
+fn positions_in(span: Span, offsets: [Size]) -> (Size, Size) {
+  (offsets.partition_point(at => at < span.start), offsets.partition_point(at => at < span.end))
+}
+
+fn Search.takes_every_cell(self, offer: Offer) -> Bool {
+  span = offer.draft.frame.span()
+  before = @cells[@first_cell_from(span.start - max_width)..@first_cell_from(span.start)]
+  offer.cells.size == @cell_count(span)
+    and before.all(cell => cell.offset + @tracks[cell.track].width <= span.start)
+}

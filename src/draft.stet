@@ -1,0 +1,163 @@
+// An array with the accesses that it would take, to be weighed against another over the same bytes.
+import ./conflicts
+import ./frame { Frame, Span }
+import ./steps
+import ./track { Track }
+
+// How a track goes through the elements.
+type Habit =
+  | complete  // It has each of its fields in every element.
+  | ragged  // It starts at the same places in each, and runs on for any length, as along a string.
+  | scattered
+
+pub type Draft {
+  pub readonly frame: Frame,
+  pub readonly taken: List<Track>,
+  pub readonly folded: List<Track>,  // the same tracks, in one element
+  habits: List<Habit>,               // by track
+}
+
+// Each access has to lie inside one element.
+pub fn Draft.new(frame: Frame, take taken: List<Track>) -> Draft {
+  folded = taken.map(each => fold_track(frame, each))
+  habits = List.filled_by(taken.size, i => {
+    if taken[i].offsets.size / folded[i].offsets.size == frame.count {
+      Habit.complete
+    } else {
+      Habit.scattered
+    }
+  })
+
+  // A track that adds no field to the complete ones may be ragged just by chance.
+  var draft = Draft { frame, taken, folded, habits }
+  for i in draft.tracks_beyond(draft.complete_fields()) {
+    if is_ragged(frame, draft.taken[i]) { draft.habits[i] = :ragged }
+  }
+
+  draft
+}
+
+fn fold_track(array: Frame, source: Track) -> Track {
+  var folded = List<Size>()
+  for offset in source.offsets {
+    inner = array.fold(offset, source.width) else panic("a member is inside one element")
+    if folded.last() != inner { folded.push(inner) }
+  }
+
+  Track {
+    ..source.at(folded),
+    meanings: source.meanings.folded(array, source.width),
+    guess: source.guess.folded(array, source.width),
+  }
+}
+
+fn is_ragged(array: Frame, source: Track) -> Bool {
+  Track { offsets, width, .. } = source
+  if offsets.size < array.count { return false }
+
+  var visits = Map<Size, Int>()
+  for offset in offsets { visits.increment(offset % array.stride) }
+  for i, offset in offsets {
+    runs_on = i > 0 and offsets[i - 1] + width == offset
+    if not runs_on and visits[offset % array.stride] < array.count { return false }
+  }
+
+  true
+}
+
+fn fields_of(folded: Track) -> List<Span> {
+  folded.offsets.map(start => Span { start, end: start + folded.width })
+}
+
+// Returns the fields of the tracks that are chosen by their positions.
+fn Draft.fields_where(self, is_chosen: fn(Size) -> Bool) -> Set<Span> {
+  var fields = Set<Span>()
+  for i, each in @folded {
+    if is_chosen(i) { fields.extend(fields_of(each)) }
+  }
+
+  fields
+}
+
+fn Draft.complete_fields(self) -> Set<Span> { @fields_where(i => @habits[i] is :complete) }
+
+// Returns the positions of the tracks that have a field besides these.
+fn Draft.tracks_beyond(self, fields: Set<Span>) -> List<Size> {
+  var found = List<Size>()
+  for i, each in @folded {
+    if not fields_of(each).all(field => fields.has(field)) { found.push(i) }
+  }
+
+  found
+}
+
+pub fn Draft.needs_union(self) -> Bool {
+  conflicts.are_in_all([Span { start: 0, end: @frame.stride }], @folded)
+}
+
+fn Draft.is_loop(self, track: Size) -> Bool { @habits[track] is not :scattered }
+
+pub fn Draft.has_loop(self) -> Bool { @habits.any(habit => habit is not :scattered) }
+
+// Says whether every field is looped over.
+fn Draft.is_looped(self) -> Bool { @tracks_beyond(@fields_where(i => @is_loop(i))).is_empty() }
+
+// Says whether the loops leave no doubt about an element's fields.
+pub fn Draft.is_certain(self) -> Bool {
+  @frame.count >= steps.min_records and @is_looped() and not @needs_union()
+}
+
+// Returns the positions of the tracks that could show a better array. Unless there's a union, those
+// don't include one whose fields some instruction used in every element.
+pub fn Draft.doubters(self) -> List<Size> {
+  @tracks_beyond(if @needs_union() { Set() } else { @complete_fields() })
+}
+
+// Says whether these records, which take every access to their bytes, win over another array.
+pub fn Draft.beats(self, other: Frame) -> Bool {
+  not @needs_union()
+    and (@refolded(other).needs_union() or (@is_looped() and @is_blurred_by(other.stride)))
+}
+
+// Returns what another array makes of these accesses.
+fn Draft.refolded(self, other: Frame) -> Draft {
+  part = other.part_over(@frame.span())
+  taken =
+    @taken.map(each => each.at(each.offsets.filter(at => part.fold(at, each.width) is not none)))
+  Draft(part, taken.filter(each => not each.offsets.is_empty()))
+}
+
+// Fields that another stride would make into one.
+type Merger {
+  fields: Set<Size> = Set(),
+  most_by_any: Size = 0,  // how many of them one track has
+  most_by_loop: Size = 0,
+  has_wide_loop: Bool = false,  // whether some loop has fields that are at least that stride apart
+}
+
+// Says whether another stride would make one field of members that the loops keep apart.
+fn Draft.is_blurred_by(self, stride: Size) -> Bool {
+  period = stride.gcd(@frame.stride)
+  var mergers = Map<(Size, Size), Merger>()
+  for i, each in @folded {
+    is_wide = each.offsets[each.offsets.size - 1] - each.offsets[0] >= period
+    for phase, offsets in each.offsets.group_by(offset => offset % period) {
+      edit merger = mergers.get_or_insert((phase, each.width), Merger {})
+      merger.fields.extend(offsets)
+      merger.most_by_any = max(merger.most_by_any, offsets.size)
+      if not @is_loop(i) { continue }
+      merger.most_by_loop = max(merger.most_by_loop, offsets.size)
+      if is_wide { merger.has_wide_loop = true }
+    }
+  }
+
+  // Making one string of two could also put a field where the other left off.
+  hides_fields = @habits.has(:ragged) and mergers.map((_, merger) => merger.fields.size).max() == 2
+
+  // Three or more fields with a narrow loop each are likelier to be one loop that was unrolled.
+  mergers.any((_, merger) => match merger.fields.size {
+    1 => hides_fields
+    2 if merger.most_by_any == 1 => true
+    else => merger.has_wide_loop and merger.most_by_loop < merger.fields.size
+  })
+}
