@@ -955,3 +955,45 @@ test "scattered reads of an inner array change only its comment" with scenarios 
     """
   expect_result("", input, CommandResult { stdout })
 }
+
+fn stored_by_columns(row_count: Int, length: Int, width: Int) -> Text {
+  var input = "alloc 1 0 {row_count * length * width}\n"
+  for column in 0..length {
+    for row in 0..row_count {
+      input.add("store 2 {(row * length + column) * width} {width}\n")
+    }
+  }
+
+  input
+}
+
+test "an unrolled pass doesn't change a matrix's rows" with scenarios {
+  var input = stored_by_columns(10, 10, 4)
+  for i in 0..100 { input.add("load {3 + i % 4} {4 * i} 4\n") }
+  expected = """
+    struct type_1 \{
+      uint32_t array_0[10][10];         // 100 stores by 0x2; 100 loads by 0x3, 0x4, 0x5, 0x6
+    };
+    """
+  with_tool(() => {
+    expect run_command("", input: input).stdout.contains(expected)
+  })
+}
+
+test "reading a board's diagonals doesn't change its rows" with scenarios {
+  var input = stored_by_columns(6, 7, 1)
+  for row in 3..6 {
+    for column in 0..4 {
+      for i in 0..4 { input.add("load 3 {7 * (row - i) + column + i} 1\n") }
+    }
+  }
+
+  expected = """
+    struct type_1 \{
+      uint8_t array_0[6][7];            // 42 stores by 0x2; 48 loads by 0x3
+    };
+    """
+  with_tool(() => {
+    expect run_command("", input: input).stdout.contains(expected)
+  })
+}
