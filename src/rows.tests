@@ -1,3 +1,5 @@
+import ./printed { output_for }
+
 const twelve = Frame { start: 8, stride: 4, count: 12 }
 
 fn whole(step: Size) -> Sweep { Sweep { step, first: 8, last: 52, count: 12 } }
@@ -17,4 +19,37 @@ test "one column is enough if it's in every row, and isn't just every second ele
   expect lengths(twelve, [Sweep { step: 12, first: 8, last: 32, count: 3 }]) == [12]
   expect lengths(twelve, [Sweep { step: 24, first: 8, last: 32, count: 2 }]) == [12]
   expect lengths(twelve, [Sweep { step: 8, first: 8, last: 48, count: 6 }]) == [12]
+}
+
+type Side = Int where 3 <= it <= 9
+
+// Goes down the first columns of a matrix of 16-byte records, and loads the first items of each.
+fn down_columns(instruction: Int, count: Int, length: Int, columns: Int, items: Int) -> List<Text> {
+  var lines = List<Text>()
+  for column in 0..columns {
+    for item in 0..items {
+      for at in column..count by length { lines.push("load {instruction} {16 * at + 4 * item} 4") }
+    }
+  }
+
+  lines
+}
+
+test "of two row lengths that don't nest, the one that's shown by more elements wins" (
+  sides: (Side, Side),
+  columns: (u8, u8),
+) {
+  (a, b) = sides
+  if a % b == 0 or b % a == 0 { return }
+  (count, a_columns, b_columns) = (a * b, 1 + Int(columns.0) % a, 1 + Int(columns.1) % b)
+  (a_items, b_items) = each((1, 1), (1, 3))
+  allocation: List<Text> = ["alloc 1 0 {16 * count}"]
+  lines = allocation
+    + down_columns(2, count, 1, 1, 3)
+    + down_columns(3, count, a, a_columns, a_items)
+    + down_columns(4, count, b, b_columns, b_items)
+
+  lead = a_columns * b - b_columns * a
+  length = if lead > 0 { a } else if lead < 0 { b } else { min(a, b) }
+  expect output_for(lines, 8).contains("} array_0[{count / length}][{length}];")
 }
