@@ -57,7 +57,7 @@ Numbers have 64 bits, and are decimal, or hex after `0x`. An instruction is any 
 ## Reading the output
 - **Types.** Objects that one ordinary instruction loads from or stores to share a type. Copies, fills and bulk routines only show in its comment.
 - **Names** end in the member's offset from the start of the object, in hex. In an array, that's its offset in the first element.
-- **Arrays** are where an instruction's offsets go in regular steps. A dense array gets rows, as in `[3][4]`, if an instruction goes down its columns. Where regular steps show three or more records, and every access there fits them without a union, they win over an array that needs one.
+- **Arrays** are where an instruction's offsets go in regular steps. A dense array gets rows, as in `[3][4]`, if an instruction goes down its columns. Of two row lengths where neither divides the other, the one whose instruction touched more elements wins, or in a tie the shorter. Where regular steps show three or more records, and every access there fits them without a union, they win over an array that needs one.
 - **Links** are fields through which a pointer into another live object was moved, and never a plain number. A value counts only for the field that it went through, and a field of an array's element is one field across all the elements. A link is `void *` if it points into the middle of objects, or to several types. A value that points into its own object, just past an object, into freed memory or into a `--skip` range is *inconclusive*, unless another live object is there. The `values` line counts what was moved through its own field, and is left out if none of that pointed into another object.
 - **Unions** hold uses of the same bytes that differ in width, in position, or in what they point to. Inside an array, those uses may have been in different elements, and each alternative's comment names the elements that didn't have it.
 - **Unknown bytes** are `unknown_` members. If a field was accessed in only some of an array's elements, its comment names the others.

@@ -13,7 +13,7 @@ import ./frame { Frame, Span }
 import ./lookups
 import ./neighbors { Surroundings }
 import ./proposal
-import ./rows { Sweep }
+import ./rows
 import ./steps
 import ./trace { max_width }
 import ./track { Track }
@@ -445,15 +445,7 @@ fn Search.accept(edit self, offer: Offer) {
   for cell in offer.cells { @holders[cell.track][cell.index] = :array }
 
   chosen = offer.draft.frame
-  sweeps = offer.draft.taken.filter_map(each => {
-    Sweep {
-      step: try each.usual_step,
-      first: each.offsets[0],
-      last: each.offsets[each.offsets.size - 1],
-      count: each.offsets.size,
-    }
-  })
-
+  sweeps = offer.draft.taken.filter_map(each => rows.sweep_of(chosen, each))
   @arrays.push(FoundArray {
     frame: chosen,
     lengths: rows.lengths(chosen, sweeps),

@@ -1,19 +1,42 @@
 // Splits a dense array into rows. Its offsets alone can't tell `a[3][4]` from `a[12]`, but an
 // instruction that goes down the columns keeps stepping by a whole row.
 import ./frame { Frame }
+import ./track { Track }
 
-// What one instruction did in an array: its usual step, and how many offsets it used from `first`
-// to `last`.
-pub data Sweep { step: Size, first: Size, last: Size, count: Size }
+// What one instruction did in an array: its usual step, how many offsets it used from `first` to
+// `last`, and how many elements those are in.
+pub data Sweep { step: Size, first: Size, last: Size, count: Size, elements: Size }
+
+// The track has just its offsets in this array. Returns none if it has no usual step.
+pub fn sweep_of(frame: Frame, track: Track) -> Sweep? {
+  step = try track.usual_step
+  offsets = track.offsets
+  var indexes = offsets.map(offset => (offset - frame.start) / frame.stride)
+  indexes.dedup()
+  Sweep {
+    step,
+    first: offsets[0],
+    last: offsets[offsets.size - 1],
+    count: offsets.size,
+    elements: indexes.size,
+  }
+}
 
 // Returns the array's lengths, innermost first. Their product is the frame's count.
 pub fn lengths(frame: Frame, sweeps: [Sweep]) -> List<Size> {
-  var found = List<Size>(), inner = 1
-  for length in sweeps.filter_map(sweep => row_length(frame, sweep)).sorted() {
-    if length > inner and length % inner == 0 {
-      found.push(length / inner)
-      inner = length
+  // Of two row lengths that don't nest, the sweep through more elements wins, or else the shorter.
+  var nested = List<Size>()
+  for sweep in sweeps.sorted_by(each => (-each.elements, each.step)) {
+    length = row_length(frame, sweep) else continue
+    if nested.all(other => length % other == 0 or other % length == 0) {
+      _ = nested.push_unique(length)
     }
+  }
+
+  var found = List<Size>(), inner = 1
+  for length in nested.sorted() {
+    found.push(length / inner)
+    inner = length
   }
 
   found.push(frame.count / inner)

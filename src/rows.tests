@@ -2,7 +2,7 @@ import ./printed { output_for }
 
 const twelve = Frame { start: 8, stride: 4, count: 12 }
 
-fn whole(step: Size) -> Sweep { Sweep { step, first: 8, last: 52, count: 12 } }
+fn whole(step: Size) -> Sweep { Sweep { step, first: 8, last: 52, count: 12, elements: 12 } }
 
 test "a step of several elements is a row, if rows fill the array" {
   expect lengths(twelve, [whole(16)]) == [4, 3]
@@ -15,10 +15,10 @@ test "rows nest where one divides another" {
 }
 
 test "one column is enough if it's in every row, and isn't just every second element" {
-  expect lengths(twelve, [Sweep { step: 16, first: 12, last: 44, count: 3 }]) == [4, 3]
-  expect lengths(twelve, [Sweep { step: 12, first: 8, last: 32, count: 3 }]) == [12]
-  expect lengths(twelve, [Sweep { step: 24, first: 8, last: 32, count: 2 }]) == [12]
-  expect lengths(twelve, [Sweep { step: 8, first: 8, last: 48, count: 6 }]) == [12]
+  expect lengths(twelve, [Sweep { step: 16, first: 12, last: 44, count: 3, elements: 3 }]) == [4, 3]
+  expect lengths(twelve, [Sweep { step: 12, first: 8, last: 32, count: 3, elements: 3 }]) == [12]
+  expect lengths(twelve, [Sweep { step: 24, first: 8, last: 32, count: 2, elements: 2 }]) == [12]
+  expect lengths(twelve, [Sweep { step: 8, first: 8, last: 48, count: 6, elements: 6 }]) == [12]
 }
 
 type Side = Int where 3 <= it <= 9
