@@ -32,6 +32,7 @@ Rules 1 to 6 are about the loads and stores in live objects, whatever `--skip` n
 - A hole in an instruction's steps splits an array in two, unless there are eight or more scattered runs on one grid.
 - For records to win over an array, the instruction that shows them has to keep to regular steps in all of that array, or in most of it if no instruction went through all that array's elements. So a few evenly spaced uses of a variant don't break up a table of tagged values, unless they're its only uses.
 - Three or more fields that have a loop each, and that another instruction's array would make one field of, are taken for an unrolled loop. Two are taken for members of a larger record.
+- Where more than 32 instructions' steps share a stride and make no array together, as in an arena, one that made under a 32nd of the accesses in its span gets arrays only from its runs of equal steps.
 - An array of just two elements needs its instructions to cover half of an element, counting alignment padding.
 - Where the steps leave an array's start open, it's placed, if it can be, so that it makes no union with a neighbor and splits no other instruction's steps. Arrays are placed one at a time, longest first. Each use around one goes by the values of its own field, in a draft of the layout.
 - An access at a constant index is a use of an element. In an array of three or more, it may add a field to the element.

@@ -181,14 +181,21 @@ fn Search.propose_remainder(edit self, candidate: Candidate) {
   @propose(walks)
 }
 
+// Trying a walk reads every cell in its span. If a candidate has more walks than this, one is tried
+// alone only if it has at least one in this many of those cells.
+const max_passes = 32
+
 // Several walks go on one by one, a walk goes on as its parts, and a run is given up.
 fn Search.break_up(edit self, candidate: Candidate) {
-  if candidate.walks.size > 1 {
-    for walk in candidate.walks { @propose([walk]) }
-    return
+  is_crowded = candidate.walks.size > max_passes
+  for walk in candidate.walks {
+    is_drowned = is_crowded and @cell_count(walk.span) > max_passes * (walk.to - walk.from)
+    if candidate.walks.size == 1 or is_drowned { @propose_parts(walk) } else { @propose([walk]) }
   }
+}
 
-  TrackWalk { track, from, to, .. } = candidate.walks[0]
+fn Search.propose_parts(edit self, whole: TrackWalk) {
+  TrackWalk { track, from, to, .. } = whole
   @holders[track][from..to].fill(:nobody)
   parts = steps.parts(@tracks[track].offsets[from..to], @tracks[track].width)
   shorter = parts.filter(walk => walk.to - walk.from < to - from)
