@@ -209,8 +209,8 @@ fn Search.try_array(edit self, candidate: Candidate) -> Bool {
   true
 }
 
-// An array that can be accepted, the cells that it would take, and the ids of its draft's tracks.
-type Offer { draft: Draft, cells: List<Cell>, tracks: List<u32> }
+// An array that can be accepted, and the positions of the cells and the tracks in its draft.
+type Offer { draft: Draft, cells: List<u32>, tracks: List<u32> }
 
 fn Search.offer_for(self, candidate: Candidate) -> Offer? {
   next_winner = @winner_starts.iter().at_least(candidate.span.start).first() else @size
@@ -428,7 +428,7 @@ fn Search.gather(
   rivals: Set<u32>,
 ) -> Offer {
   chosen = proposed.frame
-  var taken = Map<u32, List<Size>>(), cells = List<Cell>()
+  var taken = Map<u32, List<Size>>(), cells = List<u32>()
   for position in @first_cell_from(chosen.start)..@first_cell_from(chosen.end()) {
     cell = @cells[position]
     is_member = match @holders[cell.track][cell.index] {
@@ -440,7 +440,7 @@ fn Search.gather(
 
     if not is_member { continue }
     taken.get_or_insert(cell.track, []).push(cell.offset)
-    cells.push(cell)
+    cells.push(u32(position))
   }
 
   tracks =
@@ -449,7 +449,7 @@ fn Search.gather(
 }
 
 fn Search.accept(edit self, offer: Offer) {
-  for cell in offer.cells { @holders[cell.track][cell.index] = :array }
+  for at in offer.cells { @holders[@cells[at].track][@cells[at].index] = :array }
 
   chosen = offer.draft.frame
   sweeps = offer.draft.taken.filter_map(each => rows.sweep_of(chosen, each))

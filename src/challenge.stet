@@ -6,17 +6,28 @@ part of array_search
 const challenger_id = u32.max_value()
 
 // Each challenger reads all the cells in its span. Those that lose may read them this many times.
-const max_wasted_passes = 4
+const max_wasted_passes = 2
+
+const sample_size = 8
 
 // Accepts this array, or else the records that win over it. Their stride has to be above
 // `min_stride`.
 fn Search.accept_best(edit self, offer: Offer, min_stride: Size = 0) {
-  disputed = offer.draft.frame
+  challengers = @challengers(offer, min_stride)
+  if challengers.is_empty() { return @accept(offer) }
+
+  (disputed, has_union) = (offer.draft.frame, offer.draft.needs_union())
   var allowance = max_wasted_passes * @cell_count(@window_around(disputed.span()))
   var has_lost = false
-  for challenger in @challengers(offer, min_stride) {
+  for challenger in challengers {
     if allowance < 0 { break }
     if @has_lost_cells(challenger) { continue }
+    if @sample_of(challenger) is some(sample)
+        and (sample.needs_union() or not (has_union or sample.is_looped())) {
+      allowance -= @cell_count(sample.frame.span())
+      continue
+    }
+
     if @offer_for(challenger) is some(records)
         and records.draft.frame.count >= min(challenger.count(), steps.min_records)
         and @takes_every_cell(records)
@@ -31,6 +42,21 @@ fn Search.accept_best(edit self, offer: Offer, min_stride: Size = 0) {
   }
 
   if not has_lost { @accept(offer) }
+}
+
+// Returns a long challenger's first few records, which are usually enough to show that it can't
+// win.
+fn Search.sample_of(self, challenger: Candidate) -> Draft? {
+  sample = Frame { start: challenger.span.start, stride: challenger.stride, count: sample_size }
+  if challenger.count() <= 2 * sample.count { return none }
+
+  var taken = Map<u32, List<Size>>()
+  for cell in @cells[@first_cell_from(sample.start)..@first_cell_from(sample.end())] {
+    if sample.fold(cell.offset, @tracks[cell.track].width) is none { continue }
+    taken.get_or_insert(cell.track, []).push(cell.offset)
+  }
+
+  Draft(sample, taken.map((id, offsets) => @tracks[id].at(offsets)))
 }
 
 // Records may stick out of the array that they challenge, but longer ones have had their turn.

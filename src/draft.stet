@@ -10,6 +10,8 @@ type Habit =
   | ragged  // It starts at the same places in each, and runs on for any length, as along a string.
   | scattered
 
+fn Habit.is_loop(self) -> Bool { self is not :scattered }
+
 pub type Draft {
   pub readonly frame: Frame,
   pub readonly taken: List<Track>,
@@ -30,7 +32,7 @@ pub fn Draft.new(frame: Frame, take taken: List<Track>) -> Draft {
 
   // A track that adds no field to the complete ones may be ragged just by chance.
   var draft = Draft { frame, taken, folded, habits }
-  for i in draft.tracks_beyond(draft.complete_fields()) {
+  for i in draft.tracks_beyond(habit => habit is :complete) {
     if is_ragged(frame, draft.taken[i]) { draft.habits[i] = :ragged }
   }
 
@@ -69,21 +71,15 @@ fn fields_of(folded: Track) -> List<Span> {
   folded.offsets.map(start => Span { start, end: start + folded.width })
 }
 
-// Returns the fields of the tracks that are chosen by their positions.
-fn Draft.fields_where(self, is_chosen: fn(Size) -> Bool) -> Set<Span> {
-  var fields = Set<Span>()
+// Returns the positions of the tracks that add a field to those with the chosen habits.
+fn Draft.tracks_beyond(self, is_chosen: fn(Habit) -> Bool) -> List<Size> {
+  if @habits.all(habit => is_chosen(habit)) { return [] }
+
+  var fields = Set<Span>(), found = List<Size>()
   for i, each in @folded {
-    if is_chosen(i) { fields.extend(fields_of(each)) }
+    if is_chosen(@habits[i]) { fields.extend(fields_of(each)) }
   }
 
-  fields
-}
-
-fn Draft.complete_fields(self) -> Set<Span> { @fields_where(i => @habits[i] is :complete) }
-
-// Returns the positions of the tracks that have a field besides these.
-fn Draft.tracks_beyond(self, fields: Set<Span>) -> List<Size> {
-  var found = List<Size>()
   for i, each in @folded {
     if not fields_of(each).all(field => fields.has(field)) { found.push(i) }
   }
@@ -95,12 +91,10 @@ pub fn Draft.needs_union(self) -> Bool {
   conflicts.are_in_all([Span { start: 0, end: @frame.stride }], @folded)
 }
 
-fn Draft.is_loop(self, track: Size) -> Bool { @habits[track] is not :scattered }
-
-pub fn Draft.has_loop(self) -> Bool { @habits.any(habit => habit is not :scattered) }
+pub fn Draft.has_loop(self) -> Bool { @habits.any(habit => habit.is_loop()) }
 
 // Says whether every field is looped over.
-fn Draft.is_looped(self) -> Bool { @tracks_beyond(@fields_where(i => @is_loop(i))).is_empty() }
+pub fn Draft.is_looped(self) -> Bool { @tracks_beyond(habit => habit.is_loop()).is_empty() }
 
 // Says whether the loops leave no doubt about an element's fields.
 pub fn Draft.is_certain(self) -> Bool {
@@ -110,7 +104,8 @@ pub fn Draft.is_certain(self) -> Bool {
 // Returns the positions of the tracks that could show a better array. Unless there's a union, those
 // don't include one whose fields some instruction used in every element.
 pub fn Draft.doubters(self) -> List<Size> {
-  @tracks_beyond(if @needs_union() { Set() } else { @complete_fields() })
+  has_union = @needs_union()
+  @tracks_beyond(habit => habit is :complete and not has_union)
 }
 
 // Says whether these records, which take every access to their bytes, win over another array.
@@ -145,7 +140,7 @@ fn Draft.is_blurred_by(self, stride: Size) -> Bool {
       edit merger = mergers.get_or_insert((phase, each.width), Merger {})
       merger.fields.extend(offsets)
       merger.most_by_any = max(merger.most_by_any, offsets.size)
-      if not @is_loop(i) { continue }
+      if not @habits[i].is_loop() { continue }
       merger.most_by_loop = max(merger.most_by_loop, offsets.size)
       if is_wide { merger.has_wide_loop = true }
     }
