@@ -236,18 +236,21 @@ fn Search.widened_span(self, candidate: Candidate) -> Span {
   before = @cells[@first_cell_from(span.end - size)..@first_cell_from(span.start)]
   after = @cells[@first_cell_from(span.end)..@first_cell_from(span.start + size)]
 
-  var widened = span
+  var widened = span, last: Cell? = none
   for cell in before + after {
+    width = @tracks[cell.track].width
     wider = Span {
       start: min(widened.start, cell.offset),
-      end: max(widened.end, cell.offset + @tracks[cell.track].width),
+      end: max(widened.end, cell.offset + width),
     }
 
-    if @is_in_step(cell, candidate)
+    // The last element's string may be longer than the others.
+    runs_on = last?.track == cell.track and last?.offset == cell.offset - width
+    if (runs_on or @is_in_step(cell, candidate))
         and wider.end - wider.start <= size
         and room.start <= wider.start
         and wider.end <= room.end {
-      widened = wider
+      (widened, last) = (wider, cell)
     }
   }
 

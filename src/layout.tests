@@ -116,6 +116,11 @@ test "one routine may write the strings of several arrays of records" {
     == "?4 3*(3*1 ?1 2 1 ?5) ?4 4*(3*1 ?1 2 1 ?5)"
 }
 
+test "the last record keeps the end of its string" {
+  expect inferred(64, "2@8..56/16 1@10,11,20,26,36,37,42,43,44,52,53,54,55")
+    == "?8 3*(2 3*1 ?7 4*1) ?8"
+}
+
 test "a pair that's refused leaves the records inside it" {
   shared = "2@4,8,10,14,16,20,26,30,32,36,38,42"
   expect inferred(44, "4@0,22 1@6,7,12,13,18,19,28,29,34,35,40,41 {shared}")
