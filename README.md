@@ -62,7 +62,15 @@ Numbers have 64 bits, and are decimal, or hex after `0x`. An instruction is any 
 - **Unions** hold uses of the same bytes that differ in width, in position, or in what they point to. Inside an array, those uses may have been in different elements, and each alternative's comment names the elements that didn't have it.
 - **Unknown bytes** are `unknown_` members. If a field was accessed in only some of an array's elements, its comment names the others.
 
-A trace can't tell a table of tagged values from a record that's read word by word, so both come back as an array of unions, unless you name the reader with `--bulk`.
+## Limits
+Arrays are guesses, and links go by the values in the trace. Each of these can mislead you, with no warning.
+- **A few lookups can give false rows.** A `uint32_t[64]` comes back as `[2][32]` if one instruction reads just items 4, 36 and 50. And a real matrix stays flat if its columns are walked from row 1.
+- **A symmetric matrix gets the wrong shape.** A `[10][10]` that's filled by `a[i][j] = a[j][i]` comes back as `[9][11]` and a stray field.
+- **A trace that's cut short is accepted** if its last line is still well formed. If a killed tracer leaves the value `0x20` for `0x2000`, that turns a link into a number. So delete a last line that has no line break.
+- **A pointer that lands in an unrelated object counts as a link to it.** That happens to an end pointer if another object begins there, and to a dangling one if its address is allocated again. The link gets the wrong type, or becomes `void *`.
+- **A wrong array can make false unions,** in which no byte had two uses. Three evenly spaced accesses by one instruction can be enough. An arena that holds many kinds of record gets many of those, so give each record an `alloc` line if you can.
+- **Some shapes leave the same trace.** A single record that's read word by word comes back as an array of unions, like a table of tagged values, unless you name the reader with `--bulk`. Where a variant is used only in three or more evenly spaced entries of such a table, those may come back as larger records.
+- **An instruction that steps from one member straight into the next makes them one array.** If it goes through nearly all of an array of records in that way, the records are lost. Two members of one length that share their instructions may come back as an array of two.
 
 ## The stack and the globals
 examples/tree.trace has accesses to the stack and the globals, so it's refused. Deleting those lines isn't enough. The tree's leaves point to a static sentinel, whose address then looks like a plain number:
@@ -176,11 +184,13 @@ struct type_3 {
 No ordinary instruction touched the second task or the second timer. Such an object joins the ones of its allocation site and size that ordinary instructions did touch, if there are some and they all have one type. The rest get one type for each site. **This can still mix objects from a wrapper around the allocator,** since they all have the wrapper's site.
 
 ## Speed
-Ten million lines take 2 to 6 seconds, or about 20 if they're all allocations at random addresses. Memory goes with the number of objects, and with each instruction's distinct pairs of an offset and a target, where an object that hasn't yet been accessed is a target of its own. A table of a million links, filled once and read at random two million times, takes about 3 seconds and 250 MB. Time is quadratic in the number of uses that overlap, so tens of thousands of conflicting loops over one object, or of link types in one union, can take minutes.
+Ten million lines over small objects take 2 to 6 seconds, or about 20 if they're all allocations at random addresses. Memory goes with the number of objects, and with each instruction's distinct pairs of an offset and a target, where an object that hasn't yet been accessed is a target of its own. A table of a million links, filled once and read at random two million times, takes 3 to 5 seconds and about 320 MB.
+
+Large output costs more. An arena of 500,000 records in one allocation, which is two million lines, takes about 11 seconds and 1.1 GB, with 25 kinds of record or with 1,000. Time is quadratic in the number of loops that have different strides and span the same bytes, and in the number of link types in one union. Three thousand such loops take over 20 seconds, and tens of thousands of either can take minutes.
 
 Each of a helper's loads and stores also takes about 50 bytes until the trace ends, since only then are the types settled. Five million lines, half of them by a helper over 200,000 short strings, take about 2 seconds and 150 MB, or about 4 seconds and 420 MB if each string has a type of its own.
 
-Skipped lines take no memory. Five million lines, half of them skipped by a thousand ranges, take about 2 seconds.
+Skipped lines take no memory, and a live allocation that begins in a range takes a few more bytes. Five million lines, half of them skipped by a thousand ranges, take about 2 seconds.
 
 ## How far it's checked
 The numbers are those of the rules in NOTES.md. The program works in stages, and the proofs below hold for any input to their own stage. Reading the options and their ranges is only tested, and so is most of the handing on from one stage to the next. No proof says that the arrays are the ones that the traced program had. `stet prove --list-claims` has the exact claims.
@@ -206,7 +216,9 @@ If one of these checks failed, the program would stop and print no declarations.
 ### Only tested
 - **The printed text.** On generated traces, which free objects, reuse addresses and have either size of pointer, a separate reader checks that every access fits, that just the untouched bytes are marked, that counts, values and links are right, that each union has a conflict, and that copies change only their comments. A C compiler confirms sizes and offsets at every depth, and for 32 bits too if it has that target.
 - **The parser,** against a plain reading of the format, on words at each side of its limits.
-- **Which arrays are found.** Made-up types, with arrays up to four deep, come back exactly when every field is looped over. One array of records among fields and plain arrays comes back with its count and stride, with no union and with no loop split, even if only one of its fields is looped over. Where its elements begin is then a guess. Partly looped arrays of records that are nested or side by side can still come back wrong. Rarely, an instruction that skips elements makes a false union even when every field is looped over.
+- **Which arrays are found.** Made-up types, with arrays up to four deep, come back exactly when every field is looped over. One array of records among fields and plain arrays comes back with its count and stride, with no union and with no loop split, even if only one of its fields is looped over. Where its elements begin is then a guess. Partly looped arrays of records that are nested or side by side can still come back wrong.
+- **Records that other instructions wander over (11).** A made-up array of 3 to 100 records, among fields and plain arrays and with every field looped over, keeps its count and stride and gains no union if two members share their instruction, even as strings of varying lengths, or if another instruction reads some inner items. Members inside a record may still be joined, and if they all are, the records show as rows. Rarely, an instruction whose regular steps go on from one array of records into another still spoils both.
+- **Rows,** including which of two row lengths wins.
 - **Where an array is placed.** Values that are moved through a distant field don't move it. What the uses around it mean is taken from a draft of the layout, whose fields may differ from the final ones.
 - **A helper's steps and counts.** On generated traces, the output is just what a separate ordinary instruction in each type would give.
 - **The output with `--skip`.** On generated traces, deleting the skipped lines changes nothing, a value in a range prints as a dangling pointer does, and ranges that match nothing, or only live objects, have no effect.
