@@ -1,5 +1,8 @@
 # Notes
 
+## Open questions
+- Should rule 11 hold where a simpler type would leave the same trace? Today an instruction that goes through nearly all of the records without a gap makes them a plain array, and so do shared instructions if a record has no other member. But a record of two alike halves, with a loop for some field of each, stays one record, though it could be two and a loop that was unrolled twice.
+
 ## Rules that must always hold
 Rules 1 to 6 are about the loads and stores in live objects, whatever `--skip` names.
 
