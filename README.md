@@ -67,6 +67,7 @@ Arrays are guesses, and links go by the values in the trace. Each of these can m
 - **A few lookups can give false rows.** A `uint32_t[64]` comes back as `[2][32]` if one instruction reads just items 4, 36 and 50. And a real matrix stays flat if its columns are walked from row 1.
 - **A symmetric matrix gets the wrong shape.** A `[10][10]` that's filled by `a[i][j] = a[j][i]` comes back as `[9][11]` and a stray field.
 - **A trace that's cut short is accepted** if its last line is still well formed. If a killed tracer leaves the value `0x20` for `0x2000`, that turns a link into a number. So delete a last line that has no line break.
+- **A trace with only CR between its lines is read as one line.** So it looks empty if it begins with a comment. End each line with LF or CR LF.
 - **A pointer that lands in an unrelated object counts as a link to it.** That happens to an end pointer if another object begins there, and to a dangling one if its address is allocated again. The link gets the wrong type, or becomes `void *`.
 - **A wrong array can make false unions,** in which no byte had two uses. Three evenly spaced accesses by one instruction can be enough. An arena that holds many kinds of record gets many of those, so give each record an `alloc` line if you can.
 - **Some shapes leave the same trace.** A single record that's read word by word comes back as an array of unions, like a table of tagged values, unless you name the reader with `--bulk`. Where a variant is used only in three or more evenly spaced entries of such a table, those may come back as larger records.
