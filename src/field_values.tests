@@ -1,6 +1,7 @@
 // Traces in which one instruction serves several fields, each of which has its own values.
 import ./access_log { PointerSize }
-import ./printed { output_for, read_types }
+import ./printed { read_types }
+import ./replay { output_for }
 
 fn output_of(trace: Str, pointer_size: PointerSize = 8) -> Text {
   output_for(trace.lines().map(line => copy line), pointer_size)

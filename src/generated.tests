@@ -2,8 +2,9 @@
 //
 // Memory has three slots. Each holds one object at a time, so a slot's addresses are used again
 // after a free.
-import ./printed { PrintedType, output_for, read_types }
 import ./access_log { PointerSize }
+import ./printed { Leaf, PrintedType, read_types }
+import ./replay { output_for }
 
 pub type Slot = Int where 0 <= it < 3
 pub type Offset = Int where 0 <= it < 96
@@ -71,6 +72,13 @@ pub data Use {
   value: Value,
   pointee: Int?,
   target: Int?,
+}
+
+// Says whether a leaf has just this use's bytes, and its comment names the use's instruction.
+pub fn Use.fits(self, printed: PrintedType, leaf: Leaf) -> Bool {
+  leaf.offset == @offset
+    and leaf.size == @width
+    and printed.lines[leaf.line].credits(@verb, @instruction)
 }
 
 pub data Object { base: Int, size: Int }

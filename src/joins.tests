@@ -1,9 +1,9 @@
-import ./printed { listed_in, read_types }
+import ./printed { read_types }
 import ./ranges { Range }
 import ./recorder { Recorder }
+import ./replay { recording_of }
 import ./report
 import ./routines { Routines }
-import ./trace
 
 type Few = Int where 0 <= it < 6
 type Site = Int where 0 <= it < 3
@@ -20,12 +20,7 @@ test "the report agrees with a plain search, and with the declarations' names" (
   }
 
   named = Routines([Range { first: 4, last: 4 }], [Range { first: 5, last: 5 }])
-  var replay = Recorder(8, named, finds_joins: true)
-  for line in lines {
-    replay.add(trace.parse(line) else panic("expected an event"))
-  }
-
-  recording = replay.finish()
+  recording = recording_of(lines, Recorder(8, named, finds_joins: true))
   types = read_types(report.write(recording, true))
 
   var expected = ""
@@ -41,7 +36,7 @@ test "the report agrees with a plain search, and with the declarations' names" (
     }
 
     own = types.first_where(printed => printed.lines.any(line => {
-      ["load", "store"].any(verb => listed_in(line.uses(verb) else "").has("0x{instruction}"))
+      ["load", "store"].any(verb => line.credits(verb, "0x{instruction}"))
     })) else panic("no type has the instruction")
 
     expected.add("0x{instruction} in {own.name}: {parts.join(", ")}\n")

@@ -1,8 +1,9 @@
 // Checks what naming routines does to generated traces, by comparing each with a trace that has
 // been edited to need no names.
 import ./generated { Instruction, Plan, Run, Step, Use }
-import ./printed { listed_in, output_for, read_types }
+import ./printed { read_types }
 import ./ranges { Range }
+import ./replay { output_for }
 import ./routines { Routines }
 
 type Few = List<Instruction> where it.size <= 5
@@ -49,12 +50,7 @@ test "all but bulk accesses fit a field of their own type" (plan: Plan, helpers:
   types = read_types(run.output(helpers, bulk))
   for use in run.without(bulk).uses() {
     own = types.first_where(printed => printed.has_object(use.object)) else panic("no type")
-    expect own.leaves.any(leaf => {
-      leaf.offset == use.offset
-        and leaf.size == use.width
-        and listed_in(own.lines[leaf.line].uses(use.verb) else "").has(use.instruction)
-        and not own.is_unknown(leaf)
-    })
+    expect own.leaves.any(leaf => use.fits(own, leaf) and not own.is_unknown(leaf))
   }
 }
 

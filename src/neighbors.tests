@@ -4,7 +4,7 @@ import random
 import ./access_log { Accessor }
 import ./layout
 import ./links { Value }
-import ./sketch { sketch }
+import ./sketch { expect_records, sketch }
 import ./tally { Hit }
 
 data Scalar { offset: Int, width: Int, value: Value }
@@ -84,10 +84,7 @@ fn draw_type(edit rng: random.Rng) -> (Draft, Int, Int) {
 fn check_one_type(edit rng: random.Rng) {
   (draft, count, stride) = draw_type(edit rng)
   found = layout.infer(draft.size, draft.accessors)
-  expect not sketch(found).has('<')
-  expect found.members.any(member => {
-    member.shape is :array(length, element) and length == count and element.size == stride
-  })
+  expect_records(found, count, stride)
 
   // No loop is split between two declarations.
   for id in 0..draft.accessors.size {

@@ -1,11 +1,5 @@
 // Reads printed declarations back as a C compiler would, working out each offset from sizes alone.
 // It shares no code with the program.
-import ./access_log { PointerSize }
-import ./ranges { RangeSet }
-import ./recorder { Recorder }
-import ./report
-import ./routines { Routines }
-import ./trace
 
 // One line of code, and the comments that go with it.
 pub data Line { code: Text, comments: List<Text> }
@@ -14,21 +8,6 @@ pub data Line { code: Text, comments: List<Text> }
 pub data Leaf { line: Size, offset: Int, size: Int, subscripts: List<Int> }
 
 pub data PrintedType { name: Text, header: Text, lines: List<Line>, size: Int, leaves: List<Leaf> }
-
-// Returns what the program prints for a trace, with --full.
-pub fn output_for(
-  lines: [Text],
-  pointer_size: PointerSize,
-  named: Routines = Routines(),
-  skipped: RangeSet = RangeSet(),
-) -> Text {
-  var recorder = Recorder(pointer_size, named, skipped)
-  for line in lines {
-    if trace.parse(line) is some(event) { recorder.add(event) }
-  }
-
-  report.write(recorder.finish(), true)
-}
 
 pub fn read_types(output: Str) -> List<PrintedType> {
   pointer_size = if output.contains("sizeof(void *) == 4") { 4 } else { 8 }
@@ -125,7 +104,7 @@ fn subscripts_in(text: Str) -> List<Int> {
 fn integer(digits: Str) -> Int { digits.to_int() else panic("expected a number") }
 
 // Returns the instructions that are listed after "by", or nothing if there's no such list.
-pub fn listed_in(text: Str) -> List<Text> {
+fn listed_in(text: Str) -> List<Text> {
   list = text.cut_text(" by ").1 else return []
   list.split(',').map(item => copy item.trim())
 }
@@ -135,6 +114,10 @@ pub fn PrintedType.has_object(self, object: Int) -> Bool { listed_in(@header).ha
 // Returns a field's evidence for one verb, such as "2 loads by 0x1, 0x2".
 pub fn Line.uses(self, verb: Str) -> Str? {
   (try @comments.first()).split(';').first_where(part => part.contains(verb))?.trim()
+}
+
+pub fn Line.credits(self, verb: Str, instruction: Str) -> Bool {
+  listed_in(@uses(verb) else "").has(instruction)
 }
 
 pub fn Line.unknown_mark(self) -> Text? {

@@ -1,18 +1,12 @@
 import ./access_log { Accessor }
 import ./ranges { Range }
+import ./replay { recording_of }
 import ./tally { Hit }
 
 // The lines are separated by semicolons.
-fn recording_of(lines: Str) -> Recording {
-  var recorder = Recorder(8)
-  for line in lines.split(';') {
-    if trace.parse(line) is some(event) { recorder.add(event) }
-  }
+fn recorded(lines: Str) -> Recording { recording_of(lines.split(';').map(line => copy line)) }
 
-  recorder.finish()
-}
-
-fn groups_of(lines: Str) -> List<Group> { recording_of(lines).groups }
+fn groups_of(lines: Str) -> List<Group> { recorded(lines).groups }
 
 fn group_sizes(lines: Str) -> List<Int> { groups_of(lines).map(group => group.object_count) }
 
@@ -48,7 +42,7 @@ test "a copy has to stay inside live objects, unless it's empty" {
 }
 
 test "copies are added up for each group" {
-  recording = recording_of(
+  recording = recorded(
     "alloc 1 100 16; alloc 1 200 16; fill 7 104 2; load 9 100 1; load 9 200 1; fill 7 208 4"
   )
   expect recording.bulk_uses

@@ -1,7 +1,7 @@
 // Makes up a C type, loops over all its fields, and expects to get the type back.
 import random
 import ./layout
-import ./sketch { accessors_of, inferred, sketch }
+import ./sketch { accessors_of, expect_records, inferred }
 
 // `fields` has the width of each scalar in the declaration, and the offsets of its instances.
 data Original { sketch: Text, size: Int, alignment: Int, fields: List<(Int, List<Int>)> }
@@ -97,12 +97,8 @@ fn make_table(edit rng: random.Rng, members: [Original]) -> Table {
 
 fn field_count(members: [Original]) -> Int { members.sum(member => member.fields.size) }
 
-fn Table.expect_records(self) {
-  found = layout.infer(@whole.size, accessors_of(@whole.accesses()))
-  expect not sketch(found).has('<')
-  expect found.members.any(member => {
-    member.shape is :array(count, element) and count == @count and element.size == @stride
-  })
+fn Table.check(self) {
+  expect_records(layout.infer(@whole.size, accessors_of(@whole.accesses())), @count, @stride)
 }
 
 // Keeps one or more items from the start of each string. The first two differ in length if they
@@ -135,7 +131,7 @@ test "records stay, with no union, if two members share their instruction" (seed
     }
 
     made.whole.fields.push((item.size, shared))
-    made.expect_records()
+    made.check()
   }
 }
 
@@ -180,6 +176,6 @@ test "records stay, with no union, if another instruction reads some inner items
     }
 
     made.whole.fields.push((width, pick(edit rng, items, made.count, reading)))
-    made.expect_records()
+    made.check()
   }
 }

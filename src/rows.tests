@@ -1,4 +1,4 @@
-import ./printed { output_for }
+import ./replay { output_for }
 
 const twelve = Frame { start: 8, stride: 4, count: 12 }
 

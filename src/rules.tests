@@ -1,14 +1,7 @@
 // Checks the rules in NOTES.md against the printed text, for generated traces.
 import ./generated { Loop, Offset, Plan, Slot, Use }
-import ./printed { Leaf, PrintedType, listed_in, output_for, read_types }
-
-fn is_credited(printed: PrintedType, line: Size, use: Use) -> Bool {
-  listed_in(printed.lines[line].uses(use.verb) else "").has(use.instruction)
-}
-
-fn fits(printed: PrintedType, leaf: Leaf, use: Use) -> Bool {
-  leaf.offset == use.offset and leaf.size == use.width and is_credited(printed, leaf.line, use)
-}
+import ./printed { Leaf, PrintedType, read_types }
+import ./replay { output_for }
 
 test "every access fits a field, and all else is marked unknown" (plan: Plan) {
   run = plan.run()
@@ -23,9 +16,9 @@ test "every access fits a field, and all else is marked unknown" (plan: Plan) {
     expect printed.size == objects.map(object => run.objects[object].size).max()
 
     uses = run.uses().filter(use => objects.has(use.object))
-    for use in uses { expect printed.leaves.any(leaf => fits(printed, leaf, use)) }
+    for use in uses { expect printed.leaves.any(leaf => use.fits(printed, leaf)) }
     for leaf in printed.leaves {
-      expect printed.is_unknown(leaf) == not uses.any(use => fits(printed, leaf, use))
+      expect printed.is_unknown(leaf) == not uses.any(use => use.fits(printed, leaf))
     }
 
     // An instruction never shows up in two types.
@@ -40,7 +33,7 @@ test "a field's counts are those of the accesses that fit it" (plan: Plan) {
   for printed in run.printed_types() {
     for line, leaves in printed.leaves.group_by(leaf => leaf.line) {
       for verb in ["load", "store"] {
-        count = uses.count(use => use.verb == verb and leaves.any(leaf => fits(printed, leaf, use)))
+        count = uses.count(use => use.verb == verb and leaves.any(leaf => use.fits(printed, leaf)))
         expect (printed.lines[line].uses(verb) else "0 ").starts_with("{count} ")
       }
 
@@ -59,7 +52,7 @@ test "a field is a link exactly when pointers were moved through it, and no numb
   for printed in types {
     for line, leaves in printed.leaves.group_by(leaf => leaf.line) {
       code = printed.lines[line].code
-      uses = all_uses.filter(use => leaves.any(leaf => fits(printed, leaf, use)))
+      uses = all_uses.filter(use => leaves.any(leaf => use.fits(printed, leaf)))
       pointers = uses.filter(use => use.target is not none)
       expect code.has('*') == (pointers.size > 0 and not uses.any(use => use.value is :number))
       if not code.has('*') { continue }
@@ -105,7 +98,7 @@ test "a field's values are those that were moved through it" (plan: Plan) {
   all_uses = run.uses()
   for printed in types {
     for line, leaves in printed.leaves.group_by(leaf => leaf.line) {
-      uses = all_uses.filter(use => leaves.any(leaf => fits(printed, leaf, use)))
+      uses = all_uses.filter(use => leaves.any(leaf => use.fits(printed, leaf)))
       values = printed.lines[line].comments.filter_map(comment => comment.strip_prefix("values: "))
       expect values.size == Int(uses.any(use => use.target is not none))
       for text in values {

@@ -56,3 +56,11 @@ fn sketch_member(member: Member) -> Text {
 pub fn inferred(size: Size, accesses: Str) -> Text {
   sketch(layout.infer(size, accessors_of(accesses)))
 }
+
+// Expects a layout to have this array among its members, and no union at any depth.
+pub fn expect_records(found: Layout, count: Int, stride: Int) {
+  expect not sketch(found).has('<')
+  expect found.members.any(member => {
+    member.shape is :array(length, element) and length == count and element.size == stride
+  })
+}

@@ -1,7 +1,7 @@
 // Checks what skipping does to generated traces, by comparing each with an edited trace.
 import ./generated { Object, Offset, Plan, Run, Slot, Use }
-import ./printed { output_for }
 import ./ranges { Range, RangeSet }
+import ./replay { output_for }
 import ./routines { Routines }
 
 // Some addresses in a slot, which may take in all of its object, a part or none.
