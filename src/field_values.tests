@@ -1,24 +1,10 @@
 // Traces in which one instruction serves several fields, each of which has its own values.
 import ./access_log { PointerSize }
-import ./printed { read_types }
+import ./printed { c_file, read_types }
 import ./replay { output_for }
 
 fn output_of(trace: Str, pointer_size: PointerSize = 8) -> Text {
   output_for(trace.lines().map(line => copy line), pointer_size)
-}
-
-// Returns the whole output for these types, which have a link among them.
-fn header_with(types: Str, pointer_size: PointerSize = 8) -> Text {
-  """
-    #include <stdint.h>
-    #pragma pack(push, 1)
-    _Static_assert(sizeof(void *) == {pointer_size}, "the trace's pointers have {pointer_size} bytes");
-
-    {types}
-
-    #pragma pack(pop)
-
-    """
 }
 
 test "a number in another field doesn't spoil a link" {
@@ -43,7 +29,7 @@ test "a number in another field doesn't spoil a link" {
       uint8_t unknown_0[8];
     };
     """
-  expect output_of(trace) == header_with(types)
+  expect output_of(trace) == c_file(types, link_width: 8)
 }
 
 test "a pointer in another field doesn't make a null a link" {
@@ -68,7 +54,7 @@ test "a pointer in another field doesn't make a null a link" {
       uint8_t unknown_0[8];
     };
     """
-  expect output_of(trace) == header_with(types)
+  expect output_of(trace) == c_file(types, link_width: 8)
 }
 
 test "one instruction's links to two types each keep their type" {
@@ -100,7 +86,7 @@ test "one instruction's links to two types each keep their type" {
       uint8_t unknown_0[4];
     };
     """
-  expect output_of(trace) == header_with(types)
+  expect output_of(trace) == c_file(types, link_width: 8)
 }
 
 test "a number spoils the link in its own field alone" {
@@ -126,7 +112,7 @@ test "a number spoils the link in its own field alone" {
       uint8_t unknown_0[8];
     };
     """
-  expect output_of(trace) == header_with(types)
+  expect output_of(trace) == c_file(types, link_width: 8)
 }
 
 test "two arrays that one instruction steps through are judged apart" {
@@ -155,7 +141,7 @@ test "two arrays that one instruction steps through are judged apart" {
       uint8_t unknown_0[8];
     };
     """
-  expect output_of(trace) == header_with(types)
+  expect output_of(trace) == c_file(types, link_width: 8)
 }
 
 test "a record that's read word by word is an array of unions" {
@@ -185,7 +171,7 @@ test "a record that's read word by word is an array of unions" {
       uint8_t unknown_0[8];
     };
     """
-  expect output_of(trace) == header_with(types)
+  expect output_of(trace) == c_file(types, link_width: 8)
 }
 
 test "a pointer into the middle of an object takes only its own link's type" {
@@ -211,7 +197,7 @@ test "a pointer into the middle of an object takes only its own link's type" {
       uint8_t unknown_0[8];
     };
     """
-  expect output_of(trace, 4) == header_with(types, 4)
+  expect output_of(trace, 4) == c_file(types, link_width: 4)
 }
 
 // Returns the code of the first type on one line. Each store is an instruction, an offset and a

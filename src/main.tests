@@ -1,5 +1,6 @@
 // These tests run the real main on a simulated machine.
 import server/scenarios { CommandResult, run_command, start_command }
+import ./command { expect_refusal, expect_types, mistakes, run_tool }
 
 const small_trace = """
   # Two objects from different sites, which one function reads.
@@ -60,11 +61,9 @@ test "a trace is read from a file or from standard input" with scenarios {
 test "a long list of evidence is shortened, except with --full" with scenarios {
   var input = "alloc 1 100 4\n"
   for instruction in 1..=8 { input.add("load {instruction} 100 4\n") }
-  with_tool(() => {
-    start = "// 8 loads by 0x1, 0x2, 0x3, 0x4, 0x5, 0x6"
-    expect run_command("", input: input).stdout.contains("{start} and 2 more\n")
-    expect run_command("--full", input: input).stdout.contains("{start}, 0x7, 0x8\n")
-  })
+  start = "// 8 loads by 0x1, 0x2, 0x3, 0x4, 0x5, 0x6"
+  expect run_tool("", input).stdout.contains("{start} and 2 more\n")
+  expect run_tool("--full", input).stdout.contains("{start}, 0x7, 0x8\n")
 }
 
 test "nested arrays are declared, with the elements that were never touched" with scenarios {
@@ -81,20 +80,15 @@ test "nested arrays are declared, with the elements that were never touched" wit
       } array_0[3];                     // 12 bytes each
     };
     """
-  with_tool(() => {
-    expect run_command("", input: input).stdout.contains(expected)
-  })
+  expect run_tool("", input).stdout.contains(expected)
 }
 
 test "a shortened list of unknown elements still counts them all" with scenarios {
   var input = "alloc 1 0 41\n"
   for offset in [0, 1, 3, 6, 10, 15, 21, 28, 40] { input.add("load 2 {offset} 1\n") }
-  with_tool(() => {
-    start = "unknown in 32 of 41 elements: [2], [4] to [5], [7] to [9], [11] to [14], [16] to [20]"
-    expect run_command("", input: input).stdout.contains("{start}, [22] to [27] and 1 more\n")
-    expect run_command("--full", input: input).stdout
-      .contains("{start}, [22] to [27], [29] to [39]\n")
-  })
+  start = "unknown in 32 of 41 elements: [2], [4] to [5], [7] to [9], [11] to [14], [16] to [20]"
+  expect run_tool("", input).stdout.contains("{start}, [22] to [27] and 1 more\n")
+  expect run_tool("--full", input).stdout.contains("{start}, [22] to [27], [29] to [39]\n")
 }
 
 test "an array has rows if an instruction goes down its columns" with scenarios {
@@ -104,10 +98,8 @@ test "an array has rows if an instruction goes down its columns" with scenarios 
     by_columns.add("load 2 {16 * (i % 3) + 4 * (i / 3)} 4\n")
   }
 
-  with_tool(() => {
-    expect run_command("", input: by_rows).stdout.contains("uint32_t array_0[12];")
-    expect run_command("", input: by_columns).stdout.contains("uint32_t array_0[3][4];")
-  })
+  expect run_tool("", by_rows).stdout.contains("uint32_t array_0[12];")
+  expect run_tool("", by_columns).stdout.contains("uint32_t array_0[3][4];")
 }
 
 const linked_trace = """
@@ -148,43 +140,37 @@ test "values that consistently point into other objects become links" with scena
                                         // values: 2 to type_2
     };
     """
-  with_tool(() => {
-    expect run_command("", input: linked_trace).stdout.contains(expected)
-  })
+  expect run_tool("", linked_trace).stdout.contains(expected)
 }
 
 test "an instruction's loads and its stores are judged apart" with scenarios {
   input = "alloc 1 0x100 8\nalloc 2 0x200 8\nload 3 0x100 8 0x200\nstore 3 0x100 8 42\n"
-  with_tool(() => {
-    output = run_command("", input: input).stdout
-    expect output.contains("struct type_2 *link_0_alt1;     // 1 load by 0x3\n")
-    expect output.contains("uint64_t field_0_alt2;          // 1 store by 0x3\n")
-  })
+  output = run_tool("", input).stdout
+  expect output.contains("struct type_2 *link_0_alt1;     // 1 load by 0x3\n")
+  expect output.contains("uint64_t field_0_alt2;          // 1 store by 0x3\n")
 }
 
 test "only a value of the pointer size can be a link" with scenarios {
   input = "alloc 1 0x100 4\nalloc 2 0x200 4\nstore 3 0x100 4 0x200\n"
-  with_tool(() => {
-    expect run_command("", input: input).stdout.contains("uint32_t field_0;")
-    small = run_command("--pointer-size 4", input: input).stdout
-    expect small.contains("struct type_2 *link_0;") and small.contains("sizeof(void *) == 4")
-    expect run_command("--pointer-size 2", input: input).exit_code == 2
-  })
+  expect run_tool("", input).stdout.contains("uint32_t field_0;")
+  small = run_tool("--pointer-size 4", input).stdout
+  expect small.contains("struct type_2 *link_0;") and small.contains("sizeof(void *) == 4")
+  expect run_tool("--pointer-size 2", input).exit_code == 2
 }
 
 test "a 32-bit program has no allocation above its address space" with scenarios {
-  with_tool(() => {
-    for place in ["0x7f0000000000 8", "0x100000000 0", "0xfffffff8 9"] {
-      expect run_command("--pointer-size 4", input: "alloc 1 {place}\n") == CommandResult {
-        exit_code: 1,
-        stderr: "restruct: line 1: the allocation runs past the end of the address space\n",
-      }
-    }
+  for place in ["0x7f0000000000 8", "0x100000000 0", "0xfffffff8 9"] {
+    expect_refusal(
+      "--pointer-size 4",
+      "alloc 1 {place}\n",
+      1,
+      "the allocation runs past the end of the address space",
+    )
+  }
 
-    for place in ["0xfffffff8 8", "0xffffffff 0"] {
-      expect run_command("--pointer-size 4", input: "alloc 1 {place}\n").exit_code == 0
-    }
-  })
+  for place in ["0xfffffff8 8", "0xffffffff 0"] {
+    expect run_tool("--pointer-size 4", "alloc 1 {place}\n").exit_code == 0
+  }
 }
 
 test "a copy is reported, but makes no boundary" with scenarios {
@@ -211,62 +197,39 @@ test "a copy is reported, but makes no boundary" with scenarios {
       uint8_t unknown_0[16];
     };
     """
-  with_tool(() => {
-    expect run_command("", input: input).stdout.contains(expected)
-  })
+  expect run_tool("", input).stdout.contains(expected)
 }
 
 test "one instruction's fills are counted, and their range takes in them all" with scenarios {
   input = "alloc 1 0x100 24\nfill 3 0x108 8\nfill 3 0x102 2\nfill 3 0x104 4\n"
-  with_tool(() => {
-    expect run_command("", input: input).stdout.contains("// 3 fills within 0x2-0xf by 0x3\n")
-  })
+  expect run_tool("", input).stdout.contains("// 3 fills within 0x2-0xf by 0x3\n")
 }
 
-const mistakes: List<(Text, Text)> = [
-  ("jump 1", "expected alloc, free, load, store, copy or fill"),
-  ("load 1 100 0", "a width has to be from 1 to 64"),
-  ("load 1 200 4", "the address isn't in a live allocation"),
-  ("store 1 106 4", "the bytes run past the end of their allocation"),
-  ("alloc 1 96 5", "the allocation overlaps one that hasn't been freed"),
-  ("free 104", "no live allocation starts at this address"),
-]
-
 test "a mistake is reported with its line, and nothing is declared" with scenarios {
-  with_tool(() => {
-    for (line, message) in mistakes {
-      expect run_command("", input: "alloc 1 100 8\n\n{line}\nload 1 100 4\n")
-        == CommandResult { exit_code: 1, stderr: "restruct: line 3: {message}\n" }
-    }
-  })
+  for (line, message) in mistakes {
+    expect_refusal("", "alloc 1 100 8\n\n{line}\nload 1 100 4\n", 3, message)
+  }
 }
 
 test "lines are counted whatever they hold, and however they end" with scenarios {
-  with_tool(() => {
-    for ending in ["\n", "\r\n"] {
-      lines: List<Text> = [
-        "# {"long ".repeat(20_000)}",
-        "",
-        " ",
-        "alloc 1 100 8",
-        "free 100",
-        "load 1 100 4",
-      ]
-      expect run_command("", input: lines.join(ending)) == CommandResult {
-        exit_code: 1,
-        stderr: "restruct: line 6: the address isn't in a live allocation\n",
-      }
-    }
-  })
+  for ending in ["\n", "\r\n"] {
+    lines: List<Text> = [
+      "# {"long ".repeat(20_000)}",
+      "",
+      " ",
+      "alloc 1 100 8",
+      "free 100",
+      "load 1 100 4",
+    ]
+    expect_refusal("", lines.join(ending), 6, "the address isn't in a live allocation")
+  }
 }
 
 test "a missing file, a wrong option and --help" with scenarios {
-  with_tool(() => {
-    expect run_command("x")
-      == CommandResult { exit_code: 2, stderr: "restruct: \"x\": no such file or folder\n" }
-    expect run_command("--fast").exit_code == 2
-    expect run_command("--help").stdout.contains("load INSTRUCTION ADDRESS WIDTH [VALUE]")
-  })
+  expect run_tool("x", "")
+    == CommandResult { exit_code: 2, stderr: "restruct: \"x\": no such file or folder\n" }
+  expect run_tool("--fast", "").exit_code == 2
+  expect run_tool("--help", "").stdout.contains("load INSTRUCTION ADDRESS WIDTH [VALUE]")
 }
 
 test "a reader that goes away ends the tool with 141" with scenarios {
@@ -275,10 +238,6 @@ test "a reader that goes away ends the tool with 141" with scenarios {
     process.close_output()
     expect process.wait_for_exit(1m) == 141
   })
-}
-
-fn expect_result(arguments: Str, input: Str, expected: CommandResult) {
-  with_tool(() => { expect run_command(arguments, input: input) == expected })
 }
 
 test "a bulk routine's lines come after the fills and copies, stores first" with scenarios {
@@ -290,10 +249,7 @@ test "a bulk routine's lines come after the fills and copies, stores first" with
     copy 0x90 0x100 0x108 8
     fill 0x91 0x100 16
     """
-  stdout = """
-    #include <stdint.h>
-    #pragma pack(push, 1)
-
+  types = """
     // 1 object of 16 bytes, allocated by 0x90
     // 1 fill within 0x0-0xf by 0x91
     // 1 copy in within 0x0-0x7 by 0x90
@@ -303,29 +259,19 @@ test "a bulk routine's lines come after the fills and copies, stores first" with
     struct type_1 \{
       uint8_t unknown_0[16];
     };
-
-    #pragma pack(pop)
-
     """
   arguments = each("--bulk 0x90-0x92", "--bulk 146 --bulk 144-0X91", "--bulk 0-0xffffffffffffffff")
-  expect_result(arguments, input, CommandResult { stdout })
+  expect_types(arguments, input, types)
 }
 
 test "a named routine's mistakes are refused like any other" with scenarios {
   arguments = each("--bulk 0-0x90", "--helper 0-0x90")
-  with_tool(() => {
-    overrun = "alloc 1 0x1000 12\nload 0x90 0x1000 8\nload 0x90 0x1008 8\n"
-    expect run_command(arguments, input: overrun) == CommandResult {
-      exit_code: 1,
-      stderr: "restruct: line 3: the bytes run past the end of their allocation\n",
-    }
+  overrun = "alloc 1 0x1000 12\nload 0x90 0x1000 8\nload 0x90 0x1008 8\n"
+  expect_refusal(arguments, overrun, 3, "the bytes run past the end of their allocation")
 
-    for (line, message) in mistakes
-        + [("store 1 100 1 256", "the value doesn't fit in the width")] {
-      expect run_command(arguments, input: "alloc 1 100 8\n{line}\n")
-        == CommandResult { exit_code: 1, stderr: "restruct: line 2: {message}\n" }
-    }
-  })
+  for (line, message) in mistakes + [("store 1 100 1 256", "the value doesn't fit in the width")] {
+    expect_refusal(arguments, "alloc 1 100 8\n{line}\n", 2, message)
+  }
 }
 
 const bad_ranges: List<Text> = [
@@ -334,13 +280,11 @@ const bad_ranges: List<Text> = [
 
 test "a malformed or backward range is refused, with its option's name" with scenarios {
   option = each("--bulk", "--helper", "--skip")
-  with_tool(() => {
-    for range in bad_ranges {
-      refusal = run_command("{option} 1 {option}={range}", input: "alloc 1 0x1000 8\n")
-      expect refusal.exit_code == 2 and refusal.stdout == ""
-      expect refusal.stderr.lines()[0].contains(option)
-    }
-  })
+  for range in bad_ranges {
+    refusal = run_tool("{option} 1 {option}={range}", "alloc 1 0x1000 8\n")
+    expect refusal.exit_code == 2 and refusal.stdout == ""
+    expect refusal.stderr.lines()[0].contains(option)
+  }
 }
 
 test "a helper joins nothing, and is judged apart in each type" with scenarios {
@@ -359,11 +303,7 @@ test "a helper joins nothing, and is judged apart in each type" with scenarios {
     store 0x24 0x1008 8 5
     store 0x24 0x2008 8 0x1000
     """
-  stdout = """
-    #include <stdint.h>
-    #pragma pack(push, 1)
-    _Static_assert(sizeof(void *) == 8, "the trace's pointers have 8 bytes");
-
+  types = """
     // 1 object of 16 bytes, allocated by 0x1
     struct type_1 \{
       uint32_t field_0;                 // 1 store by 0x10
@@ -380,11 +320,8 @@ test "a helper joins nothing, and is judged apart in each type" with scenarios {
       uint8_t array_10[4];              // 4 stores by 0x20
       uint8_t unknown_14[4];
     };
-
-    #pragma pack(pop)
-
     """
-  expect_result("--helper 0x20-0x24", input, CommandResult { stdout })
+  expect_types("--helper 0x20-0x24", input, types, link_width: 8)
 }
 
 test "a helper's access goes to a type that's settled later" with scenarios {
@@ -401,10 +338,7 @@ test "a helper's access goes to a type that's settled later" with scenarios {
     store 0x21 0x1008 2 1
     store 0x21 0x4008 2 1
     """
-  stdout = """
-    #include <stdint.h>
-    #pragma pack(push, 1)
-
+  types = """
     // 2 objects of 12 bytes, allocated by 0x1, 0x4
     struct type_1 \{
       uint32_t field_0;                 // 2 loads by 0x20
@@ -425,11 +359,8 @@ test "a helper's access goes to a type that's settled later" with scenarios {
       uint8_t unknown_0[8];
       uint32_t field_8;                 // 1 load by 0x20
     };
-
-    #pragma pack(pop)
-
     """
-  expect_result("--helper 32 --helper 0x500-0x600", input, CommandResult { stdout })
+  expect_types("--helper 32 --helper 0x500-0x600", input, types)
 }
 
 test "an object that only helpers touched goes where a never-accessed one does" with scenarios {
@@ -444,10 +375,7 @@ test "an object that only helpers touched goes where a never-accessed one does" 
     load 0x24 0x3001 1
     load 0x24 0x3002 1
     """
-  stdout = """
-    #include <stdint.h>
-    #pragma pack(push, 1)
-
+  types = """
     // 2 objects of 8 bytes, allocated by 0x28
     struct type_1 \{
       union \{
@@ -462,11 +390,8 @@ test "an object that only helpers touched goes where a never-accessed one does" 
       uint8_t array_0[3];               // 3 loads by 0x24
       uint8_t unknown_3[2];
     };
-
-    #pragma pack(pop)
-
     """
-  expect_result("--helper 0x20-0x2f", input, CommandResult { stdout })
+  expect_types("--helper 0x20-0x2f", input, types)
 }
 
 test "an instruction that's named both ways is bulk" with scenarios {
@@ -482,10 +407,7 @@ test "an instruction that's named both ways is bulk" with scenarios {
     store 0x94 0x1008 8 0x2000
     load 0x90 0x2008 8 0
     """
-  stdout = """
-    #include <stdint.h>
-    #pragma pack(push, 1)
-
+  types = """
     // 1 object of 24 bytes, allocated by 0x1
     // 1 fill within 0x0-0x17 by 0x92
     // 1 bulk store within 0x8-0xf by 0x94
@@ -501,11 +423,8 @@ test "an instruction that's named both ways is bulk" with scenarios {
     struct type_2 \{
       uint8_t unknown_0[16];
     };
-
-    #pragma pack(pop)
-
     """
-  expect_result("--bulk 0x90-0x94 --helper 0x80-0xff", input, CommandResult { stdout })
+  expect_types("--bulk 0x90-0x94 --helper 0x80-0xff", input, types)
 }
 
 test "a helper's steps in one type aren't interrupted by its visits to another" with scenarios {
@@ -514,24 +433,19 @@ test "a helper's steps in one type aren't interrupted by its visits to another" 
     input.add("load 3 {16 * (i % 3) + 4 * (i / 3)} 4\nload 3 {100 + 4 * i} 4\n")
   }
 
-  with_tool(() => {
-    apart = run_command("--helper 3", input: input).stdout
-    expect apart.contains("type_1 \{\n  uint32_t array_0[3][4];")
-    expect apart.contains("type_2 \{\n  uint32_t array_0[12];")
+  apart = run_tool("--helper 3", input).stdout
+  expect apart.contains("type_1 \{\n  uint32_t array_0[3][4];")
+  expect apart.contains("type_2 \{\n  uint32_t array_0[12];")
 
-    // Once the two are joined, no access follows another to the same object.
-    joined = input + "load 4 0 4\nload 4 100 4\n"
-    expect run_command("--helper 3", input: joined) == run_command("", input: joined)
-  })
+  // Once the two are joined, no access follows another to the same object.
+  joined = input + "load 4 0 4\nload 4 100 4\n"
+  expect run_tool("--helper 3", joined) == run_tool("", joined)
 }
 
 test "naming a helper doesn't reorder a union" with scenarios {
-  with_tool(() => {
-    for range in ["12", "13", "12-13", "9-15"] {
-      expect run_command("--helper {range}", input: linked_trace)
-        == run_command("", input: linked_trace)
-    }
-  })
+  for range in ["12", "13", "12-13", "9-15"] {
+    expect run_tool("--helper {range}", linked_trace) == run_tool("", linked_trace)
+  }
 }
 
 test "--joins lists the ordinary instructions that touched unlike objects" with scenarios {
@@ -563,7 +477,7 @@ test "--joins lists the ordinary instructions that touched unlike objects" with 
     ("--joins --helper 0x20", "0x30 in type_3: 1 to 9 bytes from 0x3\n"),
     ("--joins --helper 0x20 --bulk 0x30", ""),
   )
-  expect_result(arguments, input, CommandResult { stdout })
+  expect run_tool(arguments, input) == CommandResult { stdout }
 }
 
 test "a join's sites stop at six without --full, but no line is left out" with scenarios {
@@ -577,17 +491,12 @@ test "a join's sites stop at six without --full, but no line is left out" with s
   (arguments, end) =
     each(("--joins", " and 2 more"), ("--joins --full", ", 1 byte from 0x7, 1 byte from 0x8"))
   stdout = List.filled_by(8, i => "0x{i + 1} in type_1: {start}{end}\n").join("")
-  expect_result(arguments, input, CommandResult { stdout })
+  expect run_tool(arguments, input) == CommandResult { stdout }
 }
 
 test "a bad trace gets no report" with scenarios {
   input = "alloc 1 100 8\nalloc 2 300 8\nload 3 100 1\nload 3 300 1\n"
-  with_tool(() => {
-    for (line, message) in mistakes {
-      expect run_command("--joins", input: input + line)
-        == CommandResult { exit_code: 1, stderr: "restruct: line 5: {message}\n" }
-    }
-  })
+  for (line, message) in mistakes { expect_refusal("--joins", input + line, 5, message) }
 }
 
 test "a skipped access isn't counted, and interrupts no steps" with scenarios {
@@ -601,10 +510,7 @@ test "a skipped access isn't counted, and interrupts no steps" with scenarios {
     load 0x18 0x7010 8 0x1000
     store 0x14 0x100c 2 7
     """
-  stdout = """
-    #include <stdint.h>
-    #pragma pack(push, 1)
-
+  types = """
     // 1 object of 16 bytes, allocated by 0x1
     struct type_1 \{
       uint32_t field_0;                 // 1 store by 0x10
@@ -612,11 +518,8 @@ test "a skipped access isn't counted, and interrupts no steps" with scenarios {
       uint16_t array_8[3];              // 3 stores by 0x14
       uint8_t unknown_e[2];
     };
-
-    #pragma pack(pop)
-
     """
-  expect_result("--skip 0x7000-0x7fff", input, CommandResult { stdout })
+  expect_types("--skip 0x7000-0x7fff", input, types)
 }
 
 test "each side of a copy is skipped on its own" with scenarios {
@@ -628,10 +531,7 @@ test "each side of a copy is skipped on its own" with scenarios {
     copy 0x38 0x7200 0x1000 4
     store 0x10 0x1000 4 9
     """
-  stdout = """
-    #include <stdint.h>
-    #pragma pack(push, 1)
-
+  types = """
     // 1 object of 24 bytes, allocated by 0x1
     // 1 copy in within 0x8-0x17 by 0x34
     // 1 copy out within 0x0-0x3 by 0x38
@@ -639,11 +539,8 @@ test "each side of a copy is skipped on its own" with scenarios {
       uint32_t field_0;                 // 1 store by 0x10
       uint8_t unknown_4[20];
     };
-
-    #pragma pack(pop)
-
     """
-  expect_result("--skip 0x400-0x4ff --skip 0x7000-0x7fff", input, CommandResult { stdout })
+  expect_types("--skip 0x400-0x4ff --skip 0x7000-0x7fff", input, types)
 }
 
 test "a skipped access joins nothing, whichever instruction made it" with scenarios {
@@ -662,9 +559,8 @@ test "a skipped access joins nothing, whichever instruction made it" with scenar
     0x30 in type_1: 16 bytes from 0x1, 24 bytes from 0x2
 
     """
-  expect_result("--joins --helper 0x20 --bulk 0x24 --skip 0x7000-0x7fff", input, CommandResult {
-    stdout,
-  })
+  expect run_tool("--joins --helper 0x20 --bulk 0x24 --skip 0x7000-0x7fff", input)
+    == CommandResult { stdout }
 }
 
 test "bytes that no one range has all of are refused as before" with scenarios {
@@ -680,15 +576,13 @@ test "bytes that no one range has all of are refused as before" with scenarios {
     ("copy 0x10 0x8000 0x7000 8", "copy 0x10 0x2000 0x7000 8"),
     ("load 0x10 0xfffffffffffffff8 8", "load 0x10 0xfffffffffffffff9 8"),
   )
-  stderr = "restruct: line 3: the address isn't in a live allocation\n"
   input = "alloc 1 0x1000 8\n{skipped}\n{refused}\n"
-  expect_result(arguments, input, CommandResult { exit_code: 1, stderr })
+  expect_refusal(arguments, input, 3, "the address isn't in a live allocation")
 }
 
 test "a malformed line is refused, even in a skipped range" with scenarios {
   input = "store 0x10 0x7000 1 255\nstore 0x10 0x7000 1 256\n"
-  stderr = "restruct: line 2: the value doesn't fit in the width\n"
-  expect_result("--skip 0x7000-0x7fff", input, CommandResult { exit_code: 1, stderr })
+  expect_refusal("--skip 0x7000-0x7fff", input, 2, "the value doesn't fit in the width")
 }
 
 test "a range hides none of an object, whether it takes in all of it or a part" with scenarios {
@@ -700,10 +594,7 @@ test "a range hides none of an object, whether it takes in all of it or a part" 
     store 0x14 0x1010 4
     free 0x1010
     """
-  stdout = """
-    #include <stdint.h>
-    #pragma pack(push, 1)
-
+  types = """
     // 2 objects of 4 to 16 bytes, allocated by 0x1, 0x2
     struct type_1 \{
       uint32_t field_0;                 // 1 store by 0x14
@@ -712,11 +603,8 @@ test "a range hides none of an object, whether it takes in all of it or a part" 
       uint8_t unknown_a[2];
       uint32_t field_c;                 // 1 store by 0x14
     };
-
-    #pragma pack(pop)
-
     """
-  expect_result("--skip 0x1008-0x1fff", input, CommandResult { stdout })
+  expect_types("--skip 0x1008-0x1fff", input, types)
 }
 
 test "a pointer to a skipped sentinel doesn't spoil a link" with scenarios {
@@ -732,22 +620,15 @@ test "a pointer to a skipped sentinel doesn't spoil a link" with scenarios {
     load 0x20 0x2000 8 0x440
     load 0x20 0x440 8 0x440
     """
-  stdout = """
-    #include <stdint.h>
-    #pragma pack(push, 1)
-    _Static_assert(sizeof(void *) == 8, "the trace's pointers have 8 bytes");
-
+  types = """
     // 2 objects of 16 bytes, allocated by 0x1
     struct type_1 \{
       struct type_1 *link_0;            // 3 stores by 0x10, 0x18; 2 loads by 0x20
                                         // values: 2 to type_1, 3 inconclusive
       uint64_t field_8;                 // 2 stores by 0x14
     };
-
-    #pragma pack(pop)
-
     """
-  expect_result("--skip 0x400-0x4ff", input, CommandResult { stdout })
+  expect_types("--skip 0x400-0x4ff", input, types, link_width: 8)
 }
 
 test "a value in a skipped range is inconclusive, but zero is still null" with scenarios {
@@ -761,11 +642,7 @@ test "a value in a skipped range is inconclusive, but zero is still null" with s
     store 0x14 0x1008 4 0x2000
     store 0x14 0x1008 4 0x100
     """
-  stdout = """
-    #include <stdint.h>
-    #pragma pack(push, 1)
-    _Static_assert(sizeof(void *) == 4, "the trace's pointers have 4 bytes");
-
+  types = """
     // 1 object of 16 bytes, allocated by 0x1
     struct type_1 \{
       struct type_2 *link_0;            // 4 stores by 0x10
@@ -780,11 +657,8 @@ test "a value in a skipped range is inconclusive, but zero is still null" with s
     struct type_2 \{
       uint8_t unknown_0[4];
     };
-
-    #pragma pack(pop)
-
     """
-  expect_result("--pointer-size 4 --skip 0-0xff --skip 0x500", input, CommandResult { stdout })
+  expect_types("--pointer-size 4 --skip 0-0xff --skip 0x500", input, types, link_width: 4)
 }
 
 test "a pointer to an object in a skipped range counts, for a helper too" with scenarios {
@@ -801,9 +675,7 @@ test "a pointer to an object in a skipped range counts, for a helper too" with s
                                         // values: 1 to type_2, 1 to type_3
     """
   arguments = each("--skip 0x400-0x4ff", "--skip 0x440 --helper 0x10")
-  with_tool(() => {
-    expect run_command(arguments, input: input).stdout.contains(expected)
-  })
+  expect run_tool(arguments, input).stdout.contains(expected)
 }
 
 test "an object in a skipped range is recorded while it's live" with scenarios {
@@ -821,11 +693,7 @@ test "an object in a skipped range is recorded while it's live" with scenarios {
     load 0x20 0x448 8 1
     load 0x24 0x1000 8 0x440
     """
-  stdout = """
-    #include <stdint.h>
-    #pragma pack(push, 1)
-    _Static_assert(sizeof(void *) == 8, "the trace's pointers have 8 bytes");
-
+  types = """
     // 1 object of 16 bytes, allocated by 0x1
     // 1 fill within 0x8-0xf by 0x18
     // 1 copy in within 0x4-0x7 by 0x1c
@@ -839,11 +707,8 @@ test "an object in a skipped range is recorded while it's live" with scenarios {
       struct type_1 *link_0;            // 2 stores by 0x14; 1 load by 0x24
                                         // values: 1 to type_1, 2 inconclusive
     };
-
-    #pragma pack(pop)
-
     """
-  expect_result("--skip 0x400-0x4ff", input, CommandResult { stdout })
+  expect_types("--skip 0x400-0x4ff", input, types, link_width: 8)
 }
 
 test "bytes that are partly in a live object are refused, even in a skipped range" with scenarios {
@@ -856,8 +721,7 @@ test "bytes that are partly in a live object are refused, even in a skipped rang
     ("alloc 1 0x440 0\nload 2 0x441 1\nload 2 0x440 1\n", 3, overrun),
     ("alloc 1 0x440 0\nalloc 1 0x448 8\nfree 0x448\ncopy 2 0x480 0x430 64\n", 4, unallocated),
   )
-  stderr = "restruct: line {line}: {message}\n"
-  expect_result("--skip 0x400-0x4ff", input, CommandResult { exit_code: 1, stderr })
+  expect_refusal("--skip 0x400-0x4ff", input, line, message)
 }
 
 // Fills `{ uint32_t id; char name[16]; uint32_t age; char city[8]; }` for each pair of lengths.
@@ -874,10 +738,7 @@ fn people_trace(lengths: [(Int, Int)]) -> Text {
 }
 
 test "one instruction may fill two buffers of each record" with scenarios {
-  stdout = """
-    #include <stdint.h>
-    #pragma pack(push, 1)
-
+  types = """
     // 1 object of 128 bytes, allocated by 0x1
     struct type_1 \{
       struct \{
@@ -887,18 +748,12 @@ test "one instruction may fill two buffers of each record" with scenarios {
         uint8_t array_18[8];            // 32 stores by 0x30
       } array_0[4];                     // 32 bytes each
     };
-
-    #pragma pack(pop)
-
     """
-  expect_result("", people_trace(List.filled(4, (16, 8))), CommandResult { stdout })
+  expect_types("", people_trace(List.filled(4, (16, 8))), types)
 }
 
 test "one instruction may write two strings of any lengths in each record" with scenarios {
-  stdout = """
-    #include <stdint.h>
-    #pragma pack(push, 1)
-
+  types = """
     // 1 object of 128 bytes, allocated by 0x1
     struct type_1 \{
       struct \{
@@ -912,11 +767,8 @@ test "one instruction may write two strings of any lengths in each record" with 
         uint8_t unknown_1e[2];
       } array_0[4];                     // 32 bytes each
     };
-
-    #pragma pack(pop)
-
     """
-  expect_result("", people_trace([(5, 4), (11, 6), (3, 3), (7, 5)]), CommandResult { stdout })
+  expect_types("", people_trace([(5, 4), (11, 6), (3, 3), (7, 5)]), types)
 }
 
 test "scattered reads of an inner array change only its comment" with scenarios {
@@ -931,11 +783,7 @@ test "scattered reads of an inner array change only its comment" with scenarios 
     input.add("load 0x30 {1000 + offset} 8 {count}\n")
   }
 
-  stdout = """
-    #include <stdint.h>
-    #pragma pack(push, 1)
-    _Static_assert(sizeof(void *) == 8, "the trace's pointers have 8 bytes");
-
+  types = """
     // 1 object of 288 bytes, allocated by 0x1
     struct type_1 \{
       struct \{
@@ -949,11 +797,8 @@ test "scattered reads of an inner array change only its comment" with scenarios 
     struct type_2 \{
       uint8_t unknown_0[8];
     };
-
-    #pragma pack(pop)
-
     """
-  expect_result("", input, CommandResult { stdout })
+  expect_types("", input, types, link_width: 8)
 }
 
 fn stored_by_columns(row_count: Int, length: Int, width: Int) -> Text {
@@ -975,9 +820,7 @@ test "an unrolled pass doesn't change a matrix's rows" with scenarios {
       uint32_t array_0[10][10];         // 100 stores by 0x2; 100 loads by 0x3, 0x4, 0x5, 0x6
     };
     """
-  with_tool(() => {
-    expect run_command("", input: input).stdout.contains(expected)
-  })
+  expect run_tool("", input).stdout.contains(expected)
 }
 
 test "reading a board's diagonals doesn't change its rows" with scenarios {
@@ -993,7 +836,5 @@ test "reading a board's diagonals doesn't change its rows" with scenarios {
       uint8_t array_0[6][7];            // 42 stores by 0x2; 48 loads by 0x3
     };
     """
-  with_tool(() => {
-    expect run_command("", input: input).stdout.contains(expected)
-  })
+  expect run_tool("", input).stdout.contains(expected)
 }

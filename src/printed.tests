@@ -9,6 +9,19 @@ pub data Leaf { line: Size, offset: Int, size: Int, subscripts: List<Int> }
 
 pub data PrintedType { name: Text, header: Text, lines: List<Line>, size: Int, leaves: List<Leaf> }
 
+// Returns the whole output that declares these types. `link_width` is the pointer size, if they
+// have a link.
+pub fn c_file(types: Str, link_width: Int? = none) -> Text {
+  var opening = "#include <stdint.h>\n#pragma pack(push, 1)\n"
+  if link_width is some(width) {
+    opening.add(
+      "_Static_assert(sizeof(void *) == {width}, \"the trace's pointers have {width} bytes\");\n"
+    )
+  }
+
+  "{opening}\n{types}\n\n#pragma pack(pop)\n"
+}
+
 pub fn read_types(output: Str) -> List<PrintedType> {
   pointer_size = if output.contains("sizeof(void *) == 4") { 4 } else { 8 }
   var types = List<PrintedType>()
