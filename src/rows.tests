@@ -1,3 +1,5 @@
+import server/scenarios
+import ./command { run_tool }
 import ./replay { output_for }
 
 const twelve = Frame { start: 8, stride: 4, count: 12 }
@@ -52,4 +54,53 @@ test "of two row lengths that don't nest, the one that's shown by more elements 
   lead = a_columns * b - b_columns * a
   length = if lead > 0 { a } else if lead < 0 { b } else { min(a, b) }
   expect output_for(lines, 8).contains("} array_0[{count / length}][{length}];")
+}
+
+test "an array has rows if an instruction goes down its columns" with scenarios {
+  var by_rows = "alloc 1 0 48\n", by_columns = copy by_rows
+  for i in 0..12 {
+    by_rows.add("load 2 {4 * i} 4\n")
+    by_columns.add("load 2 {16 * (i % 3) + 4 * (i / 3)} 4\n")
+  }
+
+  expect run_tool("", by_rows).stdout.contains("uint32_t array_0[12];")
+  expect run_tool("", by_columns).stdout.contains("uint32_t array_0[3][4];")
+}
+
+fn stored_by_columns(row_count: Int, length: Int, width: Int) -> Text {
+  var input = "alloc 1 0 {row_count * length * width}\n"
+  for column in 0..length {
+    for row in 0..row_count {
+      input.add("store 2 {(row * length + column) * width} {width}\n")
+    }
+  }
+
+  input
+}
+
+test "an unrolled pass doesn't change a matrix's rows" with scenarios {
+  var input = stored_by_columns(10, 10, 4)
+  for i in 0..100 { input.add("load {3 + i % 4} {4 * i} 4\n") }
+  expected = """
+    struct type_1 \{
+      uint32_t array_0[10][10];         // 100 stores by 0x2; 100 loads by 0x3, 0x4, 0x5, 0x6
+    };
+    """
+  expect run_tool("", input).stdout.contains(expected)
+}
+
+test "reading a board's diagonals doesn't change its rows" with scenarios {
+  var input = stored_by_columns(6, 7, 1)
+  for row in 3..6 {
+    for column in 0..4 {
+      for i in 0..4 { input.add("load 3 {7 * (row - i) + column + i} 1\n") }
+    }
+  }
+
+  expected = """
+    struct type_1 \{
+      uint8_t array_0[6][7];            // 42 stores by 0x2; 48 loads by 0x3
+    };
+    """
+  expect run_tool("", input).stdout.contains(expected)
 }
