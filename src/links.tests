@@ -1,5 +1,5 @@
 import server/scenarios
-import ./command { run_tool }
+import ./command { expect_types, run_tool }
 
 fn meaning_of(values: [Value]) -> Meaning {
   var meaning = Value.null.meaning().join(Value.inconclusive.meaning())
@@ -94,4 +94,43 @@ test "only a value of the pointer size can be a link" with scenarios {
   small = run_tool("--pointer-size 4", input).stdout
   expect small.contains("struct type_2 *link_0;") and small.contains("sizeof(void *) == 4")
   expect run_tool("--pointer-size 2", input).exit_code == 2
+}
+
+test "links to two types are alternatives, unless a void * takes them in" with scenarios {
+  input = """
+    alloc 1 0x1000 16
+    alloc 2 0x2000 8
+    alloc 3 0x3000 4
+    store 0x10 0x1000 8 0x2000
+    store 0x14 0x1000 8 0x3000
+    store 0x18 0x1008 8 0x2000
+    store 0x1c 0x1008 8 0x3002
+    store 0x18 0x1008 8 0x2008
+    free 0x2000
+    load 0x20 0x1008 8 0x2000
+    """
+  types = """
+    // 1 object of 16 bytes, allocated by 0x1
+    struct type_1 \{
+      union \{
+        struct type_2 *link_0_alt1;     // 1 store by 0x10
+                                        // values: 1 to type_2
+        struct type_3 *link_0_alt2;     // 1 store by 0x14
+                                        // values: 1 to type_3
+      } union_0;                        // 8 bytes
+      void *link_8;                     // 3 stores by 0x18, 0x1c; 1 load by 0x20
+                                        // values: 1 to type_2, 1 to type_3 at 0x2, 2 inconclusive
+    };
+
+    // 1 object of 8 bytes, allocated by 0x2
+    struct type_2 \{
+      uint8_t unknown_0[8];
+    };
+
+    // 1 object of 4 bytes, allocated by 0x3
+    struct type_3 \{
+      uint8_t unknown_0[4];
+    };
+    """
+  expect_types("", input, types, link_width: 8)
 }

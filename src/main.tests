@@ -1,6 +1,7 @@
 // Tests how the command reads its input and its options, and how it ends.
 import server/scenarios { CommandResult, run_command, start_command }
 import ./command { expect_refusal, mistakes, run_tool }
+import ./printed { c_file }
 
 const small_trace = """
   # Two objects from different sites, which one function reads.
@@ -43,12 +44,12 @@ const small_output = """
 
   """
 
-fn with_tool(scene: fn()) {
-  scenarios.run(main, autostart: false, files: [("small", small_trace)], scene)
+fn with_file(name: Str, trace: Str, scene: fn()) {
+  scenarios.run(main, autostart: false, files: [(name, trace)], scene)
 }
 
 test "a trace is read from a file or from standard input" with scenarios {
-  with_tool(() => {
+  with_file("small", small_trace, () => {
     expect run_command("small") == CommandResult { stdout: small_output }
     expect run_command("", input: small_trace) == CommandResult { stdout: small_output }
     expect run_command("-", input: small_trace) == CommandResult { stdout: small_output }
@@ -58,10 +59,49 @@ test "a trace is read from a file or from standard input" with scenarios {
   })
 }
 
+test "a file may have comments, tabs, CR LF and no last line break" with scenarios {
+  trace = "# One address, used twice\r\nalloc 1 0x1000 8\r\n"
+    + "store 0x10 0x1000 2 -1  # a negative value\r\n\r\n"
+    + "free 0x1000\r\nfree 0\r\nalloc 2 4096 8\r\n\tload 0x14 0x1004 4"
+  types = """
+    // 1 object of 8 bytes, allocated by 0x1
+    struct type_1 \{
+      uint16_t field_0;                 // 1 store by 0x10
+      uint8_t unknown_2[6];
+    };
+
+    // 1 object of 8 bytes, allocated by 0x2
+    struct type_2 \{
+      uint8_t unknown_0[4];
+      uint32_t field_4;                 // 1 load by 0x14
+    };
+    """
+  with_file("run.trace", trace, () => {
+    expect run_command("run.trace") == CommandResult { stdout: c_file(types) }
+  })
+}
+
+test "a CR alone doesn't end a line" with scenarios {
+  expect run_tool("", "# A comment\ralloc 1 100 8\r") == run_tool("", "")
+  expect_refusal("", "alloc 1 100 8\rload 2 100 4\r", 1, "there are too many operands")
+}
+
 test "a mistake is reported with its line, and nothing is declared" with scenarios {
   for (line, message) in mistakes {
     expect_refusal("", "alloc 1 100 8\n\n{line}\nload 1 100 4\n", 3, message)
   }
+}
+
+test "a use after a free is refused" with scenarios {
+  input = """
+    # A use after a free
+    alloc 1 0x1000 8
+    store 0x10 0x1000 4 7
+
+    free 0x1000
+    load 0x14 0x1000 4 7
+    """
+  expect_refusal("", input, 6, "the address isn't in a live allocation")
 }
 
 test "lines are counted whatever they hold, and however they end" with scenarios {
@@ -114,7 +154,7 @@ test "a malformed or backward range is refused, with its option's name" with sce
 }
 
 test "a reader that goes away ends the tool with 141" with scenarios {
-  with_tool(() => {
+  with_file("small", small_trace, () => {
     process = start_command("small")
     process.close_output()
     expect process.wait_for_exit(1m) == 141

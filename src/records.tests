@@ -78,3 +78,17 @@ test "scattered reads of an inner array change only its comment" with scenarios 
     """
   expect_types("", input, types, link_width: 8)
 }
+
+// This could as well be records that one instruction fills without a gap, and another reads.
+test "a trace that a plain array would leave gets no records" with scenarios {
+  var input = "alloc 1 0 48\n"
+  for offset in 0..48 by 4 { input.add("store 0x10 {offset} 4\n") }
+  for offset in [4, 20, 28, 32] { input.add("load 0x14 {offset} 4\n") }
+  types = """
+    // 1 object of 48 bytes, allocated by 0x1
+    struct type_1 \{
+      uint32_t array_0[12];             // 12 stores by 0x10; 4 loads by 0x14
+    };
+    """
+  expect_types("", input, types)
+}

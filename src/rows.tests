@@ -1,5 +1,5 @@
 import server/scenarios
-import ./command { run_tool }
+import ./command { expect_types, run_tool }
 import ./replay { output_for }
 
 const twelve = Frame { start: 8, stride: 4, count: 12 }
@@ -103,4 +103,17 @@ test "reading a board's diagonals doesn't change its rows" with scenarios {
     };
     """
   expect run_tool("", input).stdout.contains(expected)
+}
+
+test "the shorter rows win a tie, though the longer were shown first" with scenarios {
+  var input = "alloc 1 0 12\n"
+  for i in 0..12 { input.add("store 0x10 {4 * (i % 3) + i / 3} 1\n") }
+  for i in 0..12 { input.add("load 0x14 {3 * (i % 4) + i / 4} 1\n") }
+  types = """
+    // 1 object of 12 bytes, allocated by 0x1
+    struct type_1 \{
+      uint8_t array_0[4][3];            // 12 stores by 0x10; 12 loads by 0x14
+    };
+    """
+  expect_types("", input, types)
 }
