@@ -16,26 +16,19 @@ import ./proposal
 import ./rows
 import ./steps
 import ./trace { max_width }
-import ./track { Track }
+import ./track { Region, Track }
 
-// The tracks have been folded into one element, and `is_strict` is for the search in it. The
-// lengths are innermost first.
-pub data FoundArray { frame: Frame, lengths: List<Size>, tracks: List<Track>, is_strict: Bool }
+// The lengths are innermost first.
+pub data FoundArray { frame: Frame, lengths: List<Size>, element: Region }
 
 // Each offset of each track ends up in one array, or in `loose`.
 pub data Found { arrays: List<FoundArray>, loose: List<Track> }
 
-// A strict search is for a record whose fields are all known, and don't conflict. No array there
-// may make a union, or take another field for an element that it skipped.
-pub fn find(size: Size, tracks: [Track], is_strict: Bool = false) -> Found {
-  if tracks.any(each => each.overlaps_itself()) {
-    return find(size, track.without_overlaps(tracks), is_strict)
-  }
-
-  var search = Search(size, tracks, is_strict)
+pub fn find(region: Region) -> Found {
+  var search = Search(region)
   var walks = List<TrackWalk>()
   for id, each in search.tracks {
-    if not search.is_lookup[id] { search.add_walks(edit walks, id, 0, each.offsets.size) }
+    if not each.is_lookup { search.add_walks(edit walks, id, 0, each.offsets.size) }
   }
 
   search.propose(walks)
@@ -57,10 +50,9 @@ type Candidate { id: u32, stride: Size, span: Span, walks: List<TrackWalk> }
 
 type Search {
   size: Size,
-  tracks: [Track],
-  is_strict: Bool,
+  tracks: List<Track>,
+  has_known_fields: Bool,
   common_steps: List<Size>,     // by track
-  is_lookup: List<Bool>,        // by track
   holders: List<List<Holder>>,  // by track, and then by index
   cells: List<Cell>,            // in order of offset
   queue: Heap<Candidate> = Heap(),
@@ -71,7 +63,10 @@ type Search {
   winner_starts: SortedSet<Int>,  // of the arrays that were accepted ahead of their turn
 }
 
-fn Search.new(size: Size, tracks: [Track], is_strict: Bool) -> Search {
+fn Search.new(region: Region) -> Search {
+  var tracks = track.without_overlaps(region.tracks)
+  lookups.mark(edit tracks)
+
   var cells = List<Cell>()
   for id, each in tracks {
     for index, offset in each.offsets {
@@ -83,11 +78,10 @@ fn Search.new(size: Size, tracks: [Track], is_strict: Bool) -> Search {
   common_steps = tracks.map(each => steps.common_step(each.offsets))
   holders = tracks.map(each => List.filled(each.offsets.size, Holder.nobody))
   Search {
-    size,
+    size: region.size,
     tracks,
-    is_strict,
+    has_known_fields: region.has_known_fields,
     common_steps,
-    is_lookup: lookups.among(tracks),
     holders,
     cells,
     array_starts: SortedSet(),
@@ -204,7 +198,7 @@ fn Search.propose_parts(edit self, whole: TrackWalk) {
 
 fn Search.try_array(edit self, candidate: Candidate) -> Bool {
   offer = @offer_for(candidate) else return false
-  if @is_strict and offer.draft.needs_union() { return false }
+  if @has_known_fields and offer.draft.needs_union() { return false }
   @accept_best(offer)
   true
 }
@@ -397,7 +391,7 @@ fn Search.cell_count(self, span: Span) -> Int {
 
 fn Search.verdict(self, proposed: proposal.Proposal, cell: Cell) -> proposal.Verdict {
   verdict = proposed.judge(cell.offset, @tracks[cell.track].width, @common_steps[cell.track])
-  if verdict is :member and @is_strict and proposed.skips(cell.offset) {
+  if verdict is :member and @has_known_fields and proposed.skips(cell.offset) {
     :obstacle
   } else {
     verdict
@@ -446,8 +440,7 @@ fn Search.gather(
     cells.push(u32(position))
   }
 
-  tracks =
-    taken.map((id, offsets) => Track { ..@tracks[id].at(offsets), is_lookup: @is_lookup[id] })
+  tracks = taken.map((id, offsets) => @tracks[id].at(offsets))
   Offer { draft: Draft(chosen, tracks), cells, tracks: taken.keys() }
 }
 
@@ -459,8 +452,11 @@ fn Search.accept(edit self, offer: Offer) {
   @arrays.push(FoundArray {
     frame: chosen,
     lengths: rows.lengths(chosen, sweeps),
-    tracks: offer.draft.folded,
-    is_strict: @is_strict or offer.draft.is_certain(),
+    element: Region {
+      size: chosen.stride,
+      tracks: offer.draft.folded,
+      has_known_fields: @has_known_fields or offer.draft.shows_all_fields(),
+    },
   })
 
   _ = @array_starts.add(chosen.start)

@@ -8,7 +8,9 @@ fn tracks_of(accesses: [(Int, Str)]) -> List<Track> {
   })
 }
 
-fn found_in(size: Size, accesses: [(Int, Str)]) -> Found { find(size, tracks_of(accesses)) }
+fn found_in(size: Size, accesses: [(Int, Str)]) -> Found {
+  find(Region { size, tracks: tracks_of(accesses) })
+}
 
 fn frames_of(found: Found) -> List<(Int, Int, Int)> {
   found.arrays.map(array => (array.frame.start, array.frame.stride, array.frame.count))
@@ -17,7 +19,7 @@ fn frames_of(found: Found) -> List<(Int, Int, Int)> {
 test "walks with one stride make one array, which takes in a single use of an element" {
   found = found_in(64, [(4, "8..40/8"), (2, "20..52/8"), (1, "22"), (8, "0")])
   expect frames_of(found) == [(8, 8, 5)]
-  expect found.arrays[0].tracks.map(each => (each.accessor, each.offsets))
+  expect found.arrays[0].element.tracks.map(each => (each.accessor, each.offsets))
     == [(0, [0]), (1, [4]), (2, [6])]
   expect found.loose == [Track { accessor: 3, width: 8, offsets: [0] }]
 }

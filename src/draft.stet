@@ -97,7 +97,7 @@ pub fn Draft.has_loop(self) -> Bool { @habits.any(habit => habit.is_loop()) }
 pub fn Draft.is_looped(self) -> Bool { @tracks_beyond(habit => habit.is_loop()).is_empty() }
 
 // Says whether the loops leave no doubt about an element's fields.
-pub fn Draft.is_certain(self) -> Bool {
+pub fn Draft.shows_all_fields(self) -> Bool {
   @frame.count >= steps.min_records and @is_looped() and not @needs_union()
 }
 

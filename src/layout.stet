@@ -7,7 +7,7 @@ import ./instances { Instance }
 import ./links { Meaning }
 import ./profile { Mark, Profile }
 import ./trace { Width }
-import ./track { Track }
+import ./track { Region, Track }
 
 // `offset` counts from the start of the enclosing member.
 pub data Member { offset: Size, size: Size, shape: Shape }
@@ -68,7 +68,7 @@ pub fn Field.has_accessor(self, accessor: Size) -> Bool {
 pub fn infer(size: Size, accessors: [Accessor]) -> Layout {
   claim is_gapless(result.members, size) and all_add_up(result.members)
 
-  var tracks = List.filled_by(accessors.size, i => {
+  tracks = List.filled_by(accessors.size, i => {
     Track {
       accessor: i,
       width: accessors[i].width,
@@ -79,27 +79,32 @@ pub fn infer(size: Size, accessors: [Accessor]) -> Layout {
     }
   })
 
+  var whole = Region { size, tracks }
+
   // Where an array goes can depend on what the uses around it mean, and that depends on which
   // accesses share a field. So first suppose that each accessor keeps to one field.
-  first = lay_out(size, tracks)
+  first = lay_out(whole)
   mixed = first.shared_accessors().filter(id => accessors[id].has_mixed_values())
   if mixed.is_empty() { return first }
 
-  // Those that don't are judged offset by offset to draft their fields, and then field by field.
-  for id in mixed { tracks[id].guess = :by_offset(tracks[id].meanings) }
-  draft = lay_out(size, tracks)
+  // Those that don't are judged offset by offset to find their fields, and then field by field.
   for id in mixed {
-    tracks[id].guess = :by_offset(draft.meanings_by_field(tracks[id]))
+    whole.tracks[id].guess = :by_offset(whole.tracks[id].meanings)
   }
 
-  lay_out(size, tracks)
+  second = lay_out(whole)
+  for id in mixed {
+    whole.tracks[id].guess = :by_offset(second.meanings_by_field(whole.tracks[id]))
+  }
+
+  lay_out(whole)
 }
 
-fn lay_out(size: Size, tracks: [Track]) -> Layout {
-  claim is_gapless(result.members, size) and all_add_up(result.members)
+fn lay_out(whole: Region) -> Layout {
+  claim is_gapless(result.members, whole.size) and all_add_up(result.members)
 
   var builder = Builder {}
-  members = builder.arrange(size, tracks)
+  members = builder.arrange(whole)
   Layout { members, fields: take builder.fields }
 }
 
@@ -135,25 +140,19 @@ fn Layout.meanings_by_field(self, track: Track) -> Profile {
 
 type Builder { fields: List<Field> = [] }
 
-// Returns the members of a record of this size.
-fn Builder.arrange(
-  edit self,
-  size: Size,
-  tracks: [Track],
-  is_strict: Bool = false,
-) -> List<Member> {
-  claim is_gapless(result, size) and all_add_up(result)
+// Returns a region's members.
+fn Builder.arrange(edit self, region: Region) -> List<Member> {
+  claim is_gapless(result, region.size) and all_add_up(result)
 
   // Each union has two uses that are in conflict.
   claim every member in result {
-    if member.shape is :union(_) { has_conflict(tracks, member.offset, member.end()) }
+    if member.shape is :union(_) { has_conflict(region.tracks, member.offset, member.end()) }
   }
 
-  array_search.Found { arrays, loose } = array_search.find(size, tracks, is_strict)
+  array_search.Found { arrays, loose } = array_search.find(region)
   var members = @make_fields(loose)
   for array in take arrays {
-    stride = array.frame.stride
-    var member = as_one(@arrange(stride, array.tracks, array.is_strict), stride)
+    var member = as_one(@arrange(array.element), array.element.size)
     for length in array.lengths {
       member = Member { offset: 0, size: member.size * length, shape: :array(length, member) }
     }
@@ -167,8 +166,8 @@ fn Builder.arrange(
     if member.shape is :union(_) { Span { start: member.offset, end: member.end() } } else { none }
   })
 
-  if not conflicts.are_in_all(unions, tracks) { panic("a union has no conflict") }
-  with_unknowns(united, size)
+  if not conflicts.are_in_all(unions, region.tracks) { panic("a union has no conflict") }
+  with_unknowns(united, region.size)
 }
 
 type Spot { offset: Size, width: Width, accessor: Size, meaning: Meaning }

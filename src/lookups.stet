@@ -3,8 +3,8 @@
 import ./steps
 import ./track { Track }
 
-// Says which tracks are lookups, including those that were found to be in an outer array.
-pub fn among(tracks: [Track]) -> List<Bool> {
+// A track that was marked in an outer array stays marked.
+pub fn mark(edit tracks: List<Track>) {
   is_loop = tracks.map(each => steps.is_nested_loop(each.offsets, each.width))
   var items = Map<Size, List<Size>>()  // by width
   for i, each in tracks {
@@ -15,12 +15,10 @@ pub fn among(tracks: [Track]) -> List<Bool> {
 
   for _, edit offsets in items { offsets.sort_by_int(offset => offset) }
 
-  List.filled_by(tracks.size, i => {
-    tracks[i].is_lookup
-      or (not is_loop[i]
-        and items.get(tracks[i].width) is some(known)
-        and picks_from(tracks[i], known))
-  })
+  for i, edit each in tracks {
+    if each.is_lookup or is_loop[i] { continue }
+    each.is_lookup = items.get(each.width) is some(known) and picks_from(each, known)
+  }
 }
 
 // One that leaves no gap is a loop over a plain array.

@@ -16,6 +16,11 @@ pub data Track {
   is_lookup: Bool = false,  // whether it only picks items out of arrays that others loop over
 }
 
+// A whole type, or one element of an array, with the accesses to it. An element has known fields if
+// loops have shown them all, and none conflict. An array inside it then can't make a union, or take
+// another field for an element that it skipped.
+pub data Region { size: Size, tracks: List<Track>, has_known_fields: Bool = false }
+
 // Returns the same accessor at other offsets, which may be in any order and may repeat.
 pub fn Track.at(self, take offsets: List<Size>) -> Track {
   offsets.sort_by_int(offset => offset)
@@ -49,7 +54,7 @@ pub fn without_overlaps(tracks: [Track]) -> List<Track> {
   apart
 }
 
-pub fn Track.overlaps_itself(self) -> Bool {
+fn Track.overlaps_itself(self) -> Bool {
   for i in 1..@offsets.size {
     if @offsets[i] - @offsets[i - 1] < @width { return true }
   }
