@@ -90,14 +90,14 @@ fn Search.new(region: Region) -> Search {
   }
 }
 
-fn Candidate.count(self) -> Int { (@span.end - @span.start).ceil_div(@stride) }
+fn Candidate.count(self) -> Int { @span.element_count(@stride) }
 
 // The distance from a candidate's first element to its last.
-fn Candidate.reach(self) -> Int { (@count() - 1) * @stride }
+fn Candidate.distance(self) -> Int { (@count() - 1) * @stride }
 
 // In a tie, the finer steps go first, since the others may only be skipping elements.
 fn is_tried_before(a: Candidate, b: Candidate) -> Bool {
-  (-a.reach(), a.stride, a.span.start, a.id) < (-b.reach(), b.stride, b.span.start, b.id)
+  (-a.distance(), a.stride, a.span.start, a.id) < (-b.distance(), b.stride, b.span.start, b.id)
 }
 
 fn Search.add_walks(self, edit walks: List<TrackWalk>, track: Size, from: Size, to: Size) {
@@ -292,7 +292,7 @@ fn Search.best_fit(self, candidate: Candidate, span: Span) -> Fit? {
 
   // Another search reads every cell in the span. That isn't worth it for a single step, or where
   // many candidates may be competing for the same bytes.
-  if first is none and (candidate.reach() <= stride or @has_overlaps_in(span)) { return none }
+  if first is none and (candidate.span.is_pair(stride) or @has_overlaps_in(span)) { return none }
 
   around = @surroundings(stride, span, room, first?.rivals else Set())
   better = around.better_frame(first?.proposed.frame) else return first

@@ -3,6 +3,12 @@
 
 pub data Span { start: Int, end: Int }
 
+// Returns the fewest elements that could hold these bytes.
+pub fn Span.element_count(self, stride: Size) -> Int { (@end - @start).ceil_div(stride) }
+
+// Says whether two elements are enough, so that there's just one step to go by.
+pub fn Span.is_pair(self, stride: Size) -> Bool { @element_count(stride) <= 2 }
+
 pub data Frame { start: Size, stride: Size, count: Size } where stride > 0
 
 pub fn Frame.end(self) -> Int { @start + @stride * @count }

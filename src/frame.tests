@@ -32,3 +32,8 @@ test "a part of an array has the elements that a span overlaps" {
   expect frame.part_over(Span { start: 0, end: 99 }) == frame
   expect frame.part_over(each(Span { start: 0, end: 8 }, Span { start: 40, end: 99 })).count == 0
 }
+
+test "a span is a pair until it needs a third element" {
+  expect Span { start: 8, end: each(20, 24) }.is_pair(8)
+  expect not Span { start: 8, end: 25 }.is_pair(8)
+}

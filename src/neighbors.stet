@@ -25,7 +25,7 @@ pub fn Surroundings.better_frame(self, first: Frame?) -> Frame? {
     return none
   }
 
-  count = (@touched.end - @touched.start).ceil_div(@stride)
+  count = @touched.element_count(@stride)
   size = @stride * count
   lowest = max(free.start, @touched.end - size)
   highest = min(@touched.start, free.end - size)

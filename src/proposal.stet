@@ -28,8 +28,11 @@ pub fn of(frame: Frame, own: [Span]) -> Proposal? {
   }
 
   is_record = pattern.all(access => access.end - access.start < frame.stride)
-  length = touched[touched.size - 1].end - touched[0].start
-  is_pair = length <= 2 * frame.stride
+
+  // This goes by the accesses that the frame kept. So a candidate of three elements becomes a pair
+  // if there's no room for its last.
+  kept = Span { start: touched[0].start, end: touched[touched.size - 1].end }
+  is_pair = kept.is_pair(frame.stride)
 
   // One step is little evidence, since a helper may have been given two unrelated fields. So the
   // instructions that took it have to account for at least half of an element.

@@ -1,5 +1,6 @@
 // Finds the regular steps among the offsets that one instruction used. Offsets are always in
 // increasing order here, and at least `width` apart.
+import ./frame { Span }
 
 // The offsets at the positions `from..to` look like an array whose elements have this stride.
 pub data Walk { from: Size, to: Size, stride: Size }
@@ -78,8 +79,10 @@ fn gapless_stride(offsets: [Size], width: Size) -> Size? {
   stride
 }
 
+// This goes by where the accesses begin, as `in_each_half` does. So unlike a candidate's, a last
+// access that runs past the second element doesn't make a third.
 fn is_pair(offsets: [Size], stride: Size) -> Bool {
-  offsets[offsets.size - 1] - offsets[0] < 2 * stride
+  Span { start: offsets[0], end: offsets[offsets.size - 1] + 1 }.is_pair(stride)
 }
 
 fn in_each_half(offsets: [Size], stride: Size, find: fn([Size]) -> List<Walk>) -> List<Walk> {
