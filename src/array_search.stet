@@ -7,6 +7,7 @@
 part challenge
 
 import sorted { SortedSet }
+import ./candidate { Candidate, TrackWalk, candidates_of, walks_in }
 import ./conflicts { Use }
 import ./draft { Draft }
 import ./frame { Frame, Span }
@@ -28,11 +29,12 @@ pub fn find(region: Region) -> Found {
   var search = Search(region)
   var walks = List<TrackWalk>()
   for id, each in search.tracks {
-    if not each.is_lookup { search.add_walks(edit walks, id, 0, each.offsets.size) }
+    if each.is_lookup { continue }
+    walks.extend(walks_in(search.tracks, id, 0, each.offsets.size, steps.walks))
   }
 
   search.propose(walks)
-  while search.queue.pop(is_tried_before) is some(candidate) { search.settle(candidate) }
+  while search.queue.pop(is_tried_before) is some(next) { search.settle(next) }
 
   loose = search.loose_tracks()
   Found { arrays: take search.arrays, loose }
@@ -43,10 +45,12 @@ type Cell { offset: Size, track: u32, index: u32 }
 
 type Holder = nobody | candidate(u32) | array
 
-// A track's offsets at the positions `from..to`.
-type TrackWalk { track: Size, from: Size, to: Size, stride: Size, span: Span }
+// A candidate that's waiting for its turn. It holds its walks' cells under this id.
+type Queued { id: u32, candidate: Candidate }
 
-type Candidate { id: u32, stride: Size, span: Span, walks: List<TrackWalk> }
+fn is_tried_before(a: Queued, b: Queued) -> Bool {
+  (a.candidate.turn(), a.id) < (b.candidate.turn(), b.id)
+}
 
 type Search {
   size: Size,
@@ -55,7 +59,7 @@ type Search {
   common_steps: List<Size>,     // by track
   holders: List<List<Holder>>,  // by track, and then by index
   cells: List<Cell>,            // in order of offset
-  queue: Heap<Candidate> = Heap(),
+  queue: Heap<Queued> = Heap(),
   spans: List<Span> = [],  // by candidate
   arrays: List<FoundArray> = [],
   array_starts: SortedSet<Int>,
@@ -90,58 +94,15 @@ fn Search.new(region: Region) -> Search {
   }
 }
 
-fn Candidate.count(self) -> Int { @span.element_count(@stride) }
-
-// The distance from a candidate's first element to its last.
-fn Candidate.distance(self) -> Int { (@count() - 1) * @stride }
-
-// In a tie, the finer steps go first, since the others may only be skipping elements.
-fn is_tried_before(a: Candidate, b: Candidate) -> Bool {
-  (-a.distance(), a.stride, a.span.start, a.id) < (-b.distance(), b.stride, b.span.start, b.id)
-}
-
-fn Search.add_walks(self, edit walks: List<TrackWalk>, track: Size, from: Size, to: Size) {
-  for walk in steps.walks(@tracks[track].offsets[from..to], @tracks[track].width) {
-    walks.push(@track_walk(track, from, walk))
-  }
-}
-
-fn Search.track_walk(self, track: Size, base: Size, walk: steps.Walk) -> TrackWalk {
-  Track { offsets, width, .. } = @tracks[track]
-  (from, to) = (base + walk.from, base + walk.to)
-  span = Span { start: offsets[from], end: offsets[to - 1] + width }
-  TrackWalk { track, from, to, stride: walk.stride, span }
-}
-
-// Makes candidates of these walks. `id_of` is given each one's position.
-fn group(take walks: List<TrackWalk>, id_of: fn(Size) -> u32) -> List<Candidate> {
-  walks.sort_by(walk => (walk.stride, walk.span.start))
-
-  var candidates = List<Candidate>()
-  for walk in walks {
-    TrackWalk { stride, span, .. } = walk
-    if edit candidates.last() is some(last)
-        and stride == last.stride
-        and span.start < last.span.end {
-      last.span.end = max(last.span.end, span.end)
-      last.walks.push(walk)
-    } else {
-      candidates.push(Candidate { id: id_of(candidates.size), stride, span, walks: [walk] })
-    }
-  }
-
-  candidates
-}
-
 fn Search.propose(edit self, take walks: List<TrackWalk>) {
-  candidates = group(walks, at => u32(@spans.size + at))
-  for candidate in take candidates {
+  for candidate in take candidates_of(walks) {
+    id = u32(@spans.size)
     for walk in candidate.walks {
-      @holders[walk.track][walk.from..walk.to].fill(:candidate(candidate.id))
+      @holders[walk.track][walk.from..walk.to].fill(:candidate(id))
     }
 
     @spans.push(candidate.span)
-    @queue.push(candidate, is_tried_before)
+    @queue.push(Queued { id, candidate }, is_tried_before)
   }
 }
 
@@ -149,8 +110,9 @@ fn Search.has_lost_cells(self, candidate: Candidate) -> Bool {
   candidate.walks.any(walk => @holders[walk.track][walk.from..walk.to].has(:array))
 }
 
-fn Search.settle(edit self, candidate: Candidate) {
-  if @has_lost_cells(candidate) or @try_array(candidate) {
+fn Search.settle(edit self, queued: Queued) {
+  Queued { id, candidate } = queued
+  if @has_lost_cells(candidate) or @try_array(candidate, id) {
     @propose_remainder(candidate)
   } else {
     @break_up(candidate)
@@ -166,7 +128,10 @@ fn Search.propose_remainder(edit self, candidate: Candidate) {
       if index < to and @holders[track][index] != :array {
         @holders[track][index] = :nobody
       } else {
-        if index > start { @add_walks(edit walks, track, start, index) }
+        if index > start {
+          walks.extend(walks_in(@tracks, track, start, index, steps.walks))
+        }
+
         start = index + 1
       }
     }
@@ -183,7 +148,7 @@ const max_passes = 32
 fn Search.break_up(edit self, candidate: Candidate) {
   is_crowded = candidate.walks.size > max_passes
   for walk in candidate.walks {
-    is_drowned = is_crowded and @cell_count(walk.span) > max_passes * (walk.to - walk.from)
+    is_drowned = is_crowded and @cell_count(walk.span) > max_passes * walk.size()
     if candidate.walks.size == 1 or is_drowned { @propose_parts(walk) } else { @propose([walk]) }
   }
 }
@@ -191,13 +156,13 @@ fn Search.break_up(edit self, candidate: Candidate) {
 fn Search.propose_parts(edit self, whole: TrackWalk) {
   TrackWalk { track, from, to, .. } = whole
   @holders[track][from..to].fill(:nobody)
-  parts = steps.parts(@tracks[track].offsets[from..to], @tracks[track].width)
-  shorter = parts.filter(walk => walk.to - walk.from < to - from)
-  @propose(shorter.map(walk => @track_walk(track, from, walk)))
+  @propose(
+    walks_in(@tracks, track, from, to, steps.parts).filter(part => part.size() < whole.size())
+  )
 }
 
-fn Search.try_array(edit self, candidate: Candidate) -> Bool {
-  offer = @offer_for(candidate) else return false
+fn Search.try_array(edit self, candidate: Candidate, id: u32) -> Bool {
+  offer = @offer_for(candidate, id) else return false
   if @has_known_fields and offer.draft.needs_union() { return false }
   @accept_best(offer)
   true
@@ -206,19 +171,20 @@ fn Search.try_array(edit self, candidate: Candidate) -> Bool {
 // An array that can be accepted, and the positions of the cells and the tracks in its draft.
 type Offer { draft: Draft, cells: List<u32>, tracks: List<u32> }
 
-fn Search.offer_for(self, candidate: Candidate) -> Offer? {
+// `own_id` is the candidate's, if it was queued.
+fn Search.offer_for(self, candidate: Candidate, own_id: u32?) -> Offer? {
   next_winner = @winner_starts.iter().at_least(candidate.span.start).first() else @size
   if next_winner < candidate.span.end { return none }
 
-  var fit = try @best_fit(candidate, candidate.span)
+  var fit = try @best_fit(candidate, own_id, candidate.span)
   widened = @widened_span(candidate)
   if widened != candidate.span
-      and @best_fit(candidate, widened) is some(wider)
+      and @best_fit(candidate, own_id, widened) is some(wider)
       and wider.proposed.frame.end() >= widened.end {
     fit = wider
   }
 
-  @gather(candidate, fit.proposed, fit.rivals)
+  @gather(own_id, fit.proposed, fit.rivals)
 }
 
 // Other instructions that keep to the candidate's stride may show more of its first and last
@@ -276,7 +242,7 @@ fn Search.is_in_step(self, cell: Cell, candidate: Candidate) -> Bool {
 type Fit { proposed: proposal.Proposal, rivals: Set<u32> }
 
 // Looks for an array over this span, which has all of the candidate's.
-fn Search.best_fit(self, candidate: Candidate, span: Span) -> Fit? {
+fn Search.best_fit(self, candidate: Candidate, own_id: u32?, span: Span) -> Fit? {
   stride = candidate.stride
   own = @own_accesses(candidate)
   room = @room_around(span)
@@ -284,7 +250,7 @@ fn Search.best_fit(self, candidate: Candidate, span: Span) -> Fit? {
 
   var first: Fit? = none
   for choice in frame.choices(stride, span, clear, room) {
-    first = @fit(candidate, own, choice)
+    first = @fit(own_id, own, choice)
     if first is none { continue }
     if choice.is_inside(clear) and choice.end() >= span.end { return first }
     break
@@ -296,7 +262,7 @@ fn Search.best_fit(self, candidate: Candidate, span: Span) -> Fit? {
 
   around = @surroundings(stride, span, room, first?.rivals else Set())
   better = around.better_frame(first?.proposed.frame) else return first
-  @fit(candidate, own, better) else first
+  @fit(own_id, own, better) else first
 }
 
 // Says whether two cells that begin in this span share some of their bytes, but not all.
@@ -328,9 +294,9 @@ fn Search.own_accesses(self, candidate: Candidate) -> List<Span> {
   own
 }
 
-fn Search.fit(self, candidate: Candidate, own: [Span], choice: Frame) -> Fit? {
+fn Search.fit(self, own_id: u32?, own: [Span], choice: Frame) -> Fit? {
   proposed = try proposal.of(choice, own)
-  rivals = try @rivals(candidate, proposed)
+  rivals = try @rivals(own_id, proposed)
   Fit { proposed, rivals }
 }
 
@@ -400,13 +366,13 @@ fn Search.verdict(self, proposed: proposal.Proposal, cell: Cell) -> proposal.Ver
 
 // Returns the other candidates that conflict with this array, which will be left whole to become
 // its alternatives. Returns none if anything else is in its way.
-fn Search.rivals(self, candidate: Candidate, proposed: proposal.Proposal) -> Set<u32>? {
+fn Search.rivals(self, own_id: u32?, proposed: proposal.Proposal) -> Set<u32>? {
   var rivals = Set<u32>(), in_the_way = Set<u32>()
   first = @first_cell_from(proposed.frame.start - max_width + 1)
   for cell in @cells[first..@first_cell_from(proposed.frame.end())] {
     match @holders[cell.track][cell.index] {
       :nobody => if @verdict(proposed, cell) is :obstacle { return none }
-      :candidate(id) if id != candidate.id => match @verdict(proposed, cell) {
+      :candidate(id) if own_id != id => match @verdict(proposed, cell) {
         :conflict => _ = rivals.add(id)
         :obstacle => _ = in_the_way.add(id)
         :apart | :member => {}
@@ -418,19 +384,14 @@ fn Search.rivals(self, candidate: Candidate, proposed: proposal.Proposal) -> Set
   if rivals.has_all(in_the_way) { rivals } else { none }
 }
 
-fn Search.gather(
-  self,
-  candidate: Candidate,
-  proposed: proposal.Proposal,
-  rivals: Set<u32>,
-) -> Offer {
+fn Search.gather(self, own_id: u32?, proposed: proposal.Proposal, rivals: Set<u32>) -> Offer {
   chosen = proposed.frame
   var taken = Map<u32, List<Size>>(), cells = List<u32>()
   for position in @first_cell_from(chosen.start)..@first_cell_from(chosen.end()) {
     cell = @cells[position]
     is_member = match @holders[cell.track][cell.index] {
       :array => false
-      :candidate(id) if id == candidate.id => true
+      :candidate(id) if own_id == id => true
       :candidate(id) if rivals.has(id) => false
       else => @verdict(proposed, cell) is :member
     }

@@ -2,9 +2,6 @@
 // over the records reaches further than one that steps through them, so its array is tried first.
 part of array_search
 
-// A challenger is never queued, so it holds no cells.
-const challenger_id = u32.max_value()
-
 // Each challenger reads all the cells in its span. Those that lose may read them this many times.
 const max_wasted_passes = 2
 
@@ -28,7 +25,7 @@ fn Search.accept_best(edit self, offer: Offer, min_stride: Size = 0) {
       continue
     }
 
-    if @offer_for(challenger) is some(records)
+    if @offer_for(challenger, own_id: none) is some(records)
         and records.draft.frame.count >= min(challenger.count(), steps.min_records)
         and @takes_every_cell(records)
         and records.draft.beats(disputed) {
@@ -74,15 +71,12 @@ fn Search.challengers(self, offer: Offer, min_stride: Size) -> List<Candidate> {
   var walks = List<TrackWalk>()
   for at in offer.draft.doubters() {
     track = Int(offer.tracks[at])
-    Track { offsets, width, .. } = @tracks[track]
-    (from, to) = positions_in(window, offsets)
-    found = steps.record_walks(offsets[from..to], width)
-      .map(walk => @track_walk(track, from, walk))
-      .filter(walk => {
-        walk.stride > min_stride
-          and walk.stride != disputed.stride
-          and disputed.part_over(walk.span).count > 1
-      })
+    (from, to) = positions_in(window, @tracks[track].offsets)
+    found = walks_in(@tracks, track, from, to, steps.record_walks).filter(walk => {
+      walk.stride > min_stride
+        and walk.stride != disputed.stride
+        and disputed.part_over(walk.span).count > 1
+    })
 
     // A few of a scattered instruction's steps are regular by chance.
     taken = offer.draft.taken[at].offsets
@@ -90,8 +84,8 @@ fn Search.challengers(self, offer: Offer, min_stride: Size) -> List<Candidate> {
     if strays == 0 or (2 * strays < taken.size and not is_regular) { walks.extend(found) }
   }
 
-  var candidates = group(walks, _ => challenger_id)
-  candidates.sort_with(is_tried_before)
+  var candidates = candidates_of(walks)
+  candidates.sort_by(candidate => candidate.turn())
   candidates
 }
 
