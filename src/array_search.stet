@@ -162,17 +162,14 @@ fn Search.propose_parts(edit self, whole: TrackWalk) {
 }
 
 fn Search.try_array(edit self, candidate: Candidate, id: u32) -> Bool {
-  offer = @offer_for(candidate, id) else return false
-  if @has_known_fields and offer.draft.needs_union() { return false }
-  @accept_best(offer)
+  draft = @draft_for(candidate, id) else return false
+  if @has_known_fields and draft.needs_union() { return false }
+  @accept_best(draft)
   true
 }
 
-// An array that can be accepted, and the positions of the cells and the tracks in its draft.
-type Offer { draft: Draft, cells: List<u32>, tracks: List<u32> }
-
 // `own_id` is the candidate's, if it was queued.
-fn Search.offer_for(self, candidate: Candidate, own_id: u32?) -> Offer? {
+fn Search.draft_for(self, candidate: Candidate, own_id: u32?) -> Draft? {
   next_winner = @winner_starts.iter().at_least(candidate.span.start).first() else @size
   if next_winner < candidate.span.end { return none }
 
@@ -184,7 +181,12 @@ fn Search.offer_for(self, candidate: Candidate, own_id: u32?) -> Offer? {
     fit = wider
   }
 
-  @gather(own_id, fit.proposed, fit.rivals)
+  @draft(fit.proposed.frame, cell => match @holders[cell.track][cell.index] {
+    :array => false
+    :candidate(id) if own_id == id => true
+    :candidate(id) if fit.rivals.has(id) => false
+    else => @verdict(fit.proposed, cell) is :member
+  })
 }
 
 // Other instructions that keep to the candidate's stride may show more of its first and last
@@ -384,39 +386,35 @@ fn Search.rivals(self, own_id: u32?, proposed: proposal.Proposal) -> Set<u32>? {
   if rivals.has_all(in_the_way) { rivals } else { none }
 }
 
-fn Search.gather(self, own_id: u32?, proposed: proposal.Proposal, rivals: Set<u32>) -> Offer {
-  chosen = proposed.frame
-  var taken = Map<u32, List<Size>>(), cells = List<u32>()
-  for position in @first_cell_from(chosen.start)..@first_cell_from(chosen.end()) {
-    cell = @cells[position]
-    is_member = match @holders[cell.track][cell.index] {
-      :array => false
-      :candidate(id) if own_id == id => true
-      :candidate(id) if rivals.has(id) => false
-      else => @verdict(proposed, cell) is :member
-    }
-
-    if not is_member { continue }
-    taken.get_or_insert(cell.track, []).push(cell.offset)
-    cells.push(u32(position))
+// Drafts an array of the cells in this frame that are its members.
+fn Search.draft(self, array: Frame, is_member: fn(Cell) -> Bool) -> Draft {
+  var picked = Map<Size, List<Size>>()
+  for cell in @cells[@first_cell_from(array.start)..@first_cell_from(array.end())] {
+    if is_member(cell) { picked.get_or_insert(cell.track, []).push(cell.offset) }
   }
 
-  tracks = taken.map((id, offsets) => @tracks[id].at(offsets))
-  Offer { draft: Draft(chosen, tracks), cells, tracks: taken.keys() }
+  Draft(array, @tracks, picked)
 }
 
-fn Search.accept(edit self, offer: Offer) {
-  for at in offer.cells { @holders[@cells[at].track][@cells[at].index] = :array }
+fn Search.accept(edit self, draft: Draft) {
+  for i, source in draft.sources {
+    (offsets, taken) = (@tracks[source].offsets[..], draft.taken[i].offsets[..])
+    var index = offsets.partition_point(offset => offset < taken[0])
+    for offset in taken {
+      while offsets[index] != offset { index += 1 }
+      @holders[source][index] = :array
+    }
+  }
 
-  chosen = offer.draft.frame
-  sweeps = offer.draft.taken.filter_map(each => rows.sweep_of(chosen, each))
+  chosen = draft.frame
+  sweeps = draft.taken.filter_map(each => rows.sweep_of(chosen, each))
   @arrays.push(FoundArray {
     frame: chosen,
     lengths: rows.lengths(chosen, sweeps),
     element: Region {
       size: chosen.stride,
-      tracks: offer.draft.folded,
-      has_known_fields: @has_known_fields or offer.draft.shows_all_fields(),
+      tracks: draft.folded,
+      has_known_fields: @has_known_fields or draft.shows_all_fields(),
     },
   })
 

@@ -9,11 +9,11 @@ const sample_size = 8
 
 // Accepts this array, or else the records that win over it. Their stride has to be above
 // `min_stride`.
-fn Search.accept_best(edit self, offer: Offer, min_stride: Size = 0) {
-  challengers = @challengers(offer, min_stride)
-  if challengers.is_empty() { return @accept(offer) }
+fn Search.accept_best(edit self, draft: Draft, min_stride: Size = 0) {
+  challengers = @challengers(draft, min_stride)
+  if challengers.is_empty() { return @accept(draft) }
 
-  (disputed, has_union) = (offer.draft.frame, offer.draft.needs_union())
+  (disputed, has_union) = (draft.frame, draft.needs_union())
   var allowance = max_wasted_passes * @cell_count(@window_around(disputed.span()))
   var has_lost = false
   for challenger in challengers {
@@ -25,10 +25,10 @@ fn Search.accept_best(edit self, offer: Offer, min_stride: Size = 0) {
       continue
     }
 
-    if @offer_for(challenger, own_id: none) is some(records)
-        and records.draft.frame.count >= min(challenger.count(), steps.min_records)
+    if @draft_for(challenger, own_id: none) is some(records)
+        and records.frame.count >= min(challenger.count(), steps.min_records)
         and @takes_every_cell(records)
-        and records.draft.beats(disputed) {
+        and records.beats(disputed) {
       first = @arrays.size
       @accept_best(records, challenger.stride)
       for array in @arrays[first..] { _ = @winner_starts.add(array.frame.start) }
@@ -38,7 +38,7 @@ fn Search.accept_best(edit self, offer: Offer, min_stride: Size = 0) {
     }
   }
 
-  if not has_lost { @accept(offer) }
+  if not has_lost { @accept(draft) }
 }
 
 // Returns a long challenger's first few records, which are usually enough to show that it can't
@@ -47,13 +47,7 @@ fn Search.sample_of(self, challenger: Candidate) -> Draft? {
   sample = Frame { start: challenger.span.start, stride: challenger.stride, count: sample_size }
   if challenger.count() <= 2 * sample.count { return none }
 
-  var taken = Map<u32, List<Size>>()
-  for cell in @cells[@first_cell_from(sample.start)..@first_cell_from(sample.end())] {
-    if sample.fold(cell.offset, @tracks[cell.track].width) is none { continue }
-    taken.get_or_insert(cell.track, []).push(cell.offset)
-  }
-
-  Draft(sample, taken.map((id, offsets) => @tracks[id].at(offsets)))
+  @draft(sample, cell => sample.fold(cell.offset, @tracks[cell.track].width) is not none)
 }
 
 // Records may stick out of the array that they challenge, but longer ones have had their turn.
@@ -63,14 +57,14 @@ fn Search.window_around(self, span: Span) -> Span {
 }
 
 // Returns them in the order to try them.
-fn Search.challengers(self, offer: Offer, min_stride: Size) -> List<Candidate> {
-  disputed = offer.draft.frame
+fn Search.challengers(self, draft: Draft, min_stride: Size) -> List<Candidate> {
+  disputed = draft.frame
   window = @window_around(disputed.span())
-  is_regular = offer.draft.has_loop()
+  is_regular = draft.has_loop()
 
   var walks = List<TrackWalk>()
-  for at in offer.draft.doubters() {
-    track = Int(offer.tracks[at])
+  for at in draft.doubters() {
+    track = draft.sources[at]
     (from, to) = positions_in(window, @tracks[track].offsets)
     found = walks_in(@tracks, track, from, to, steps.record_walks).filter(walk => {
       walk.stride > min_stride
@@ -79,7 +73,7 @@ fn Search.challengers(self, offer: Offer, min_stride: Size) -> List<Candidate> {
     })
 
     // A few of a scattered instruction's steps are regular by chance.
-    taken = offer.draft.taken[at].offsets
+    taken = draft.taken[at].offsets
     strays = count_outside(found.map(walk => walk.span), taken)
     if strays == 0 or (2 * strays < taken.size and not is_regular) { walks.extend(found) }
   }
@@ -105,9 +99,9 @@ fn positions_in(span: Span, offsets: [Size]) -> (Size, Size) {
   (offsets.partition_point(at => at < span.start), offsets.partition_point(at => at < span.end))
 }
 
-fn Search.takes_every_cell(self, offer: Offer) -> Bool {
-  span = offer.draft.frame.span()
+fn Search.takes_every_cell(self, draft: Draft) -> Bool {
+  span = draft.frame.span()
   before = @cells[@first_cell_from(span.start - max_width)..@first_cell_from(span.start)]
-  offer.cells.size == @cell_count(span)
+  draft.cell_count() == @cell_count(span)
     and before.all(cell => cell.offset + @tracks[cell.track].width <= span.start)
 }

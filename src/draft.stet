@@ -14,13 +14,19 @@ fn Habit.is_loop(self) -> Bool { self is not :scattered }
 
 pub type Draft {
   pub readonly frame: Frame,
-  pub readonly taken: List<Track>,
+  pub readonly sources: List<Size>,  // the positions of the tracks that it draws on
+  pub readonly taken: List<Track>,   // those tracks, with just their offsets in this array
   pub readonly folded: List<Track>,  // the same tracks, in one element
   habits: List<Habit>,               // by track
 }
 
-// Each access has to lie inside one element.
-pub fn Draft.new(frame: Frame, take taken: List<Track>) -> Draft {
+// `picked` has the offsets to take, by their track's position. Each access has to lie inside one
+// element.
+pub fn Draft.new(frame: Frame, tracks: [Track], take picked: Map<Size, List<Size>>) -> Draft {
+  sources = picked.keys()
+  var taken = List<Track>()
+  for (source, offsets) in take picked.into_list() { taken.push(tracks[source].at(offsets)) }
+
   folded = taken.map(each => fold_track(frame, each))
   habits = List.filled_by(taken.size, i => {
     if taken[i].offsets.size / folded[i].offsets.size == frame.count {
@@ -31,7 +37,7 @@ pub fn Draft.new(frame: Frame, take taken: List<Track>) -> Draft {
   })
 
   // A track that adds no field to the complete ones may be ragged just by chance.
-  var draft = Draft { frame, taken, folded, habits }
+  var draft = Draft { frame, sources, taken, folded, habits }
   for i in draft.tracks_beyond(habit => habit is :complete) {
     if is_ragged(frame, draft.taken[i]) { draft.habits[i] = :ragged }
   }
@@ -87,6 +93,8 @@ fn Draft.tracks_beyond(self, is_chosen: fn(Habit) -> Bool) -> List<Size> {
   found
 }
 
+pub fn Draft.cell_count(self) -> Int { @taken.sum(each => each.offsets.size) }
+
 pub fn Draft.needs_union(self) -> Bool {
   conflicts.are_in_all([Span { start: 0, end: @frame.stride }], @folded)
 }
@@ -117,9 +125,13 @@ pub fn Draft.beats(self, other: Frame) -> Bool {
 // Returns what another array makes of these accesses.
 fn Draft.refolded(self, other: Frame) -> Draft {
   part = other.part_over(@frame.span())
-  taken =
-    @taken.map(each => each.at(each.offsets.filter(at => part.fold(at, each.width) is not none)))
-  Draft(part, taken.filter(each => not each.offsets.is_empty()))
+  var picked = Map<Size, List<Size>>()
+  for i, each in @taken {
+    offsets = each.offsets.filter(at => part.fold(at, each.width) is not none)
+    if not offsets.is_empty() { picked[i] = offsets }
+  }
+
+  Draft(part, @taken, picked)
 }
 
 // Fields that another stride would make into one.
