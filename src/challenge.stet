@@ -11,17 +11,17 @@ const sample_size = 8
 // `min_stride`.
 fn Search.accept_best(edit self, draft: Draft, min_stride: Size = 0) {
   challengers = @challengers(draft, min_stride)
-  if challengers.is_empty() { return @accept(draft) }
+  if challengers.is_empty() { return @accept(draft, is_winner: min_stride > 0) }
 
   (disputed, has_union) = (draft.frame, draft.needs_union())
-  var allowance = max_wasted_passes * @cell_count(@window_around(disputed.span()))
+  var allowance = max_wasted_passes * @board.cell_count(@window_around(disputed.span()))
   var has_lost = false
   for challenger in challengers {
     if allowance < 0 { break }
-    if @has_lost_cells(challenger) { continue }
+    if @board.has_taken_from(challenger) { continue }
     if @sample_of(challenger) is some(sample)
         and (sample.needs_union() or not (has_union or sample.is_looped())) {
-      allowance -= @cell_count(sample.frame.span())
+      allowance -= @board.cell_count(sample.frame.span())
       continue
     }
 
@@ -29,16 +29,14 @@ fn Search.accept_best(edit self, draft: Draft, min_stride: Size = 0) {
         and records.frame.count >= min(challenger.count(), steps.min_records)
         and @takes_every_cell(records)
         and records.beats(disputed) {
-      first = @arrays.size
       @accept_best(records, challenger.stride)
-      for array in @arrays[first..] { _ = @winner_starts.add(array.frame.start) }
       has_lost = true
     } else {
-      allowance -= @cell_count(challenger.span)
+      allowance -= @board.cell_count(challenger.span)
     }
   }
 
-  if not has_lost { @accept(draft) }
+  if not has_lost { @accept(draft, is_winner: min_stride > 0) }
 }
 
 // Returns a long challenger's first few records, which are usually enough to show that it can't
@@ -47,12 +45,12 @@ fn Search.sample_of(self, challenger: Candidate) -> Draft? {
   sample = Frame { start: challenger.span.start, stride: challenger.stride, count: sample_size }
   if challenger.count() <= 2 * sample.count { return none }
 
-  @draft(sample, cell => sample.fold(cell.offset, @tracks[cell.track].width) is not none)
+  @board.draft(sample, cell => sample.fold(cell.offset, @board.width_of(cell)) is not none)
 }
 
 // Records may stick out of the array that they challenge, but longer ones have had their turn.
 fn Search.window_around(self, span: Span) -> Span {
-  (room, size) = (@room_around(span), span.end - span.start)
+  (room, size) = (@board.room_around(span), span.end - span.start)
   Span { start: max(room.start, span.start - size), end: min(room.end, span.end + size) }
 }
 
@@ -65,8 +63,8 @@ fn Search.challengers(self, draft: Draft, min_stride: Size) -> List<Candidate> {
   var walks = List<TrackWalk>()
   for at in draft.doubters() {
     track = draft.sources[at]
-    (from, to) = positions_in(window, @tracks[track].offsets)
-    found = walks_in(@tracks, track, from, to, steps.record_walks).filter(walk => {
+    (from, to) = positions_in(window, @board.tracks[track].offsets)
+    found = walks_in(@board.tracks, track, from, to, steps.record_walks).filter(walk => {
       walk.stride > min_stride
         and walk.stride != disputed.stride
         and disputed.part_over(walk.span).count > 1
@@ -101,7 +99,7 @@ fn positions_in(span: Span, offsets: [Size]) -> (Size, Size) {
 
 fn Search.takes_every_cell(self, draft: Draft) -> Bool {
   span = draft.frame.span()
-  before = @cells[@first_cell_from(span.start - max_width)..@first_cell_from(span.start)]
-  draft.cell_count() == @cell_count(span)
-    and before.all(cell => cell.offset + @tracks[cell.track].width <= span.start)
+  before = @board.cells_in(span.start - max_width, span.start)
+  draft.cell_count() == @board.cell_count(span)
+    and before.all(cell => cell.offset + @board.width_of(cell) <= span.start)
 }
