@@ -25,7 +25,7 @@ fn Search.accept_best(edit self, draft: Draft, min_stride: Size = 0) {
       continue
     }
 
-    if @draft_for(challenger, own_id: none) is some(records)
+    if placement.draft_for(@board, challenger) is some(records)
         and records.frame.count >= min(challenger.count(), steps.min_records)
         and @takes_every_cell(records)
         and records.beats(disputed) {

@@ -1,8 +1,11 @@
 // A proposed array, and what it makes of the other accesses to its bytes.
+import ./board { CandidateId }
 import ./frame { Frame, Span }
 
+// Its rivals are the candidates that conflict with it. They're left whole, to be its alternatives.
 pub type Proposal {
   pub readonly frame: Frame,
+  pub rivals: Set<CandidateId> = Set(),
   touched: List<Span>,  // the bytes that its own steps touched, in order and apart
   pattern: Set<Span>,   // its own accesses, folded into one element
   is_record: Bool,      // whether an element is wider than any of those
