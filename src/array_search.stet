@@ -1,19 +1,22 @@
-// Finds the outermost arrays in a record.
+// Finds the outermost arrays in a region. An array goes through four stages:
 //
-// Walks that have one stride and overlap make a candidate. The longest candidate is tried first, so
-// that an outer array comes before those nested in it. One that's accepted takes in the other
-// accesses that agree with it. One that's refused is broken into smaller candidates. Before
-// it's accepted, shorter arrays of records may challenge it.
-part challenge
-
+// 1. A Candidate is regular steps, which give a stride and a span. Candidates wait in the queue
+//    here, longest first. One that makes no array is broken into smaller ones.
+// 2. A Proposal gives a candidate a frame, and judges the other accesses to its bytes.
+//    placement.stet tries frames until it has one with nothing in its way.
+// 3. A Draft is that frame with the accesses that it would take, folded into one element. Shorter
+//    arrays of records may challenge it, with drafts of their own.
+// 4. A FoundArray is a draft that was accepted. Its element is a region for another search.
+//
+// Throughout, the Board knows which candidate or array holds each access.
 import ./board { Board, CandidateId }
 import ./candidate { Candidate, TrackWalk, candidates_of, walks_in }
+import ./challenge { Contest }
 import ./draft { Draft }
-import ./frame { Frame, Span }
+import ./frame { Frame }
 import ./placement
 import ./rows
 import ./steps
-import ./trace { max_width }
 import ./track { Region, Track }
 
 // The lengths are innermost first.
@@ -103,8 +106,19 @@ fn Search.propose_parts(edit self, whole: TrackWalk) {
 fn Search.try_array(edit self, candidate: Candidate, id: CandidateId) -> Bool {
   draft = placement.draft_for(@board, candidate, id) else return false
   if @board.has_known_fields and draft.needs_union() { return false }
-  @accept_best(draft)
+  @accept_best(draft, is_winner: false)
   true
+}
+
+// Accepts this array, or else the records that win over it, which may be challenged in their turn.
+fn Search.accept_best(edit self, draft: Draft, is_winner: Bool) {
+  var contest = Contest(@board, draft, is_winner), has_lost = false
+  while contest.next_winner(@board) is some(records) {
+    @accept_best(records, is_winner: true)
+    has_lost = true
+  }
+
+  if not has_lost { @accept(draft, is_winner) }
 }
 
 fn Search.accept(edit self, draft: Draft, is_winner: Bool) {

@@ -38,7 +38,7 @@ pub fn Draft.new(frame: Frame, tracks: [Track], take picked: Map<Size, List<Size
 
   // A track that adds no field to the complete ones may be ragged just by chance.
   var draft = Draft { frame, sources, taken, folded, habits }
-  for i in draft.tracks_beyond(habit => habit is :complete) {
+  for i in draft.partial_tracks() {
     if is_ragged(frame, draft.taken[i]) { draft.habits[i] = :ragged }
   }
 
@@ -109,12 +109,8 @@ pub fn Draft.shows_all_fields(self) -> Bool {
   @frame.count >= steps.min_records and @is_looped() and not @needs_union()
 }
 
-// Returns the positions of the tracks that could show a better array. Unless there's a union, those
-// don't include one whose fields some instruction used in every element.
-pub fn Draft.doubters(self) -> List<Size> {
-  has_union = @needs_union()
-  @tracks_beyond(habit => habit is :complete and not has_union)
-}
+// Returns the positions of the tracks that have a field which no complete track has.
+pub fn Draft.partial_tracks(self) -> List<Size> { @tracks_beyond(habit => habit is :complete) }
 
 // Says whether these records, which take every access to their bytes, win over another array.
 pub fn Draft.beats(self, other: Frame) -> Bool {
