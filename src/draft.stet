@@ -154,13 +154,21 @@ fn Draft.is_blurred_by(self, stride: Size) -> Bool {
     }
   }
 
-  // Making one string of two could also put a field where the other left off.
-  hides_fields = @habits.has(:ragged) and mergers.map((_, merger) => merger.fields.size).max() == 2
+  joins_strings = @habits.has(:ragged) and mergers.map((_, merger) => merger.fields.size).max() == 2
 
-  // Three or more fields with a narrow loop each are likelier to be one loop that was unrolled.
+  // Each example is a record of 16 bytes, against a stride of 8.
   mergers.any((_, merger) => match merger.fields.size {
-    1 => hides_fields
+    // `{ char a[8]; char b[4]; int n; }`, where one routine writes both strings. Making one string
+    // of the two would also put an `n` where `a` left off.
+    1 => joins_strings
+
+    // `{ int a; short x[2]; int b; short y[2]; }`, where `x` and `y` share a loop. No instruction
+    // uses both `a` and `b`, so they're two members.
     2 if merger.most_by_any == 1 => true
+
+    // `{ int a[3]; int b; }`, where a stray instruction reads `a[1]` and `b`. The loop over `a` is
+    // wide, and stops short of `b`. But `{ int a, b, c, d; }`, with a narrow loop for each, is
+    // likelier to be one loop that was unrolled.
     else => merger.has_wide_loop and merger.most_by_loop < merger.fields.size
   })
 }

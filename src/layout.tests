@@ -103,6 +103,16 @@ test "two alike halves of a record aren't two records" {
   expect inferred(48, "1@0..48/8,1,2,9,25 4@12..48/16") == "3*(3*1 ?5 2*1 ?2 4)"
 }
 
+test "a read of every second item doesn't join an inner array to the field after it" {
+  expect inferred(48, "4@0..48/16,4..48/16,8..48/16 4@12..48/16 4@0,4..48/8") == "3*(3*4 4)"
+}
+
+test "a longer candidate isn't laid across records that won ahead of their turn" {
+  wanderer = "2@56..376/64,592..912/64,1144..1168/2,1248..1272/2"
+  expect inferred(1280, "2@328..376/16,864..912/16 8@352,368 {wanderer}")
+    == "?8 5*(?48 2 ?14) 3*(2 ?6 8) ?168 5*(?48 2 ?14) 3*(2 ?14) ?232 12*2 ?80 12*2 ?8"
+}
+
 test "an unrolled loop makes no records of what another instruction takes for one array" {
   unrolled = "4@0..128/16 4@4..128/16 4@8..128/16 4@12..128/16"
   expect inferred(128, "{unrolled} 4@0..128/4") == "32*4"

@@ -14,7 +14,7 @@ import ./track { Track }
 pub fn draft_for(board: Board, candidate: Candidate, id: CandidateId? = none) -> Draft? {
   // Cells in an array are in nobody's way, since longer candidates have already been judged against
   // them. But a challenge's winner was accepted ahead of its turn, so a longer candidate that's
-  // still queued could be laid across it, and make the union that it won by avoiding.
+  // still queued could be laid across it, and make a union with no conflict.
   if board.has_winner_in(candidate.span) { return none }
 
   placer = Placer { board, candidate, own_id: id }
