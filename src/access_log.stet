@@ -5,7 +5,7 @@ part grouping, helpers
 
 import ./address_map { AddressMap }
 import ./heap { Allocation, Heap, MemoryError, ObjectId, Place }
-import ./links { Meaning, Value }
+import ./links { Meaning, Reach, Value }
 import ./pace { Pace }
 import ./partition { Partition }
 import ./ranges { RangeSet }
@@ -56,8 +56,33 @@ type Object { site: u64, size: Size, anchor: ObjectId? = none }
 
 pub data AccessorKey { instruction: u64, is_store: Bool, width: u8 }
 
-// `rank` is how many ordinary accessors there were before its first access.
+// One load or store, located in its object. `rank` is how many ordinary accessors came before it.
+// A single pointer has just one offset in its target, which takes less room than a Reach in the
+// millions that are kept for helpers.
+type LocatedAccess {
+  key: AccessorKey,
+  object: u32,
+  rank: u32,
+  offset: Size,
+  value: Value,
+  target_offset: Size,
+}
+
+fn LocatedAccess.place(self) -> Place { Place { object: @object, offset: @offset } }
+
+// `rank` is that of its first access.
 type Summary { anchor: ObjectId, rank: u32, tally: Tally, pace: Pace }
+
+// The first access still has to be added.
+fn Summary.new(anchor: ObjectId, first: LocatedAccess) -> Summary {
+  Summary { anchor, rank: first.rank, tally: Tally(), pace: Pace(first.place()) }
+}
+
+fn Summary.add(edit self, access: LocatedAccess) {
+  LocatedAccess { offset, value, target_offset, .. } = access
+  @tally.add(Hit { offset, count: 1, value, reach: Reach.at(target_offset) })
+  @pace.add(access.place())
+}
 
 // One load or store of the trace. Only proofs keep these. `value` is how it was tallied.
 pub data Touch { key: AccessorKey, is_helper: Bool, place: Place, moved: Moved, value: Value }
@@ -102,7 +127,7 @@ pub type AccessLog {
   same_type: Partition,
   first_objects: Map<u64, ObjectId> = Map(),     // by instruction
   accessors: Map<AccessorKey, Summary> = Map(),  // the ordinary ones
-  helper_accesses: List<HelperAccess> = [],
+  helper_accesses: List<LocatedAccess> = [],
   pub readonly history: ProofOnly<List<Touch>> = proof_only([]),
 }
   // The live allocations that begin in a skipped range can be found without passing freed ones.
@@ -218,30 +243,36 @@ pub spec fn AccessLog.has_added(self, before: AccessLog, access: Access, is_help
 }
 
 // Returns the object that it touched.
-pub fn AccessLog.add_access(edit self, access: Access) -> ObjectId {
+pub fn AccessLog.add_access(edit self, access: Access, is_helper: Bool) -> ObjectId {
   claim succeeds == (old @heap).is_allocated(access.address, access.width)
-  claim if succeeds { @has_added(old self, access, is_helper: false) }
+  claim if succeeds { @has_added(old self, access, is_helper) }
+  claim if is_helper { @differs_only_in_helpers(old self) }
 
   Access { instruction, is_store, address, width, .. } = access
   place = @heap.locate(address, width)
   key = AccessorKey { instruction, is_store, width: u8(width) }
-  hit = @hit_of(access, place)
+  (value, target_offset) = @value_of(access, place.object)
   spec moved = moved_by(access, place.object, self)
-  @history =
-    proof_only(@history + [Touch { key, is_helper: false, place, moved, value: hit.value }])
+  @history = proof_only(@history + [Touch { key, is_helper, place, moved, value }])
+  located = LocatedAccess {
+    key,
+    object: u32(place.object),
+    rank: u32(@accessors.size),
+    offset: place.offset,
+    value,
+    target_offset,
+  }
 
-  rank = u32(@accessors.size)
+  if is_helper {
+    @helper_accesses.push(located)
+    return place.object
+  }
+
   edit summary = @accessors.get_or_insert_by(key, () => {
-    Summary {
-      anchor: @first_objects.get_or_insert(instruction, place.object),
-      rank,
-      tally: Tally(),
-      pace: Pace(place),
-    }
+    Summary(@first_objects.get_or_insert(instruction, place.object), located)
   })
 
-  summary.tally.add(hit)
-  summary.pace.add(place)
+  summary.add(located)
   edit object = @objects[place.object]
   if object.anchor != summary.anchor {
     @same_type.join(place.object, summary.anchor)
@@ -251,22 +282,21 @@ pub fn AccessLog.add_access(edit self, access: Access) -> ObjectId {
   place.object
 }
 
-fn AccessLog.hit_of(self, access: Access, place: Place) -> Hit {
-  hit = Hit { offset: place.offset, count: 1 }
-  address = access.value else return hit
-  if access.width != @pointer_size { return hit }
-  if address == 0 { return Hit { ..hit, value: :null } }
+// Returns what an access to the object `holder` moves, and for a pointer, its offset in its target.
+fn AccessLog.value_of(self, access: Access, holder: ObjectId) -> (Value, Size) {
+  address = access.value else return (:absent, 0)
+  if access.width != @pointer_size { return (:absent, 0) }
+  if address == 0 { return (:null, 0) }
 
   match @heap.pointee(address) {
-    :inside(Place { object, offset }) if object != place.object => {
+    :inside(Place { object, offset }) if object != holder => {
       // Only the target's group matters, and using its anchor keeps the tally small.
       target = u32(@anchor_of(object))
-      value: Value = if offset == 0 { :start_of(target) } else { :middle_of(target) }
-      Hit { ..hit, value, lowest: offset, highest: offset }
+      (if offset == 0 { :start_of(target) } else { :middle_of(target) }, offset)
     }
-    :inside(_) | :just_past | :freed => Hit { ..hit, value: :inconclusive }
-    :nothing if @skipped.has(address) => Hit { ..hit, value: :inconclusive }
-    :nothing => Hit { ..hit, value: :number }
+    :inside(_) | :just_past | :freed => (:inconclusive, 0)
+    :nothing if @skipped.has(address) => (:inconclusive, 0)
+    :nothing => (:number, 0)
   }
 }
 

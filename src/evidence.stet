@@ -242,7 +242,7 @@ fn Usage.add(edit self, accessor: Size, hit: Hit, number: Int) {
     }
   }
 
-  @values.add(hit.value, hit.reach())
+  @values.add(hit.value, hit.count, hit.reach)
   meaning = hit.value.meaning()
   if edit @credits.last() is some(last) and last.accessor == accessor {
     last.count += hit.count

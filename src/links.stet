@@ -54,28 +54,36 @@ pub fn Value.meaning(self) -> Meaning {
   }
 }
 
-// How many values pointed into one target, and the lowest and highest offsets that they reached.
-pub data Reach { count: Int, lowest: Size, highest: Size }
+// The lowest and the highest of the offsets that some pointers had in their target.
+pub data Reach { lowest: Size = 0, highest: Size = 0 }
+
+pub fn Reach.at(offset: Size) -> Reach { Reach { lowest: offset, highest: offset } }
+
+pub fn Reach.join(self, other: Reach) -> Reach {
+  Reach { lowest: min(@lowest, other.lowest), highest: max(@highest, other.highest) }
+}
+
+// The values that pointed into one target.
+pub data Pointers { count: Int, reach: Reach }
 
 // How many values there were of each kind.
 pub data Values {
   nulls: Int = 0,
   numbers: Int = 0,
   inconclusive: Int = 0,
-  targets: Map<Target, Reach> = Map(),
+  targets: Map<Target, Pointers> = Map(),
 }
 
-pub fn Values.add(edit self, value: Value, reach: Reach) {
+pub fn Values.add(edit self, value: Value, count: Int, reach: Reach) {
   match value {
     :absent => {}
-    :null => @nulls += reach.count
-    :number => @numbers += reach.count
-    :inconclusive => @inconclusive += reach.count
+    :null => @nulls += count
+    :number => @numbers += count
+    :inconclusive => @inconclusive += count
     :start_of(target) | :middle_of(target) => {
-      edit sum = @targets.get_or_insert(target, Reach { ..reach, count: 0 })
-      sum.count += reach.count
-      sum.lowest = min(sum.lowest, reach.lowest)
-      sum.highest = max(sum.highest, reach.highest)
+      edit sum = @targets.get_or_insert(target, Pointers { count: 0, reach })
+      sum.count += count
+      sum.reach = sum.reach.join(reach)
     }
   }
 }

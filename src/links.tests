@@ -24,11 +24,10 @@ test "targets that get one name are added together" {
     (:middle_of(3), 16),
   ]
   var sum = Values {}
-  for (value, offset) in moved {
-    sum.add(value.in_groups([7; 5]), Reach { count: 1, lowest: offset, highest: offset })
-  }
+  for (value, offset) in moved { sum.add(value.in_groups([7; 5]), 1, Reach.at(offset)) }
 
-  expect sum.targets == Map.of_pairs([(7, Reach { count: 3, lowest: 8, highest: 24 })])
+  expect sum.targets
+    == Map.of_pairs([(7, Pointers { count: 3, reach: Reach { lowest: 8, highest: 24 } })])
   expect sum.nulls == 1 and sum.inconclusive == 1
 }
 

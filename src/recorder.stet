@@ -145,13 +145,13 @@ fn Recorder.add_access(edit self, access: Access) {
   if @accesses.skips(address, width) { return }
   match @routines.kind_of(instruction) {
     :ordinary => {
-      object = @accesses.add_access(access)
+      object = @accesses.add_access(access, is_helper: false)
       if edit @join_log is some(log) {
         (site, size) = @accesses.site_and_size(object)
         log.add(instruction, object, site, size)
       }
     }
-    :helper => @accesses.add_helper_access(access)
+    :helper => _ = @accesses.add_access(access, is_helper: true)
     :bulk => @add_bulk(instruction, if is_store { :store } else { :load }, address, width)
   }
 }

@@ -1,4 +1,5 @@
 import ./access_log { Accessor }
+import ./links { Reach }
 import ./ranges { Range }
 import ./replay { recording_of }
 import ./tally { Hit }
@@ -61,7 +62,7 @@ test "a value is judged by what's at its address when it's moved" {
     Hit { offset: 0, count: 1, value: :null },
     Hit { offset: 0, count: 1, value: :number },
     Hit { offset: 0, count: 3, value: :inconclusive },
-    Hit { offset: 0, count: 1, value: :middle_of(1), lowest: 4, highest: 4 },
+    Hit { offset: 0, count: 1, value: :middle_of(1), reach: Reach.at(4) },
   ]
   expect groups[0].accessors[1].hits == [Hit { offset: 0, count: 1, value: :absent }]
 }

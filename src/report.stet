@@ -5,7 +5,7 @@ import ./bulk { BulkUse, Role }
 import ./evidence { Evidence }
 import ./joins { Join }
 import ./layout { Member }
-import ./links { Meaning, Reach }
+import ./links { Meaning, Pointers }
 import ./recorder { Recording }
 
 // How many items of a list a comment shows, unless the user asks for them all.
@@ -295,8 +295,9 @@ fn Printer.pointers(self, field: Size) -> Text? {
   text
 }
 
-fn describe_target(group: Size, reach: Reach) -> Text {
-  text = "{reach.count.with_commas()} to {type_name(group)}"
+fn describe_target(group: Size, pointers: Pointers) -> Text {
+  Pointers { count, reach } = pointers
+  text = "{count.with_commas()} to {type_name(group)}"
   if reach.highest == 0 { return text }
   first = "{text} at 0x{reach.lowest.hex(1)}"
   if reach.lowest == reach.highest { first } else { "{first}-0x{reach.highest.hex(1)}" }

@@ -2,23 +2,14 @@
 // that, which misses the cache far less than a hash table does when an array is large.
 import ./links { Reach, Value }
 
-// If the value is a pointer, `lowest` and `highest` are the offsets that it reached in its target.
-pub data Hit {
-  offset: Size,
-  count: Int,
-  value: Value = :absent,
-  lowest: Size = 0,
-  highest: Size = 0,
-}
-
-pub fn Hit.reach(self) -> Reach { Reach { count: @count, lowest: @lowest, highest: @highest } }
+// `reach` only matters if the value is a pointer.
+pub data Hit { offset: Size, count: Int, value: Value = :absent, reach: Reach = Reach {} }
 
 // Adds the other hit to this one if it has the same offset and value, and says whether it did.
 fn Hit.absorb(edit self, other: Hit) -> Bool {
   if @offset != other.offset or @value != other.value { return false }
   @count += other.count
-  @lowest = min(@lowest, other.lowest)
-  @highest = max(@highest, other.highest)
+  @reach = @reach.join(other.reach)
   true
 }
 
