@@ -220,6 +220,9 @@ pub fn AccessLog.skips(self, address: u64, size: Size) -> Bool {
   claim result == (@skipped.has(address, size) and not @heap.has_live_byte(address, size))
 
   if not @skipped.has(address, size) or @heap.pointee(address) is :inside(_) { return false }
+
+  // The first byte is free, so a live allocation that has any of the others begins among them, and
+  // hence in the range. If one does, then so does the last that begins by their end.
   nearest = @bases_in_ranges.at_or_before(address + u64(size - 1)) else return true
   nearest.key < address
 }

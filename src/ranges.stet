@@ -38,7 +38,6 @@ pub spec fn is_named(number: u64, ranges: [Range]) -> Bool { lies_in_one(number,
 
 // Ranges that only touch or overlap are kept apart, since what lies across them is in neither.
 pub fn RangeSet.new(named: [Range] = []) -> RangeSet {
-  claim every it: u64 { is_named(it, result.ranges) == is_named(it, named) }
   claim every first: u64 {
     every count: Size {
       lies_in_one(first, count, result.ranges) == lies_in_one(first, count, named)
