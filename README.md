@@ -220,7 +220,7 @@ If one of these checks failed, the program would stop and print no declarations.
 - **Which arrays are found.** Made-up types, with arrays up to four deep, come back exactly when every field is looped over. One array of records among fields and plain arrays comes back with its count and stride, with no union and with no loop split, even if only one of its fields is looped over. Where its elements begin is then a guess. Partly looped arrays of records that are nested or side by side can still come back wrong.
 - **Records that other instructions wander over (11).** A made-up array of 3 to 100 records, among fields and plain arrays and with every field looped over, keeps its count and stride and gains no union if two members share their instruction, even as strings of varying lengths, or if another instruction reads some inner items. Members inside a record may still be joined, and if they all are, the records show as rows. Rarely, an instruction whose regular steps go on from one array of records into another still spoils both.
 - **Rows,** including which of two row lengths wins.
-- **Where an array is placed.** Values that are moved through a distant field don't move it. What the uses around it mean is taken from a draft of the layout, whose fields may differ from the final ones.
+- **Where an array is placed.** Values that are moved through a distant field don't move it. What the uses around it mean is taken from an earlier pass over the layout, whose fields may differ from the final ones.
 - **A helper's steps and counts.** On generated traces, the output is just what a separate ordinary instruction in each type would give.
 - **The output with `--skip`.** On generated traces, deleting the skipped lines changes nothing, a value in a range prints as a dangling pointer does, and ranges that match nothing, or only live objects, have no effect.
 - **The `--joins` report,** against a plain search of generated traces, and against the type names in their declarations.

@@ -140,7 +140,7 @@ pub type AccessLog {
       @objects.get(live.object) is some(object) and object.size == live.size
     }
   }
-  // A pointer can reach every byte of a live object.
+  // A pointer can address every byte of a live object.
   claim every live: Allocation {
     if @heap.is_live(live) { live.end() <= 1 << (8 * @pointer_size) }
   }

@@ -16,7 +16,7 @@ spec fn are_in_conflict(a: Use, b: Use) -> Bool {
       or not (a.meaning.admits(b.meaning) or b.meaning.admits(a.meaning)))
 }
 
-spec fn is_among(use: Use, tracks: [Track]) -> Bool {
+spec fn is_use_in(use: Use, tracks: [Track]) -> Bool {
   any track in tracks {
     track.offsets.has(use.offset)
       and track.width == use.width
@@ -28,8 +28,8 @@ spec fn is_among(use: Use, tracks: [Track]) -> Bool {
 pub spec fn has_conflict(tracks: [Track], start: Int, end: Int) -> Bool {
   any a: Use {
     any b: Use {
-      is_among(a, tracks)
-        and is_among(b, tracks)
+      is_use_in(a, tracks)
+        and is_use_in(b, tracks)
         and start <= a.offset < end
         and start <= b.offset < end
         and are_in_conflict(a, b)
@@ -53,7 +53,7 @@ pub fn are_in_all(spans: [Span], tracks: [Track]) -> Bool {
 // If any two uses are in conflict, then so are two neighbors in this order. An unclear use agrees
 // with any other, so it mustn't come between two at its offset.
 fn sorted_uses(tracks: [Track]) -> List<Use> {
-  claim every use in result { is_among(use, tracks) }
+  claim every use in result { is_use_in(use, tracks) }
 
   var uses = List<Use>()
   for track in tracks {

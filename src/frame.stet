@@ -31,7 +31,7 @@ pub fn Frame.fold(self, offset: Size, width: Size) -> Size? {
   if folded + width <= @stride { folded } else { none }
 }
 
-// Returns the frames to try for steps that `touched` spans, best first. `clear` reaches out to the
+// Returns the frames to try for steps that `touched` spans, best first. `clear` extends to the
 // nearest other accesses, and `room` to the nearest arrays or the ends of the record.
 pub fn choices(stride: Size, touched: Span, clear: Span, room: Span) -> List<Frame> {
   require stride > 0

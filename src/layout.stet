@@ -180,7 +180,7 @@ fn Builder.make_fields(edit self, tracks: [Track]) -> List<Member> {
   claim every member in result {
     member.shape is :field(id)
       and @fields.get(id) is some(field)
-      and is_agreed(field, tracks, member.offset)
+      and may_share(field, tracks, member.offset)
   }
 
   var spots = List<Spot>()
@@ -203,7 +203,7 @@ fn Builder.make_fields(edit self, tracks: [Track]) -> List<Member> {
   for same in spots.chunks_by(spot => (spot.offset, spot.width)) {
     for field in share_fields(same) {
       prove every spot in same { spot.offset == same[0].offset and is_on(spot, tracks) }
-      prove is_agreed(field, tracks, same[0].offset)
+      prove may_share(field, tracks, same[0].offset)
       members.push(Member {
         offset: same[0].offset,
         size: same[0].width,
@@ -219,7 +219,7 @@ fn Builder.make_fields(edit self, tracks: [Track]) -> List<Member> {
 
 // Says whether one of a field's accessors has a meaning that suits them all. So a number never
 // shares a field with a link, and links to different types share only a `void *`.
-spec fn is_agreed(field: Field, tracks: [Track], offset: Size) -> Bool {
+spec fn may_share(field: Field, tracks: [Track], offset: Size) -> Bool {
   any lead in tracks {
     field.accessors.has(lead.accessor) and every id in field.accessors {
       any track in tracks {

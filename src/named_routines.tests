@@ -211,7 +211,7 @@ fn ranges_of(instructions: [Instruction]) -> List<Range> {
   instructions.map(each => Range { first: u64(each), last: u64(each) })
 }
 
-fn is_among(instruction: Str, instructions: [Instruction]) -> Bool {
+fn is_one_of(instruction: Str, instructions: [Instruction]) -> Bool {
   instructions.any(each => instruction == "0x{each}")
 }
 
@@ -221,7 +221,8 @@ fn Run.output(self, helpers: [Instruction] = [], bulk: [Instruction] = []) -> Te
 
 // Deletes these instructions' loads and stores.
 fn Run.without(self, instructions: [Instruction]) -> Run {
-  steps = @steps.filter(step => not (step is :use(use) and is_among(use.instruction, instructions)))
+  steps =
+    @steps.filter(step => not (step is :use(use) and is_one_of(use.instruction, instructions)))
   Run { ..self, steps }
 }
 
@@ -234,7 +235,7 @@ test "bulk routines change only their own comments" (plan: Plan, helpers: Few, b
   for verb in ["load", "store"] {
     comments = output.lines().filter(line => line.contains(" bulk {verb}"))
     expect comments.sum(line => line.words().list()[1].to_int() else panic("expected a count"))
-      == run.uses().count(use => use.verb == verb and is_among(use.instruction, bulk))
+      == run.uses().count(use => use.verb == verb and is_one_of(use.instruction, bulk))
   }
 }
 
@@ -268,7 +269,7 @@ test "a helper acts as a separate ordinary instruction in each type" (plan: Plan
     }
 
     own = types.find_where(printed => printed.has_object(use.object)) else panic("no type")
-    number = if is_among(use.instruction, helpers) { own } else { 0 }
+    number = if is_one_of(use.instruction, helpers) { own } else { 0 }
     steps.push(:use(Use { ..use, instruction: alias(use.instruction, number) }))
   }
 

@@ -46,8 +46,8 @@ pub fn Surroundings.better_frame(self, first: Frame?) -> Frame? {
   if start >= lowest { Frame { start, stride: @stride, count } } else { none }
 }
 
-// Reaches out to the nearest accesses that would be in conflict with the other elements, and that
-// none of those has too.
+// Extends the steps' span to the nearest accesses that would be in conflict with the other
+// elements, and that none of those has too.
 fn Surroundings.between_neighbors(self) -> Span {
   var inner = Set<Use>(), outer = List<Use>()
   for use in @uses {

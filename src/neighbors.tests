@@ -10,10 +10,10 @@ import ./tally { Hit }
 data Scalar { offset: Int, width: Int, value: Value }
 
 // A type without unions, as it's being made up, and the accesses to it.
-data Draft { size: Int = 0, accessors: List<Accessor> = [] }
+data MadeUpType { size: Int = 0, accessors: List<Accessor> = [] }
 
 // Adds an aligned field. One of eight bytes is a number or a link.
-fn Draft.add_scalar(edit self, edit rng: random.Rng) -> Scalar {
+fn MadeUpType.add_scalar(edit self, edit rng: random.Rng) -> Scalar {
   width = 1 << rng.below(4)
   var value = Value.absent
   if width == 8 and rng.below(2) == 0 {
@@ -28,7 +28,7 @@ fn Draft.add_scalar(edit self, edit rng: random.Rng) -> Scalar {
 }
 
 // Adds an instruction that loads this field of the elements with these indexes.
-fn Draft.access(edit self, field: Scalar, stride: Int, indexes: [Int]) {
+fn MadeUpType.access(edit self, field: Scalar, stride: Int, indexes: [Int]) {
   @accessors.push(Accessor {
     instruction: u64(@accessors.size),
     is_store: false,
@@ -42,7 +42,7 @@ fn Draft.access(edit self, field: Scalar, stride: Int, indexes: [Int]) {
 }
 
 // Adds fields and arrays of them, each of which is used in full or not at all.
-fn Draft.add_neighbors(edit self, edit rng: random.Rng) {
+fn MadeUpType.add_neighbors(edit self, edit rng: random.Rng) {
   for _ in 0..rng.below(4) {
     field = @add_scalar(edit rng)
     count = if rng.below(3) == 0 { 2 + rng.below(8) } else { 1 }
@@ -52,7 +52,7 @@ fn Draft.add_neighbors(edit self, edit rng: random.Rng) {
 }
 
 // Returns the array's count and stride.
-fn Draft.add_array(edit self, edit rng: random.Rng) -> (Int, Int) {
+fn MadeUpType.add_array(edit self, edit rng: random.Rng) -> (Int, Int) {
   start = @size.round_up(8)
   @size = start
   fields = List.filled_by(2 + rng.below(4), _ => @add_scalar(edit rng))
@@ -73,21 +73,21 @@ fn Draft.add_array(edit self, edit rng: random.Rng) -> (Int, Int) {
 }
 
 // Returns a type, and the count and stride of its array of records.
-fn draw_type(edit rng: random.Rng) -> (Draft, Int, Int) {
-  var draft = Draft {}
-  draft.add_neighbors(edit rng)
-  (count, stride) = draft.add_array(edit rng)
-  draft.add_neighbors(edit rng)
-  (draft, count, stride)
+fn draw_type(edit rng: random.Rng) -> (MadeUpType, Int, Int) {
+  var made = MadeUpType {}
+  made.add_neighbors(edit rng)
+  (count, stride) = made.add_array(edit rng)
+  made.add_neighbors(edit rng)
+  (made, count, stride)
 }
 
 fn check_one_type(edit rng: random.Rng) {
-  (draft, count, stride) = draw_type(edit rng)
-  found = layout.infer(draft.size, draft.accessors)
+  (made, count, stride) = draw_type(edit rng)
+  found = layout.infer(made.size, made.accessors)
   expect_records(found, count, stride)
 
   // No loop is split between two declarations.
-  for id in 0..draft.accessors.size {
+  for id in 0..made.accessors.size {
     expect found.fields.count(field => field.accessors.has(id)) == 1
   }
 }
@@ -98,7 +98,7 @@ test "a partly looped array is found, and neither cuts nor overlaps its neighbor
 }
 
 // Has each instruction that moves values move this one too, through a distant field of its own.
-fn Draft.sketch_with_distant(self, value: Value) -> Text {
+fn MadeUpType.sketch_with_distant(self, value: Value) -> Text {
   var accessors = @accessors, size = @size
   for edit accessor in accessors {
     if accessor.width != 8 { continue }
@@ -113,7 +113,7 @@ test "what's moved through a distant field doesn't move an array" (seed: u64) {
   var rng = random.new(seed)
   value = each(Value.number, Value.start_of(2))
   for _ in 0..20 {
-    (draft, _, _) = draw_type(edit rng)
-    expect draft.sketch_with_distant(value) == draft.sketch_with_distant(:null)
+    (made, _, _) = draw_type(edit rng)
+    expect made.sketch_with_distant(value) == made.sketch_with_distant(:null)
   }
 }

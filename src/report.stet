@@ -21,7 +21,7 @@ type Declaration { text: Text, link_width: Int? = none }
 pub fn write(recording: Recording, is_full: Bool) -> Text {
   spec declared = declare_all(recording.groups, is_full)
 
-  // Bulk uses reach only their own comments. The rest is made from the groups alone.
+  // Bulk uses affect only their own comments. The rest is made from the groups alone.
   claim result.bytes
     == preamble(recording.groups, declared).bytes
       + range_list(0, recording.groups.size)

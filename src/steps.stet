@@ -106,15 +106,15 @@ pub fn common_step(offsets: [Size]) -> Size {
 // If the offsets make nested arrays, this is the outermost one's stride.
 fn stride_of_all(offsets: [Size], width: Size) -> Size? {
   if offsets.size < 2 { return none }
-  rows = split_into_rows(offsets)
-  if rows.starts.size == 1 { return rows.step }
-  nested_stride(rows.starts, offsets) else scattered_stride(rows, width)
+  clusters = split_into_clusters(offsets)
+  if clusters.starts.size == 1 { return clusters.step }
+  nested_stride(clusters.starts, offsets) else scattered_stride(clusters, width)
 }
 
-// Runs whose steps are all the smallest step that there is.
-type Rows { step: Size, starts: List<Size> }
+// A cluster's steps are all the smallest step that there is. It may be an inner array, or one item.
+type Clusters { step: Size, starts: List<Size> }
 
-fn split_into_rows(offsets: [Size]) -> Rows {
+fn split_into_clusters(offsets: [Size]) -> Clusters {
   require offsets.size >= 2
 
   var step = offsets[1] - offsets[0]
@@ -125,27 +125,27 @@ fn split_into_rows(offsets: [Size]) -> Rows {
     if offsets[i] - offsets[i - 1] != step { starts.push(offsets[i]) }
   }
 
-  Rows { step, starts }
+  Clusters { step, starts }
 }
 
-// Rows may have different lengths, as strings do, so this goes by where they start.
+// Clusters may have different lengths, as strings do, so this goes by where they start.
 fn nested_stride(starts: [Size], offsets: [Size]) -> Size? {
-  outer = split_into_rows(starts)
+  outer = split_into_clusters(starts)
   if outer.starts.size == 1 {
-    // Any two rows are evenly spaced, so two have to be of one length as well.
+    // Any two clusters are evenly spaced, so two have to be of one length as well.
     is_lopsided =
       starts.size == 2 and 2 * offsets.partition_point(at => at < starts[1]) != offsets.size
     return if is_lopsided { none } else { outer.step }
   }
 
-  // Real rows have at least two items each.
+  // Real clusters have at least two items each.
   if 2 * outer.starts.size > starts.size { none } else { nested_stride(outer.starts, offsets) }
 }
 
 // A table that's indexed at random leaves holes, but stays on its grid.
-fn scattered_stride(rows: Rows, width: Size) -> Size? {
-  if rows.starts.size < min_scattered_runs { return none }
-  grid = common_step(rows.starts)
-  stride = if grid > rows.step { grid } else { grid.gcd(rows.step) }
+fn scattered_stride(clusters: Clusters, width: Size) -> Size? {
+  if clusters.starts.size < min_scattered_runs { return none }
+  grid = common_step(clusters.starts)
+  stride = if grid > clusters.step { grid } else { grid.gcd(clusters.step) }
   if stride >= width { stride } else { none }
 }

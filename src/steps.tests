@@ -6,15 +6,15 @@ test stride_of {
   "8"                                         => none
   "8,12"                                      => 4
   "8..80/12"                                  => 12
-  "4,8,12,20,24,28,36,40,44"                  => 16  // rows of three
-  "0,4,32,64,68,72"                           => 32  // rows of different lengths
+  "4,8,12,20,24,28,36,40,44"                  => 16  // clusters of three
+  "0,4,32,64,68,72"                           => 32  // clusters of different lengths
   "0,4,40,44"                                 => 40
   "0,4,8,40,44"                               => none
   "0,4,12,16,100,104,112,116,200,204,212,216" => 100  // three levels
   "0,8,100"                                   => none
   "0,8,32,56,96,120,200,224,400"              => 8  // scattered, in eight runs
   "0,8,32,56,96,120,200,224"                  => none
-  "0,4,32,64,160,164,224,320,352,640"         => 32  // scattered rows
+  "0,4,32,64,160,164,224,320,352,640"         => 32  // scattered clusters
   "0,5,33,57,96,121,200,224,400"              => none
 }
 
