@@ -245,8 +245,8 @@ pub spec fn AccessLog.has_added(self, before: AccessLog, access: Access, is_help
     }
 }
 
-// Returns the object that it touched.
-pub fn AccessLog.add_access(edit self, access: Access, is_helper: Bool) -> ObjectId {
+// Returns the object that it touched. It's inline so that each caller gets just its own branch.
+pub inline fn AccessLog.add_access(edit self, access: Access, is_helper: Bool) -> ObjectId {
   claim succeeds == (old @heap).is_allocated(access.address, access.width)
   claim if succeeds { @has_added(old self, access, is_helper) }
   claim if is_helper { @differs_only_in_helpers(old self) }

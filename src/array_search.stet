@@ -36,8 +36,7 @@ pub fn find(region: Region) -> Found {
   search.propose(walks)
   while search.queue.pop(is_tried_before) is some(next) { search.settle(next) }
 
-  loose = search.board.loose_tracks()
-  Found { arrays: take search.arrays, loose }
+  Found { arrays: take search.arrays, loose: (take search.board).into_loose_tracks() }
 }
 
 // A candidate that's waiting for its turn. It holds its walks' cells under this id.
@@ -111,7 +110,7 @@ fn Search.try_array(edit self, candidate: Candidate, id: CandidateId) -> Bool {
 }
 
 // Accepts this array, or else the records that win over it, which may be challenged in their turn.
-fn Search.accept_best(edit self, draft: Draft, is_winner: Bool) {
+fn Search.accept_best(edit self, take draft: Draft, is_winner: Bool) {
   var contest = Contest(@board, draft, is_winner), has_lost = false
   while contest.next_winner(@board) is some(records) {
     @accept_best(records, is_winner: true)
@@ -121,17 +120,10 @@ fn Search.accept_best(edit self, draft: Draft, is_winner: Bool) {
   if not has_lost { @accept(draft, is_winner) }
 }
 
-fn Search.accept(edit self, draft: Draft, is_winner: Bool) {
+fn Search.accept(edit self, take draft: Draft, is_winner: Bool) {
   @board.give_to_array(draft, is_winner)
   chosen = draft.frame
   sweeps = draft.taken.filter_map(each => rows.sweep_of(chosen, each))
-  @arrays.push(FoundArray {
-    frame: chosen,
-    lengths: rows.lengths(chosen, sweeps),
-    element: Region {
-      size: chosen.stride,
-      tracks: draft.folded,
-      has_known_fields: @board.has_known_fields or draft.shows_all_fields(),
-    },
-  })
+  element = draft.into_element(@board.has_known_fields)
+  @arrays.push(FoundArray { frame: chosen, lengths: rows.lengths(chosen, sweeps), element })
 }

@@ -157,16 +157,18 @@ pub fn Board.give_to_array(edit self, array: Draft, is_winner: Bool) {
 }
 
 // Returns what no array has taken of each track.
-pub fn Board.loose_tracks(self) -> List<Track> {
-  var loose = List<Track>()
-  for id, each in @tracks {
-    var offsets = List<Size>()
-    for index, offset in each.offsets {
-      if @holders[id][index] != :array { offsets.push(offset) }
+pub fn Board.into_loose_tracks(take self) -> List<Track> {
+  for id, edit each in @tracks {
+    var kept = 0
+    for index, holder in @holders[id] {
+      if holder == :array { continue }
+      each.offsets[kept] = each.offsets[index]
+      kept += 1
     }
 
-    if not offsets.is_empty() { loose.push(each.at(offsets)) }
+    each.offsets.truncate(kept)
   }
 
-  loose
+  @tracks.retain(each => not each.offsets.is_empty())
+  take @tracks
 }

@@ -2,7 +2,7 @@
 import ./conflicts
 import ./frame { Frame, Span }
 import ./steps
-import ./track { Track }
+import ./track { Region, Track }
 
 // How a track goes through the elements.
 type Habit =
@@ -16,7 +16,7 @@ pub type Draft {
   pub readonly frame: Frame,
   pub readonly sources: List<Size>,  // the positions of the tracks that it draws on
   pub readonly taken: List<Track>,   // those tracks, with just their offsets in this array
-  pub readonly folded: List<Track>,  // the same tracks, in one element
+  folded: List<Track>,               // the same tracks, in one element
   habits: List<Habit>,               // by track
 }
 
@@ -104,9 +104,12 @@ pub fn Draft.has_loop(self) -> Bool { @habits.any(habit => habit.is_loop()) }
 // Says whether every field is looped over.
 pub fn Draft.is_looped(self) -> Bool { @tracks_beyond(habit => habit.is_loop()).is_empty() }
 
-// Says whether the loops leave no doubt about an element's fields.
-pub fn Draft.shows_all_fields(self) -> Bool {
-  @frame.count >= steps.min_records and @is_looped() and not @needs_union()
+// An element's fields are known if the loops leave no doubt about them, or if those of the region
+// around the array are.
+pub fn Draft.into_element(take self, is_in_known_region: Bool) -> Region {
+  has_known_fields = is_in_known_region
+    or (@frame.count >= steps.min_records and @is_looped() and not @needs_union())
+  Region { size: @frame.stride, tracks: take @folded, has_known_fields }
 }
 
 // Returns the positions of the tracks that have a field which no complete track has.
