@@ -1,15 +1,74 @@
 # restruct
 
-Recovers C declarations from a trace of a program's allocations, loads and stores. It finds fields, nested arrays, links and unions, and prints the evidence beside each.
+restruct works out a program's C structs from a trace of its allocations, loads and stores. It's for people who maintain a program whose source is lost, and need to understand its data. It finds fields, nested arrays, links and unions, and prints the evidence beside each. It doesn't record the trace, which has to come from your own simulator or tracer.
 
-    stet build -o restruct
-    ./restruct examples/shapes.trace
+Here is examples/list.trace. Each line has an event, the instruction that caused it, an address and a number of bytes. A load or a store may end with its value.
+
+    # Two nodes of a list. Each has a link, a count and a name of four bytes.
+    alloc 0x100 0x1000 24
+    alloc 0x100 0x2000 24
+    store 0x110 0x1000 8 0x2000
+    store 0x110 0x2000 8 0
+    store 0x114 0x1008 4 7
+    load  0x200 0x2010 1 98
+    load  0x200 0x2011 1 111
+    load  0x200 0x2012 1 98
+    load  0x200 0x2013 1 0
+
+Build the command, and give it the trace:
+
+    $ stet build -o restruct
+    $ ./restruct examples/list.trace
 
 ```c
 #include <stdint.h>
 #pragma pack(push, 1)
 _Static_assert(sizeof(void *) == 8, "the trace's pointers have 8 bytes");
 
+// 2 objects of 24 bytes, allocated by 0x100
+struct type_1 {
+  struct type_1 *link_0;            // 2 stores by 0x110
+                                    // values: 1 to type_1, 1 null
+  uint32_t field_8;                 // 1 store by 0x114
+  uint8_t unknown_c[4];
+  uint8_t array_10[4];              // 4 loads by 0x200
+  uint8_t unknown_14[4];
+};
+
+#pragma pack(pop)
+```
+
+One instruction wrote to both objects, so they share a type. Their first field held a pointer to such an object, so it's a link, and the steps of instruction 0x200 show an array. Nothing touched the other bytes, so they stay unknown.
+
+Arrays are guesses, so read the [limits](#limits) before you rely on one. [How far it's checked](#how-far-its-checked) says what's proved and what's only tested.
+
+## Options
+With no file, or with `-`, restruct reads standard input.
+- `--pointer-size 4` is for a 32-bit program.
+- `--full` lists all the evidence, where a list would otherwise stop at six items.
+- `--skip` leaves out [the stack and the globals](#the-stack-and-the-globals).
+- `--joins`, `--helper` and `--bulk` deal with [shared routines](#shared-routines).
+
+It exits with 1 for a mistake in the trace, with 2 for a wrong option or a file that can't be read, and with 3 if output was lost.
+
+## The trace
+There's one event on each line, and `#` begins a comment.
+
+    alloc INSTRUCTION ADDRESS SIZE
+    free  ADDRESS
+    load  INSTRUCTION ADDRESS WIDTH [VALUE]
+    store INSTRUCTION ADDRESS WIDTH [VALUE]
+    copy  INSTRUCTION TO FROM SIZE
+    fill  INSTRUCTION TO SIZE
+
+Numbers have 64 bits, and are decimal, or hex after `0x`. An instruction is any number that identifies it, such as its address. A width is 1 to 64 bytes, and a size is at most 2^56. A value has to fit its width, and may be negative. Each access, copy and fill has to lie inside one live allocation unless it's skipped, and with `--pointer-size 4`, each allocation has to lie in the first 4 GiB.
+
+## Reading the output
+This larger example has a union, an array of records, a fill and a copy. From here on, the examples leave out the output's opening and closing lines.
+
+    $ ./restruct examples/shapes.trace
+
+```c
 // 2 objects of 56 bytes, allocated by 0x100
 // 1 fill within 0x0-0x37 by 0x104
 // 1 copy in within 0x20-0x37 by 0x140
@@ -36,25 +95,8 @@ struct type_1 {
 struct type_2 {
   uint8_t array_0[4];               // 4 loads by 0x210
 };
-
-#pragma pack(pop)
 ```
 
-With no file, or `-`, it reads standard input. `--pointer-size 4` is for a 32-bit program, and `--full` lists all the evidence, where a list would otherwise stop at six items. `--skip` is for [the stack and the globals](#the-stack-and-the-globals), and `--joins`, `--helper` and `--bulk` are for [shared routines](#shared-routines). It exits with 1 for a mistake in the trace, 2 for a wrong option or a file that can't be read, and 3 if output was lost.
-
-## The trace
-There's one event on each line, and `#` begins a comment.
-
-    alloc INSTRUCTION ADDRESS SIZE
-    free  ADDRESS
-    load  INSTRUCTION ADDRESS WIDTH [VALUE]
-    store INSTRUCTION ADDRESS WIDTH [VALUE]
-    copy  INSTRUCTION TO FROM SIZE
-    fill  INSTRUCTION TO SIZE
-
-Numbers have 64 bits, and are decimal, or hex after `0x`. An instruction is any number that identifies it, such as its address. A width is 1 to 64 bytes, and a size is at most 2^56. A value has to fit its width, and may be negative. Each access, copy and fill has to lie inside one live allocation unless it's skipped, and with `--pointer-size 4`, each allocation has to lie in the first 4 GiB.
-
-## Reading the output
 - **Types.** Objects that one ordinary instruction loads from or stores to share a type. Copies, fills and bulk routines only show in its comment.
 - **Names** end in the member's offset from the start of the object, in hex. In an array, that's its offset in the first element.
 - **Arrays** are where an instruction's offsets go in regular steps. A dense array gets rows, as in `[3][4]`, if an instruction goes down its columns. Of two row lengths where neither divides the other, the one whose instruction touched more elements wins, or in a tie the shorter. Where regular steps show three or more records, and every access there fits them without a union, they win over an array that needs one.
@@ -75,6 +117,8 @@ Arrays are guesses, and links go by the values in the trace. Each of these can m
 
 ## The stack and the globals
 examples/tree.trace has accesses to the stack and the globals, so it's refused. Deleting those lines isn't enough. The tree's leaves point to a static sentinel, whose address then looks like a plain number:
+
+    $ grep -v -e ' 0x7ff0 ' -e ' 0x450 ' examples/tree.trace | ./restruct
 
 ```c
 // 3 objects of 24 bytes, allocated by 0x100
@@ -120,7 +164,9 @@ struct type_1 {
 **A live allocation wins.** A load, store, fill or side of a copy that touches any byte of one is treated as without `--skip`, so it's refused unless it lies inside. A value that points into one counts as usual. An allocation of no bytes takes up its one address. Before its `alloc` and after its `free`, an object's addresses are skipped like the rest of the range.
 
 ## Shared routines
-A routine that serves several types joins them into one. In examples/scheduler.trace, a list insert and a string copy tangle two tasks, a timer and a queue, and a checksum makes an array of the result:
+A routine that serves several types joins them into one. In examples/scheduler.trace, a list insert and a string copy tangle two tasks, a timer and a queue, and a checksum makes an array of the result. This is the first type that it prints:
+
+    $ ./restruct examples/scheduler.trace
 
 ```c
 // 4 objects of 16 to 24 bytes, allocated by 0x100, 0x110, 0x120
@@ -194,17 +240,60 @@ Each of a helper's loads and stores also takes about 50 bytes until the trace en
 Skipped lines take no memory, and a live allocation that begins in a range takes a few more bytes. Five million lines, half of them skipped by a thousand ranges, take about 2 seconds.
 
 ## How far it's checked
-The numbers are those of the rules in NOTES.md. The program works in stages, and the proofs below hold for any input to their own stage. Reading the options and their ranges is only tested, and so is most of the handing on from one stage to the next. No proof says that the arrays are the ones that the traced program had. `stet prove --list-claims` has the exact claims.
+It's proved that every load and store is recorded in its object's type, unless you skip it or name it as bulk, and that a well-formed event is refused exactly when it's impossible. It's also proved that links follow from the values that were moved, and that copies and fills change only comments.
+
+On every run, restruct checks that each recorded access fits a field and that each union has a conflict. If not, it stops and declares nothing.
+
+Which arrays it finds is only tested, and so is the text that it prints. No proof says that the arrays are the ones that the traced program had.
+
+### Running the checks
+Run these from the top of the project. The first proves the claims, which are the rules that the source states. The second runs the tests in src/ and the scripts in test/. Each takes a few minutes.
+
+    stet prove --thorough
+    stet test --thorough --scripts
+
+The two scripts in slow/ compare running times, so run them one at a time on an idle machine. Each exits with 0 if it passes.
+
+    stet build
+    PROGRAM=tmp/main slow/arenas.sh
+    PROGRAM=tmp/main slow/falling.sh
 
 ### Proved
-- **Refusals (7).** No line can crash the parser. A well-formed event is refused exactly when it's impossible, given the pointer size, the `--skip` ranges and the allocations and frees before it. After any refusal nothing is declared or reported, the exit code is 1, and the line number is the count of lines parsed. Nothing is declared after a failed read either, and a run that reads a trace exits with 0 only if writing its output succeeded. Which lines are malformed, and the message for each mistake, are only tested.
-- **Naming.** An instruction is bulk exactly when a `--bulk` range has it, and ordinary exactly when no `--bulk` or `--helper` range does.
-- **Skipping (10).** A load, store or fill whose bytes all lie in one `--skip` range, and clear of every live allocation, is accepted and changes nothing that's recorded, and so is a copy whose sides each do. Any other load or store is recorded or refused as usual, and a pointer into a live object counts as usual. Any other value that points into a range is never taken for a pointer or for a plain number. That it's counted as inconclusive, that zero is still null, and that a live object's copies and fills show in its comment, are only tested.
-- **Recording (1, 2, 5).** Each load and store that isn't bulk or skipped is recorded at its offset, with its width, in the type of the live object that it touched. No other access is, and the rules below on fields, links and unions are about just these. Objects that one ordinary instruction touched have one type, which is exactly as large as its largest object. That unrelated objects stay apart is only tested.
-- **Helpers (9).** Leaving out a helper's access changes neither which later events are refused nor which objects share a type.
-- **Copies and bulk routines (4).** A copy, a fill or a bulk routine's access changes only a log of its own, which no later event or inference reads. That log reaches the output only as whole lines of comment. That no such comment has a line break in it is checked as it's made.
-- **Links (6).** A field is a link, and gets a pointer type, exactly when a pointer into another live object was moved through it, and never a plain number. It's a typed link exactly when all those pointers were to the starts of that type's objects. A value counts only if its access is exactly as wide as a pointer. It counts for each of its instruction's fields that has just those bytes, so it may count for two alternatives of a union. Telling a plain number from a pointer that's dangling or just past an object is only tested.
-- **Sharing (2).** An instruction that uses some bytes as a number never shares a field with one that uses them as a link, and links to different types share only a `void *`. Each instruction goes by just the values that it moved at that offset, or in an array, at that offset of all the elements. Members go in one union only if they overlap, directly or through one another. Working out an access's offset in an element is only tested, but a check below covers the result.
+The program works in stages, and each proof holds for any input to its own stage. Most of the handing on from one stage to the next is only tested, and so is reading the options and their ranges. The numbers in brackets are those of the rules in NOTES.md, and `stet prove --list-claims` prints the exact claims.
+
+**Refusals (7)**
+- No line can crash the parser.
+- A well-formed event is refused exactly when it's impossible, given the pointer size, the `--skip` ranges and the allocations and frees before it.
+- After a refusal, nothing is declared or reported, the exit code is 1, and the line number is the count of lines parsed.
+- Nothing is declared after a failed read, and a run that reads a trace exits with 0 only if its output was written.
+- Which lines are malformed, and the message for each mistake, are only tested.
+
+**Recording (1, 2, 5)**
+- Each load and store that isn't bulk or skipped is recorded at its offset, with its width, in the type of the live object that it touched. No other access is, and the rules below on fields, links and unions are about just these.
+- Objects that one ordinary instruction touched have one type, which is exactly as large as its largest object.
+- That unrelated objects stay apart is only tested.
+
+**Skipping (10)**
+- A load, store or fill whose bytes all lie in one `--skip` range, and clear of every live allocation, is accepted and changes nothing that's recorded. So is a copy whose sides each do.
+- Any other load or store is recorded or refused as usual, and a pointer into a live object counts as usual.
+- Any other value that points into a range is never taken for a pointer or for a plain number.
+- That such a value is counted as inconclusive, that zero is still null, and that a live object's copies and fills show in its comment, are only tested.
+
+**Copies and shared routines (4, 9)**
+- An instruction is bulk exactly when a `--bulk` range has it, and ordinary exactly when no `--bulk` or `--helper` range does.
+- Leaving out a helper's access changes neither which later events are refused nor which objects share a type.
+- A copy, a fill or a bulk routine's access changes only a log of its own, which no later event or inference reads. That log shows in the output only as whole lines of comment. That none of those has a line break in it is checked as it's made.
+
+**Links (6)**
+- A field is a link, and gets a pointer type, exactly when a pointer into another live object was moved through it, and never a plain number.
+- It's a typed link exactly when all those pointers were to the starts of that type's objects.
+- A value counts only if its access is exactly as wide as a pointer. It counts for each of its instruction's fields that has just those bytes, so it may count for two alternatives of a union.
+- Telling a plain number from a pointer that's dangling or just past an object is only tested.
+
+**Sharing a field (2)**
+- An instruction that uses some bytes as a number never shares a field with one that uses them as a link, and links to different types share only a `void *`. Each instruction goes by just the values that it moved at that offset, or in an array, at that offset of all the elements.
+- Members go in one union only if they overlap, directly or through one another.
+- Working out an access's offset in an element is only tested, but the first check below covers the result.
 
 ### Checked on every run
 If one of these checks failed, the program would stop and print no declarations. What each guarantees when it passes is proved. That they always pass is only tested.
@@ -216,12 +305,12 @@ If one of these checks failed, the program would stop and print no declarations.
 
 ### Only tested
 - **The printed text.** On generated traces, which free objects, reuse addresses and have either size of pointer, a separate reader checks that every access fits, that just the untouched bytes are marked, that counts, values and links are right, that each union has a conflict, and that copies change only their comments. A C compiler confirms sizes and offsets at every depth, and for 32 bits too if it has that target.
-- **The parser,** against a plain reading of the format, on words at each side of its limits.
+- **The parser.** It's compared with a plain reading of the format, on words at each side of its limits.
 - **Which arrays are found.** Made-up types, with arrays up to four deep, come back exactly when every field is looped over. One array of records among fields and plain arrays comes back with its count and stride, with no union and with no loop split, even if only one of its fields is looped over. Where its elements begin is then a guess. Partly looped arrays of records that are nested or side by side can still come back wrong.
 - **Records that other instructions wander over (11).** A made-up array of 3 to 100 records, among fields and plain arrays and with every field looped over, keeps its count and stride and gains no union if two members share their instruction, even as strings of varying lengths, or if another instruction reads some inner items. Members inside a record may still be joined, and if they all are, the records show as rows. Rarely, an instruction whose regular steps go on from one array of records into another still spoils both.
-- **Rows,** including which of two row lengths wins.
+- **Rows.** Tests go down the columns of matrices, and check which of two row lengths wins.
 - **Where an array is placed.** Values that are moved through a distant field don't move it. What the uses around it mean is taken from an earlier pass over the layout, whose fields may differ from the final ones.
 - **A helper's steps and counts.** On generated traces, the output is just what a separate ordinary instruction in each type would give.
 - **The output with `--skip`.** On generated traces, deleting the skipped lines changes nothing, a value in a range prints as a dangling pointer does, and ranges that match nothing, or only live objects, have no effect.
-- **The `--joins` report,** against a plain search of generated traces, and against the type names in their declarations.
-- **Where an object that no ordinary instruction touched goes,** and all the counts in the comments, including those of a `values` line (8).
+- **The `--joins` report.** It's compared with a plain search of generated traces, and with the type names in their declarations.
+- **Untouched objects and counts (8).** Only tests check where an object that no ordinary instruction touched goes, and the counts in the comments, including those of a `values` line.

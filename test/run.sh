@@ -33,6 +33,11 @@ expect_exit 1 "$PROGRAM" < in
 expect_text err 'line 3'
 test ! -s out
 
+# README.md's first example.
+expect_exit 0 "$PROGRAM" "$(dirname "$0")/../examples/list.trace"
+awk '/^```$/ { exit } is_shown { print } /^```c$/ { is_shown = 1 }' "$(dirname "$0")/../README.md" |
+  diff - out
+
 # The steps that README.md shows for shared routines.
 scheduler="$(dirname "$0")/../examples/scheduler.trace"
 expect_exit 0 "$PROGRAM" --joins "$scheduler"
