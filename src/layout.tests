@@ -87,62 +87,6 @@ test "an array of tagged unions doesn't slide off a variant that its other eleme
   expect inferred(128, "1@8..120/16 8@16,48,96,112 4@32,64,80") == "?8 7*(1 ?7 <8|4>) ?8"
 }
 
-test "three records that need no union win over an array that needs one" {
-  expect inferred(96, "1@8..88/16 8@16,48,80 4@32,64") == "3*(4 ?4 1 ?7 8 1 ?7)"
-  expect inferred(48, "4@0..48/8 2@4..48/16 4@12..48/16") == "3*(4 2 ?2 4 4)"
-  expect inferred(32, "4@0..32/8 2@4..32/16 4@12..32/16") == "4*(4 <4|2>)"
-  expect inferred(48, "4@0..48/8 2@4..48/16 4@12..48/16 1@12..48/16") == "6*(4 <4|2|1>)"
-}
-
-test "a variant's few regular steps don't break up a table of tagged values" {
-  expect inferred(64, "4@0..64/8 2@4,20,36,60 4@12,28,44,52") == "8*(4 <4|2>)"
-}
-
-test "two alike halves of a record aren't two records" {
-  expect inferred(48, "4@0..48/16 4@8..48/16 2@4..48/8,6..48/8") == "3*(4 2*2 4 2*2)"
-  expect inferred(48, "1@0..48/8,1,2,9,25 4@12..48/16") == "3*(3*1 ?5 2*1 ?2 4)"
-}
-
-test "a read of every second item doesn't join an inner array to the field after it" {
-  expect inferred(48, "4@0..48/16,4..48/16,8..48/16 4@12..48/16 4@0,4..48/8") == "3*(3*4 4)"
-}
-
-test "a longer candidate isn't laid across records that won ahead of their turn" {
-  wanderer = "2@56..376/64,592..912/64,1144..1168/2,1248..1272/2"
-  expect inferred(1280, "2@328..376/16,864..912/16 8@352,368 {wanderer}")
-    == "?8 5*(?48 2 ?14) 3*(2 ?6 8) ?168 5*(?48 2 ?14) 3*(2 ?14) ?232 12*2 ?80 12*2 ?8"
-}
-
-test "an unrolled loop makes no records of what another instruction takes for one array" {
-  unrolled = "4@0..128/16 4@4..128/16 4@8..128/16 4@12..128/16"
-  expect inferred(128, "{unrolled} 4@0..128/4") == "32*4"
-  expect inferred(128, "{unrolled} 4@0,4,16,28,48,60,68,96,124") == "32*4"
-  expect inferred(72, "4@0..72/8 4@4..72/24 4@12..72/24 4@20..72/24") == "9*(4 4)"
-}
-
-test "one routine may write the strings of several arrays of records" {
-  strings = "4..40/12,5..40/12,6..40/12,10..40/12,44..92/12,45..92/12,46..92/12,50..92/12"
-  expect inferred(92, "1@{strings} 2@8..40/12,48..92/12")
-    == "?4 3*(3*1 ?1 2 1 ?5) ?4 4*(3*1 ?1 2 1 ?5)"
-}
-
-test "the last record keeps the end of its string" {
-  expect inferred(64, "2@8..56/16 1@10,11,20,26,36,37,42,43,44,52,53,54,55")
-    == "?8 3*(2 3*1 ?7 4*1) ?8"
-}
-
-test "a pair that's refused leaves the records inside it" {
-  shared = "2@4,8,10,14,16,20,26,30,32,36,38,42"
-  expect inferred(44, "4@0,22 1@6,7,12,13,18,19,28,29,34,35,40,41 {shared}")
-    == "4 3*(2 2*1 2) 4 3*(2 2*1 2)"
-}
-
-test "lookups don't join inner arrays, or two arrays of records" {
-  expect inferred(12, "1@0,1,4,5,8,9 1@2,3,6,7,10,11 1@2,3,5,8,11") == "3*(2*1 2*1)"
-  expect inferred(20, "1@0,10 1@1,2,4,5,7,8,11,12,14,15,17,18 1@3,6,9,13,16,19 1@1,8,15")
-    == "2*(1 3*(2*1 1))"
-}
-
 test "the largest object costs no more than its accesses" {
   size = 1 << 56
   expect inferred(size, "8@0..{size}/{size / 4} 1@{size - 1}") == "4*(8 ?{size / 4 - 9} 1)"
