@@ -27,7 +27,7 @@ README.md gives the rest.
 - Types are numbered in the order of their first allocations. One of no bytes is only named, since C has no empty struct.
 
 ### Arrays
-- An array needs one instruction that steps through it, even where neighboring fields have one width. A hole in those steps splits it in two, unless there are eight or more scattered runs on one grid. It then spans elements that nothing touched.
+- An array needs one instruction that steps through it, even where neighboring fields have one width. It may span elements that nothing touched, but a hole in those steps splits it in two, unless there are eight or more scattered runs on one grid.
 - An array of just two elements needs its instructions to cover half of an element, counting alignment padding.
 - An access at a constant index is a use of an element. In an array of three or more, it may add a field to the element.
 - Records that need no union win over an array that needs one, or that would make one field of members that their loops keep apart. Two fields with a loop each are such members, so a record of two alike halves stays one record, but three or more are taken for an unrolled loop. The instruction that shows the records has to keep to regular steps in all of that array, or in most of it if no instruction went through all that array's elements. So a few evenly spaced uses of a variant don't break up a table of tagged values, unless they're its only uses.
